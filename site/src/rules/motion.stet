@@ -1,0 +1,115 @@
+// One tick of a top's motion, under gravity, the air, and its contact with the dish. Nothing here
+// knows about sleeping or turning over. Those come out of the friction at the contact point.
+import vectors { vec3 }
+import extra/space { Mat3 }
+import ./body { Body, gravity, rotation_from }
+import ./dish { Contact, Hollow, Vector, up }
+import ./top { Top }
+
+pub const ticks_per_second = 4000
+const tick = 1.0 / F64(ticks_per_second)
+
+const air_grip = 0.00018
+
+// The radius of the spot that a top drills into the glaze with.
+const spot_radius = 0.4
+
+// Rolling is hindered as much as by a slope this steep.
+const rolling_drag = 0.04
+
+// A rocking top also presses a little ahead of its contact point, by up to this much. That fades
+// below this many radians a second, so it calms a wobble but can't prop up a top that has stopped.
+const rocking_lead = 0.06
+const rocking_rate = 4.0
+
+// A slower landing than this doesn't bounce, or a top would never lie still.
+const least_bounce_speed = 40.0
+
+// Friction and support depend on each other, and this many rounds bring them to agree.
+const contact_rounds = 4
+
+// How the top met the dish in a tick. The knock is the speed of a landing, or 0 if there was none.
+pub data Touch { contact: Contact, knock: F64 }
+
+pub fn step(edit body: Body, top: Top) -> Touch {
+  body.coast(top, tick)
+  body.velocity -= up * (gravity * tick)
+  body.momentum *= 1.0 - air_grip * top.windage / top.spin_inertia * tick
+  on_glass = meet(edit body, top, dish.dome)
+  on_floor = meet(edit body, top, dish.floor)
+  Touch { contact: on_floor.contact, knock: max(on_glass.knock, on_floor.knock) }
+}
+
+fn meet(edit body: Body, top: Top, hollow: Hollow) -> Touch {
+  contact = lift_out(edit body, hollow.contact(top, body.position, body.axis()))
+  approach = -body.velocity_at(top, contact.point).dot(contact.normal)
+  if approach * tick <= contact.gap { return Touch { contact, knock: 0.0 } }
+
+  material = top.material_at(contact.ring)
+  knock = if approach > least_bounce_speed { approach } else { 0.0 }
+  parting = if knock > 0.0 { knock * material.bounce } else { -contact.gap / tick }
+  impulse = contact_impulse(body, top, contact, parting)
+  body.push(top, contact.point, impulse)
+
+  load = impulse.dot(contact.normal)
+  rotation = body.rotation(top)
+  drilling = contact.normal * rotation.dot(contact.normal)
+  rolling = rotation - drilling
+  lead = rocking_lead * min(rolling.length() / rocking_rate, 1.0)
+  brake(edit body, top, drilling, load * material.friction * spot_radius)
+  brake(edit body, top, rolling, load * (lead + rolling_drag * contact.ring.radius))
+  Touch { contact, knock }
+}
+
+// A tick can carry a top a hair's breadth into the surface.
+fn lift_out(edit body: Body, contact: Contact) -> Contact {
+  if contact.gap >= 0.0 { return contact }
+  lift = contact.normal * -contact.gap
+  body.position += lift
+  Contact { ..contact, point: contact.point + lift, gap: 0.0 }
+}
+
+// The impulse that leaves the contact point parting from the surface at this speed, and stops it
+// from sliding as far as Coulomb's law allows.
+fn contact_impulse(body: Body, top: Top, contact: Contact, parting: F64) -> Vector {
+  normal = contact.normal
+  friction = top.material_at(contact.ring).friction
+  before = body.velocity_at(top, contact.point)
+  response = Mat3 {
+    x: body.response(top, contact.point, vec3(1.0, 0.0, 0.0)),
+    y: body.response(top, contact.point, vec3(0.0, 1.0, 0.0)),
+    z: body.response(top, contact.point, vec3(0.0, 0.0, 1.0)),
+  }
+
+  give = response.apply(normal).dot(normal)
+
+  // This is over half of the most that it can give along the surface, so the rounds settle.
+  slide_give = 0.6 * (response.x.x + response.y.y + response.z.z - give)
+
+  // A spot that's already rubbing round and round can't hold fast, and creeps under any sideways
+  // force. That slight slip is what raises a top until it sleeps.
+  creep = body.rotation(top).dot(normal).abs() * spot_radius
+  var support = (parting - before.dot(normal)) / give, grip = Vector.zero()
+  for _ in 0..contact_rounds {
+    after = before + response.apply(normal * support + grip)
+    slip = after - normal * after.dot(normal)
+    limit = friction * support
+    hold = if limit > 0.0 { limit / (limit + creep / slide_give) } else { 0.0 }
+    grip = no_longer_than((grip - slip / slide_give) * hold, limit)
+    support = max((parting - (before + response.apply(grip)).dot(normal)) / give, 0.0)
+  }
+
+  normal * support + no_longer_than(grip, friction * support)
+}
+
+fn no_longer_than(vector: Vector, limit: F64) -> Vector {
+  length = vector.length()
+  if length > limit { vector * (limit / length) } else { vector }
+}
+
+// Slows the body's turning about one direction, and at most stops it.
+fn brake(edit body: Body, top: Top, about: Vector, limit: F64) {
+  direction = about.normalize() else return
+  give = rotation_from(top, body.axis(), direction).dot(direction)
+  body.momentum -= direction * (body.rotation(top).dot(direction) / give).clamp(0.0, limit)
+}

@@ -1,0 +1,73 @@
+import math { pi }
+import ./launch { Launch }
+import ./profile { Profile }
+
+fn run(edit body: Body, top: Top, seconds: F64) {
+  for _ in 0..(seconds * 4000.0).to_int_clamped() { _ = step(edit body, top) }
+}
+
+// The height, in millimeters, that all of the top's energy would lift it to. A body's
+// velocity is the one for the middle of its next tick, so this takes back half a tick of gravity.
+fn energy_height(body: Body, top: Top) -> F64 {
+  now = Body { ..body, velocity: body.velocity + up * (gravity * tick / 2.0) }
+  now.position.z + now.kinetic_energy(top) / (top.mass * gravity)
+}
+
+test "a dropped top falls as Galileo says" {
+  top = Top(profile.of("1-6-20-6-2-2"))
+  var body = Launch {}.held(top)
+  body.position = up * 70.0
+  run(edit body, top, 0.1)
+  expect body.position.z.is_near(70.0 - 9810.0 * 0.1 * 0.1 / 2.0, 0.2)
+}
+
+// The textbook's rate for a fast top on a point is m g l / (I ω), in the same sense as its spin.
+test "a leaning top circles at the rate of a gyroscope" {
+  top = Top(profile.of("1-3-6-20b-22b-6-2-2"))
+  var body = Launch { pull: 100, lean: 12 }.released(top)
+  run(edit body, top, 1.0)
+  var turned = 0.0, expected = 0.0
+  for _ in 0..100 {
+    before = body.momentum.xy()
+    run(edit body, top, 0.02)
+    after = body.momentum.xy()
+    turned += before.cross(after).atan2(before.dot(after))
+    expected += 0.02 * top.mass * 9810.0 * top.balance / body.momentum.dot(body.axis())
+  }
+
+  expect turned > pi and turned.is_near(expected, 0.05 * expected)
+}
+
+test "a tap tips a spinning top at right angles to the blow, and doesn't knock it down" {
+  top = Top(profile.of("2-5-10-20b-22b-6-2-2-2-2-2"))
+  var body = Launch { pull: 100, lean: 0 }.released(top)
+  launch.tap(edit body, top, 0.0)
+  expect body.velocity.x > 0.0 and body.velocity.y == 0.0
+  expect body.momentum.y > 0.02 * body.momentum.z and body.momentum.x.abs() < 1e-6
+  run(edit body, top, 1.0)
+  expect body.axis().z > 0.95
+}
+
+test "the same pull spins a heavy top more slowly than a light one" {
+  (wood, brass) = (Top(profile.of("2-20-20-2")), Top(profile.of("2-20b-20b-2")))
+  expect Launch {}.spin_rate(brass) < 0.85 * Launch {}.spin_rate(wood)
+  expect Launch { pull: 100 }.spin_rate(wood)
+    .is_near(2.0 * Launch { pull: 50 }.spin_rate(wood), 1e-9)
+}
+
+test "a top gains no energy, never sinks into the dish, and stays under the dome" (
+  shape: Profile,
+  how: Launch,
+) {
+  set_time_limit(120s)
+  top = Top(shape)
+  var body = how.released(top)
+  var least = energy_height(body, top)
+  for _ in 0..50 {
+    run(edit body, top, 0.01)
+    expect energy_height(body, top) <= least + 0.05
+    least = min(least, energy_height(body, top))
+    expect dish.floor.contact(top, body.position, body.axis()).gap >= -0.001
+    expect dish.dome.contact(top, body.position, body.axis()).gap >= -0.5
+  }
+}
