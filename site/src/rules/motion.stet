@@ -28,6 +28,10 @@ const least_bounce_speed = 40.0
 // Friction and support depend on each other, and this many rounds bring them to agree.
 const contact_rounds = 4
 
+// A top is settling when its motion couldn't lift it by this many millimeters.
+const settling_energy = 0.1
+const settling_rounds = 8
+
 // How the top met the dish in a tick. The knock is the speed of a landing, or 0 if there was none.
 pub data Touch { contact: Contact, knock: F64 }
 
@@ -37,28 +41,50 @@ pub fn step(edit body: Body, top: Top) -> Touch {
   body.momentum *= 1.0 - air_grip * top.windage / top.spin_inertia * tick
   on_glass = meet(edit body, top, dish.dome)
   on_floor = meet(edit body, top, dish.floor)
+  if body.kinetic_energy(top) < settling_energy * top.mass * gravity { settle(edit body, top) }
   Touch { contact: on_floor.contact, knock: max(on_glass.knock, on_floor.knock) }
 }
 
 fn meet(edit body: Body, top: Top, hollow: Hollow) -> Touch {
   contact = lift_out(edit body, hollow.contact(top, body.position, body.axis()))
-  approach = -body.velocity_at(top, contact.point).dot(contact.normal)
-  if approach * tick <= contact.gap { return Touch { contact, knock: 0.0 } }
+  Touch { contact, knock: hold_up(edit body, top, contact) }
+}
 
-  material = top.material_at(contact.ring)
+// A fallen top lies on two points that are equally low. Holding up just one in each tick would
+// see-saw it for ever, so this also holds up whichever part is about to be the lowest.
+fn settle(edit body: Body, top: Top) {
+  for _ in 0..settling_rounds {
+    var ahead = copy body
+    ahead.coast(top, tick)
+    next = dish.floor.contact(top, ahead.position, ahead.axis())
+    if next.gap > -1e-6 { return }
+    travel = ahead.velocity_at(top, next.point) * tick
+    gap = max(next.gap - travel.dot(next.normal), 0.0)
+    _ = hold_up(edit body, top, Contact { ..next, point: next.point - travel, gap })
+  }
+}
+
+// Keeps the contact point from sinking in during the next tick, and returns the knock.
+fn hold_up(edit body: Body, top: Top, contact: Contact) -> F64 {
+  approach = -body.velocity_at(top, contact.point).dot(contact.normal)
+  if approach * tick <= contact.gap { return 0.0 }
+
   knock = if approach > least_bounce_speed { approach } else { 0.0 }
-  parting = if knock > 0.0 { knock * material.bounce } else { -contact.gap / tick }
+  bounce = top.material_at(contact.ring).bounce
+  parting = if knock > 0.0 { knock * bounce } else { -contact.gap / tick }
   impulse = contact_impulse(body, top, contact, parting)
   body.push(top, contact.point, impulse)
+  resist_turning(edit body, top, contact, impulse.dot(contact.normal))
+  knock
+}
 
-  load = impulse.dot(contact.normal)
+fn resist_turning(edit body: Body, top: Top, contact: Contact, load: F64) {
   rotation = body.rotation(top)
   drilling = contact.normal * rotation.dot(contact.normal)
   rolling = rotation - drilling
   lead = rocking_lead * min(rolling.length() / rocking_rate, 1.0)
-  brake(edit body, top, drilling, load * material.friction * spot_radius)
+  brake(edit body, top, drilling, load * top.material_at(contact.ring).friction * spot_radius)
   brake(edit body, top, rolling, load * (lead + rolling_drag * contact.ring.radius))
-  Touch { contact, knock }
 }
 
 // A tick can carry a top a hair's breadth into the surface.

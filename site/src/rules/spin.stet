@@ -1,0 +1,99 @@
+// One spin of a top, from the pull of the string until it lies still. It moves in fixed ticks and
+// draws no random numbers, so the same top and launch always do the same thing.
+import math { tau }
+import ./body { Body, gravity }
+import ./dish { Contact }
+import ./launch { Launch }
+import ./mood { Mood }
+import ./motion { ticks_per_second }
+import ./story { Reading, Story, readings_per_second }
+import ./top { Top }
+import ./trail { Trail }
+
+const ticks_per_mark = 20
+const ticks_per_reading = ticks_per_second / readings_per_second
+
+// A top that bounces along on its side is still scraping between the bounces.
+const scrape_memory = ticks_per_second / 4
+
+// A top is at rest once, for this long, its motion couldn't lift it by this many millimeters.
+const resting_ticks = ticks_per_second / 2
+const resting_energy = 0.003
+
+// A hop that's lower than this doesn't break the trail.
+const touching_gap = 0.05
+
+pub type Spin {
+  pub readonly top: Top,
+  pub readonly launch: Launch,
+  pub readonly body: Body,
+  pub readonly contact: Contact,
+  pub readonly trail: Trail = Trail(),
+  pub readonly story: Story = Story {},
+  pub readonly taps: Int = 0,
+  ticks: Int = 0,
+  last_moved: Int = 0,
+  scraping_until: Int = 0,
+}
+
+pub fn Spin.new(top: Top, how: Launch) -> Spin {
+  body = how.released(top)
+  contact = dish.floor.contact(top, body.position, body.axis())
+  var spin = Spin { top, launch: how, body, contact }
+  spin.take_reading()
+  spin
+}
+
+pub fn Spin.is_over(self) -> Bool { @ticks - @last_moved >= resting_ticks }
+
+// Returns the speed of the hardest knock in that time, or 0.
+pub fn Spin.advance(edit self, ticks: Int) -> ignorable F64 {
+  var hardest = 0.0
+  for _ in 0..ticks {
+    if @is_over() { break }
+    touch = motion.step(edit @body, @top)
+    hardest = max(hardest, touch.knock)
+    @contact = touch.contact
+    @ticks += 1
+    @watch()
+  }
+
+  hardest
+}
+
+pub fn Spin.tap(edit self, heading: F64) {
+  if @is_over() { return }
+  launch.tap(edit @body, @top, heading)
+  @taps += 1
+  @last_moved = @ticks
+}
+
+fn Spin.watch(edit self) {
+  if @is_touching() and mood.is_scraping(@body, @top, @contact) {
+    @scraping_until = @ticks + scrape_memory
+  }
+
+  if @body.kinetic_energy(@top) > resting_energy * @top.mass * gravity { @last_moved = @ticks }
+  if @ticks % ticks_per_mark == 0 { @leave_mark() }
+  if @ticks % ticks_per_reading == 0 { @take_reading() }
+}
+
+fn Spin.is_touching(self) -> Bool { @contact.gap < touching_gap }
+
+fn Spin.leave_mark(edit self) {
+  if @is_touching() {
+    @trail.draw_to(@contact.point, if @has_just_scraped() { :scuff } else { :ink })
+  } else {
+    @trail.lift()
+  }
+}
+
+fn Spin.has_just_scraped(self) -> Bool { @ticks < @scraping_until }
+
+fn Spin.take_reading(edit self) {
+  @story.readings.push(Reading {
+    mood: mood.of(@body, @top, @contact, @has_just_scraped()),
+    lean: mood.lean_of(@body),
+    turns_per_minute: @body.rotation(@top).length() * 60.0 / tau,
+  })
+}

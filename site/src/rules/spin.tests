@@ -1,0 +1,92 @@
+import ./classics
+import ./profile { Profile }
+
+const minute = 60 * ticks_per_second
+
+fn played_out(shape: Profile, how: Launch) -> Spin {
+  var spin = Spin(Top(shape), how)
+  spin.advance(3 * minute)
+  spin
+}
+
+fn classic(name: Str) -> Spin {
+  design = classics.all.first_where(it => it.name == name) else panic("no such top")
+  Spin(Top(design.profile), design.launch)
+}
+
+test "each classic does what it's known for" {
+  set_time_limit(120s)
+  for (name, verdict) in [
+    ("Sleeper", story.Verdict.slept),
+    ("Rambler", :wandered),
+    ("Tippe top", :turned_over),
+    ("Acorn", :circled),
+    ("Flywheel", :circled),
+    ("Carrot", :toppled),
+  ] {
+    var spin = classic(name)
+    spin.advance(minute)
+    expect (name, spin.is_over(), spin.story.verdict()) == (name, true, verdict)
+  }
+}
+
+test "the tippe top needs both its brass and its spin" {
+  shape = classic("Tippe top").top.profile
+  all_wood = profile.of(shape.code().replace("b", ""))
+  expect played_out(all_wood, Launch {}).story.verdict() != :turned_over
+  expect played_out(shape, Launch { pull: 15 }).story.verdict() != :turned_over
+}
+
+test "a tap wakes a sleeping top" {
+  var spin = classic("Sleeper")
+  spin.advance(14 * ticks_per_second)
+  expect spin.story.readings.last()?.mood == :asleep
+  spin.tap(1.0)
+  spin.advance(ticks_per_second)
+  expect spin.story.readings.last()?.mood is some(:circling | :wandering) and spin.taps == 1
+}
+
+test "the tip leaves ink on the dish until the side scrapes, and then there are only scuffs" {
+  var spin = classic("Acorn")
+  spin.advance(5 * ticks_per_second)
+  expect spin.trail.strokes.all(stroke => stroke.kind == :ink)
+  spin.advance(minute)
+  first_scuff =
+    spin.trail.strokes.find_where(stroke => stroke.kind == :scuff) else panic("no scuff")
+  expect first_scuff > 0 and spin.trail.strokes[first_scuff..].all(stroke => stroke.kind == :scuff)
+  expect spin.story.readings.last()?.mood == :rattling
+  for point in spin.trail.strokes.flat_map(stroke => stroke.points) {
+    expect point.z.is_near(dish.floor_height(point.xy().length()), 0.06)
+  }
+}
+
+test "a top at rest stays as it is, even if it's tapped" {
+  var spin = classic("Carrot")
+  spin.advance(minute)
+  before = copy spin
+  spin.tap(0.0)
+  spin.advance(minute)
+  expect spin == before
+}
+
+test "a spin goes the same way however its time is cut into frames" (
+  shape: Profile,
+  how: Launch,
+  frames: [u8; 6],
+) {
+  var whole = Spin(Top(shape), how), pieces = Spin(Top(shape), how)
+  for ticks in frames { pieces.advance(ticks) }
+  whole.advance(frames.sum(ticks => Int(ticks)))
+  expect whole == pieces
+}
+
+test "every top comes to rest in the dish" (shape: Profile, how: Launch) {
+  set_time_limit(300s)
+  spin = played_out(shape, how)
+  expect spin.is_over()
+  expect spin.body.position.xy().length() < dish.rim_radius and spin.contact.gap < 0.05
+}
+
+test "a thin rod that lies on both of its ends stops rattling" {
+  expect played_out(profile.of("1-1b-1"), Launch { pull: 5, lean: 0 }).is_over()
+}

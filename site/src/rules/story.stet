@@ -1,0 +1,35 @@
+// The story of a spin: a reading every twentieth of a second, and the verdict that they add up to.
+import ./mood { Mood }
+
+pub const readings_per_second = 20
+
+// The lean is in degrees from upright.
+pub data Reading { mood: Mood, lean: F64, turns_per_minute: F64 }
+
+pub data Story { readings: List<Reading> = [] }
+
+pub table Verdict | label: Str           | advice: Str {
+  turned_over     | "Turned over"        | "Friction lifted its heavy end, and stood it on its head."
+  tried           | "Tried to turn over" | "A harder pull or a rounder belly might get it there."
+  slept           | "Slept upright"      | "Tap it as it sleeps, and see whether it recovers."
+  wandered        | "Wandered"           | "A blunt tip rolls like a wheel. A finer one stays at home."
+  circled         | "Circled"            | "A rounder tip or less lean would help it rise and sleep."
+  toppled         | "Toppled"            | "Try a harder pull, or a wide band of brass low down."
+}
+
+pub fn Story.seconds_while(self, is_wanted: fn(Mood) -> Bool) -> F64 {
+  F64(@readings.count(reading => is_wanted(reading.mood))) / F64(readings_per_second)
+}
+
+pub fn Story.seconds_spun(self) -> F64 { @seconds_while(mood => mood.is_spinning) }
+
+pub fn Story.seconds_in(self, wanted: Mood) -> F64 { @seconds_while(mood => mood == wanted) }
+
+// The rarest thing that the top did for long enough to be seen.
+pub fn Story.verdict(self) -> Verdict {
+  if @seconds_in(:on_its_head) >= 0.5 { return :turned_over }
+  if @seconds_in(:turning_over) >= 0.5 { return :tried }
+  if @seconds_spun() < 2.0 { return :toppled }
+  if @seconds_in(:asleep) >= 3.0 { return :slept }
+  if 2.0 * @seconds_in(:wandering) >= @seconds_in(:circling) { :wandered } else { :circled }
+}

@@ -1,0 +1,23 @@
+// A story with so many readings of each mood, at twenty to the second.
+fn story_of(parts: [(Mood, Size)]) -> Story {
+  Story {
+    readings: parts.flat_map(((mood, count)) => {
+      List.filled(count, Reading { mood, lean: 0.0, turns_per_minute: 0.0 })
+    }),
+  }
+}
+
+test "time on its side doesn't count as spinning" {
+  story = story_of([(:circling, 30), (:scraping, 7), (:asleep, 20), (:rattling, 50)])
+  expect story.seconds_spun() == 2.5
+}
+
+test "the verdict is the rarest thing that lasted" {
+  expect story_of([]).verdict() == :toppled
+  expect story_of([(:circling, 39), (:rattling, 200)]).verdict() == :toppled
+  expect story_of([(:circling, 100), (:wandering, 49), (:asleep, 59)]).verdict() == :circled
+  expect story_of([(:circling, 100), (:wandering, 50)]).verdict() == :wandered
+  expect story_of([(:wandering, 200), (:asleep, 60)]).verdict() == :slept
+  expect story_of([(:asleep, 200), (:turning_over, 10), (:on_its_head, 9)]).verdict() == :tried
+  expect story_of([(:turning_over, 20), (:on_its_head, 10)]).verdict() == :turned_over
+}
