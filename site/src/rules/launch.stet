@@ -10,7 +10,7 @@ pub type Pull = Int where 5 <= it <= 100
 pub type Lean = Int where 0 <= it <= 30
 pub data Launch { pull: Pull = 70, lean: Lean = 10 }
 
-const drop_point = vec3(-22.0, 0.0, 0.0)
+const drop_point = vec3(-34.0, 0.0, 0.0)
 const drop_height = 5.0
 
 // A full pull would spin a weightless top at this many radians a second. A real one has to share

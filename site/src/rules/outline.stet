@@ -31,6 +31,19 @@ pub fn Outline.new(profile: Profile) -> Outline {
 
 pub fn Outline.length(self) -> F64 { @rings[@rings.size - 1].height }
 
+// The rings that are worth drawing. One is left out if it's nearer than `spacing` to the last one
+// that was kept, unless it ends a band.
+pub fn Outline.spaced_rings(self, spacing: F64) -> List<Ring> {
+  var kept: List<Ring> = [@rings[0]]
+  for i in 1..@rings.size {
+    (last, ring) = (kept[kept.size - 1], @rings[i])
+    is_apart = (ring.radius - last.radius).hypot(ring.height - last.height) >= spacing
+    if is_apart or @rings.get(i + 1)?.band != ring.band { kept.push(ring) }
+  }
+
+  kept
+}
+
 fn tip_cap(profile: Profile) -> List<Ring> {
   claim result.size > 0 and every ring in result { ring.radius > 0.0 }
 

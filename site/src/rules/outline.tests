@@ -27,3 +27,8 @@ test "the curve neither bulges past the widest band nor pinches the narrowest" {
     if 1.5 <= ring.height <= 22.5 { expect ring.radius >= 1.0 - 1e-9 }
   }
 }
+
+test "the rings that are drawn keep both ends and every band's edge" {
+  drawn = Outline(profile.of("2-9-4")).spaced_rings(100.0)
+  expect drawn.map(ring => ring.height) == [0.0, 3.0, 6.0, 9.0]
+}

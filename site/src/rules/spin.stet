@@ -69,24 +69,25 @@ pub fn Spin.tap(edit self, heading: F64) {
 }
 
 fn Spin.watch(edit self) {
-  if @is_touching() and mood.is_scraping(@body, @top, @contact) {
-    @scraping_until = @ticks + scrape_memory
-  }
-
+  if @is_scraping() { @scraping_until = @ticks + scrape_memory }
   if @body.kinetic_energy(@top) > resting_energy * @top.mass * gravity { @last_moved = @ticks }
   if @ticks % ticks_per_mark == 0 { @leave_mark() }
   if @ticks % ticks_per_reading == 0 { @take_reading() }
 }
 
-fn Spin.is_touching(self) -> Bool { @contact.gap < touching_gap }
-
 fn Spin.leave_mark(edit self) {
-  if @is_touching() {
-    @trail.draw_to(@contact.point, if @has_just_scraped() { :scuff } else { :ink })
+  if @is_scraping() {
+    @trail.scuff(@contact.point)
+  } else if @is_touching() and not @has_just_scraped() {
+    @trail.draw_to(@contact.point)
   } else {
     @trail.lift()
   }
 }
+
+fn Spin.is_touching(self) -> Bool { @contact.gap < touching_gap }
+
+fn Spin.is_scraping(self) -> Bool { @is_touching() and mood.is_scraping(@body, @top, @contact) }
 
 fn Spin.has_just_scraped(self) -> Bool { @ticks < @scraping_until }
 

@@ -46,16 +46,15 @@ test "a tap wakes a sleeping top" {
   expect spin.story.readings.last()?.mood is some(:circling | :wandering) and spin.taps == 1
 }
 
-test "the tip leaves ink on the dish until the side scrapes, and then there are only scuffs" {
+test "the tip draws on the dish until the side scrapes, and then there are only scuffs" {
   var spin = classic("Acorn")
-  spin.advance(5 * ticks_per_second)
-  expect spin.trail.strokes.all(stroke => stroke.kind == :ink)
+  while spin.trail.scuffs.is_empty() { spin.advance(1) }
+  expect spin.story.seconds_spun() > 5.0 and spin.contact.ring.band > 0
+  drawn = copy spin.trail.strokes
   spin.advance(minute)
-  first_scuff =
-    spin.trail.strokes.find_where(stroke => stroke.kind == :scuff) else panic("no scuff")
-  expect first_scuff > 0 and spin.trail.strokes[first_scuff..].all(stroke => stroke.kind == :scuff)
+  expect spin.trail.strokes == drawn and drawn.sum(stroke => stroke.size) > 500
   expect spin.story.readings.last()?.mood == :rattling
-  for point in spin.trail.strokes.flat_map(stroke => stroke.points) {
+  for point in drawn.flat_map(stroke => stroke) + spin.trail.scuffs {
     expect point.z.is_near(dish.floor_height(point.xy().length()), 0.06)
   }
 }

@@ -1,26 +1,39 @@
-// The line that a top's contact point leaves on the dish.
+// The marks that a top leaves on the dish: a line from its tip, and scuffs from its side.
 import ./dish { Vector }
 
-// A point closer than this to the last would add nothing that could be seen.
+// A shorter step adds nothing that could be seen. A longer one means that the contact has jumped to
+// another part of the top, which never touched the dish in between.
 const least_step = 0.2
+const longest_step = 5.0
 
-// A stroke is ink from the tip, or a scuff from the side. It ends when the top hops.
-pub type Kind = ink | scuff
-pub data Stroke { kind: Kind, points: List<Vector> }
-
-pub type Trail { pub readonly strokes: List<Stroke> = [], is_down: Bool = false }
+pub type Trail {
+  pub readonly strokes: List<List<Vector>> = [],
+  pub readonly scuffs: List<Vector> = [],
+  is_down: Bool = false,
+}
 
 pub fn Trail.new() -> Trail { Trail {} }
 
+// Ends the stroke, as when the top hops.
 pub fn Trail.lift(edit self) { @is_down = false }
 
-pub fn Trail.draw_to(edit self, point: Vector, kind: Kind) {
-  if not @is_down or @strokes.last()?.kind != kind {
-    @strokes.push(Stroke { kind, points: [point] })
-    @is_down = true
-    return
+pub fn Trail.draw_to(edit self, point: Vector) {
+  step = @step_to(point)
+  if step > longest_step {
+    @strokes.push([point])
+  } else if step >= least_step {
+    @strokes[@strokes.size - 1].push(point)
   }
 
-  edit points = @strokes[@strokes.size - 1].points
-  if (point - points[points.size - 1]).length() >= least_step { points.push(point) }
+  @is_down = true
+}
+
+pub fn Trail.scuff(edit self, point: Vector) {
+  @lift()
+  @scuffs.push(point)
+}
+
+fn Trail.step_to(self, point: Vector) -> F64 {
+  if @is_down and @strokes.last()?.last() is some(last) { return (point - last).length() }
+  F64.infinity()
 }
