@@ -2,4 +2,28 @@
 
 @palette { color: #e2b248; gray: warm }
 
-#dish { width: 800px; aspect-ratio: 800 / 580; }
+:root {
+  --font-heading: "Iowan Old Style", "Palatino Linotype", Palatino, Georgia, "Liberation Serif", serif;
+  --radius: 8px;
+}
+
+body { background: radial-gradient(120% 700px at 60% 0, #2b211a, #14100d) no-repeat #14100d; }
+
+.workshop {
+  display: grid;
+  grid-template: "title title" auto "lathe dish" auto / minmax(400px, 460px) minmax(0, 1fr);
+  align-items: start;
+  gap: 14px;
+  max-width: 1360px;
+  margin: 0 auto;
+  padding: 14px 20px 32px;
+  background: none;
+}
+
+.workshop > header { grid-area: title; display: flex; flex-wrap: wrap; align-items: baseline; gap: 2px 18px; }
+.workshop h1 { margin: 0; font-size: 1.75rem; font-weight: 500; letter-spacing: 0; color: #f3dca4; }
+.workshop > header p { margin: 0; color: var(--muted-foreground); }
+
+.panel { overflow: hidden; border: 1px solid var(--border); border-radius: 12px; background: #1d1814; }
+
+#dish { width: 100%; aspect-ratio: 800 / 580; }

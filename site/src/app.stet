@@ -1,5 +1,6 @@
 import browser
 import vectors { vec2 }
+import ./lathe { Lathe }
 import ./paint/camera { Camera }
 import ./paint/dish_picture
 import ./paint/sheet
@@ -34,8 +35,12 @@ fn animate(canvas: HTMLCanvasElement) {
 }
 
 view Page() {
-  <main class="dark">
-    <h1>"Tops from the Lathe"</h1>
+  <main class="workshop dark">
+    <header>
+      <h1>"Tops from the Lathe"</h1>
+      <p>"Turn a top and pull its string. Will it sleep, wander or turn over?"</p>
+    </header>
+    <Lathe/>
     <canvas id="dish" role="img" aria-label="The dish" on.mount={await animate(element)}></canvas>
   </main>
 }

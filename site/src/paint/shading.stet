@@ -26,10 +26,8 @@ fn wood(normal: Vector, height: F64) -> Vector {
 }
 
 fn brass(normal: Vector) -> Vector {
-  light = 0.3
-    + 0.4 * max(normal.dot(lamp), 0.0)
-    + 0.5 * gleam(normal, lamp, 2)
-    + 0.5 * gleam(normal, window, 5)
+  soft = 0.36 + 0.34 * max(normal.dot(lamp), 0.0) + 0.3 * max(normal.dot(window), 0.0)
+  light = soft + 0.4 * gleam(normal, lamp, 2) + 0.3 * gleam(normal, window, 5)
   vec3(226.0, 178.0, 72.0) * light + vec3(60.0, 80.0, 130.0) * gleam(normal, lamp, 12)
 }
 

@@ -16,9 +16,8 @@ const shades_across = 12
 // Slices are joined until they're this many pixels thick.
 const thinnest_slice = 1.5
 
-// Two dabs of paint show the spin. Their width is in radians, and they blur over this many seconds.
+// Two dabs of paint show the spin. Their width is in radians.
 const dab_width = 0.3
-const exposure = 0.005
 
 // The top's own directions, as the viewer has them. Its axis is taken to point toward the viewer,
 // so `sign` is -1 if the tip is the nearer end. An angle round a ring runs from `side` to `front`.
@@ -28,12 +27,11 @@ data Pose { axis: Vector, side: Vector, front: Vector, sign: F64 }
 // its own two, or hairlines would show between slices.
 data Slice { back: Ring, near: Ring, overlap: Ring, material: Material }
 
-// `time_scale` is how fast time is being shown, which sets the blur.
-pub fn paint(pen: CanvasRenderingContext2D, camera: Camera, top: Top, body: Body, time_scale: F64) {
+// The blur is the angle that its dabs are smeared over. If it's none, they aren't painted.
+pub fn paint(pen: CanvasRenderingContext2D, camera: Camera, top: Top, body: Body, blur: F64?) {
   pose = pose_of(camera.seen(body.axis()))
   mark = camera.seen(body.turn.rotate(vec3(1.0, 0.0, 0.0)))
   dab_angle = mark.dot(pose.front).atan2(mark.dot(pose.side))
-  blur = body.rotation(top).length() * exposure * time_scale
   widest = top.profile.bands.map(band => F64(band.radius)).max() else 0.0
 
   tip = camera.project(body.position - body.axis() * top.balance)
@@ -42,7 +40,7 @@ pub fn paint(pen: CanvasRenderingContext2D, camera: Camera, top: Top, body: Body
   pen.transform(across.x, across.y, -across.y, across.x, tip.x, tip.y)
   for slice in slices(top, pose.sign, thinnest_slice / camera.scale) {
     paint_slice(pen, pose, slice)
-    if slice.near.radius > 0.6 * widest { paint_dabs(pen, pose, slice, dab_angle, blur) }
+    if blur is some(smear) and slice.near.radius > 0.6 * widest { paint_dabs(pen, pose, slice, dab_angle, smear) }
   }
 
   pen.restore()

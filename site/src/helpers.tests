@@ -1,0 +1,39 @@
+import test_tabs { BrowserTab, TestColor, css, open_tab }
+
+pub const sleeper = "3b-6-10-15-21b-22b-15-7-3-2-2-2-3-4"
+
+// Frames are few, since every one of them has to be painted.
+pub fn open_workshop(address: Str = "/") -> BrowserTab {
+  tab = open_tab(address)
+  tab.resize(1280, 900)
+  tab.set_frame_rate(4)
+  tab
+}
+
+// The profile as the swatches under the lathe show it.
+pub fn shown_code(tab: BrowserTab) -> Text {
+  var parts = List<Text>()
+  for i, radius in tab.texts(css(".swatch")) {
+    is_brass = tab.count(css(".swatch[aria-label='Band {i + 1}, brass']")) == 1
+    parts.push(if is_brass { "{radius}b" } else { radius })
+  }
+
+  parts.join("-")
+}
+
+// Where on the lathe's canvas a band is at this radius. Bands count from 1, as the page's do.
+pub fn lathe_spot(tab: BrowserTab, band: F64, radius: F64) -> (F64, F64) {
+  zoom = tab.bounding_box(css("#lathe")).width / 480.0
+  tip = 240.0 - 9.0 * F64(tab.count(css(".swatch")))
+  ((tip + 18.0 * (band - 0.5)) * zoom, (178.0 - 6.0 * radius) * zoom)
+}
+
+pub fn aim_chisel(tab: BrowserTab, band: F64, radius: F64) {
+  (x, y) = lathe_spot(tab, band, radius)
+  tab.point_at(css("#lathe"), x, y)
+}
+
+pub fn lathe_color(tab: BrowserTab, band: F64, radius: F64) -> TestColor {
+  (x, y) = lathe_spot(tab, band, radius)
+  tab.color_at(css("#lathe"), x, y)
+}
