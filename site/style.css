@@ -25,5 +25,3 @@ body { background: radial-gradient(120% 700px at 60% 0, #2b211a, #14100d) no-rep
 .workshop > header p { margin: 0; color: var(--muted-foreground); }
 
 .panel { overflow: hidden; border: 1px solid var(--border); border-radius: 12px; background: #1d1814; }
-
-#dish { width: 100%; aspect-ratio: 800 / 580; }

@@ -21,3 +21,8 @@ pub fn Camera.project(self, point: Vector) -> Pixel {
 
 // How much a level circle is squashed.
 pub fn Camera.squash(self) -> F64 { @elevation.sin() }
+
+// The level direction from what's drawn at one pixel to what's drawn at another.
+pub fn Camera.heading(self, from: Pixel, to: Pixel) -> F64 {
+  ((from.y - to.y) / @squash()).atan2(to.x - from.x)
+}

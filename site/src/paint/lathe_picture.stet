@@ -1,8 +1,8 @@
 // Paints the lathe, with the work between its centers.
 import browser
-import extra/space { Quat }
 import math { pi, tau }
 import vectors { vec2, vec3 }
+import extra/space { Quat }
 import ../rules/body { Body }
 import ../rules/dish { Vector }
 import ../rules/profile { Cut, Profile, max_radius }
@@ -22,7 +22,9 @@ pub fn paint(pen: CanvasRenderingContext2D, top: Top, selected: Size, chisel: Cu
   paint_work(pen, top)
   paint_balance(pen, tip_x(work) + top.balance * scale)
   paint_handles(pen, work, selected)
-  if chisel is some(cut) { paint_chisel(pen, band_x(work, cut.band), F64(cut.radius) * scale) }
+  if chisel is some(cut) {
+    paint_chisel(pen, band_x(work, cut.band), F64(cut.radius) * scale)
+  }
 }
 
 fn paint_grid(pen: CanvasRenderingContext2D, work: Profile, selected: Size) {
@@ -87,7 +89,13 @@ fn paint_bed(pen: CanvasRenderingContext2D) {
 }
 
 fn paint_work(pen: CanvasRenderingContext2D, top: Top) {
-  camera = Camera { target: Vector.zero(), center: vec2(tip_x(top.profile), axis_y), scale, elevation: 0.0 }
+  camera = Camera {
+    target: Vector.zero(),
+    center: vec2(tip_x(top.profile), axis_y),
+    scale,
+    elevation: 0.0,
+  }
+
   body = Body {
     position: vec3(top.balance, 0.0, 0.0),
     velocity: Vector.zero(),
@@ -121,7 +129,13 @@ fn paint_handles(pen: CanvasRenderingContext2D, work: Profile, selected: Size) {
   pen.line_width = 1.5
   for i, band in work.bands {
     pen.begin_path()
-    pen.arc(band_x(work, i), axis_y - F64(band.radius) * scale, if i == selected { 5.0 } else { 3.0 }, 0, tau)
+    pen.arc(
+      band_x(work, i),
+      axis_y - F64(band.radius) * scale,
+      if i == selected { 5.0 } else { 3.0 },
+      0,
+      tau,
+    )
     pen.stroke()
     pen.fill()
   }

@@ -40,7 +40,9 @@ pub fn paint(pen: CanvasRenderingContext2D, camera: Camera, top: Top, body: Body
   pen.transform(across.x, across.y, -across.y, across.x, tip.x, tip.y)
   for slice in slices(top, pose.sign, thinnest_slice / camera.scale) {
     paint_slice(pen, pose, slice)
-    if blur is some(smear) and slice.near.radius > 0.6 * widest { paint_dabs(pen, pose, slice, dab_angle, smear) }
+    if blur is some(smear) and slice.near.radius > 0.6 * widest {
+      paint_dabs(pen, pose, slice, dab_angle, smear)
+    }
   }
 
   pen.restore()

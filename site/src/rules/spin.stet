@@ -1,6 +1,5 @@
 // One spin of a top, from the pull of the string until it lies still. It moves in fixed ticks and
 // draws no random numbers, so the same top and launch always do the same thing.
-import math { tau }
 import ./body { Body, gravity }
 import ./dish { Contact }
 import ./launch { Launch }
@@ -31,7 +30,7 @@ pub type Spin {
   pub readonly trail: Trail = Trail(),
   pub readonly story: Story = Story {},
   pub readonly taps: Int = 0,
-  ticks: Int = 0,
+  pub readonly ticks: Int = 0,
   last_moved: Int = 0,
   scraping_until: Int = 0,
 }
@@ -95,6 +94,6 @@ fn Spin.take_reading(edit self) {
   @story.readings.push(Reading {
     mood: mood.of(@body, @top, @contact, @has_just_scraped()),
     lean: mood.lean_of(@body),
-    turns_per_minute: @body.rotation(@top).length() * 60.0 / tau,
+    turns_per_minute: story.turns_per_minute(@body.rotation(@top).length()),
   })
 }

@@ -1,4 +1,5 @@
 // The story of a spin: a reading every twentieth of a second, and the verdict that they add up to.
+import math { tau }
 import ./mood { Mood }
 
 pub const readings_per_second = 20
@@ -17,13 +18,24 @@ pub table Verdict | label: Str           | advice: Str {
   toppled         | "Toppled"            | "Try a harder pull, or a wide band of brass low down."
 }
 
-pub fn Story.seconds_while(self, is_wanted: fn(Mood) -> Bool) -> F64 {
+pub fn turns_per_minute(radians_per_second: F64) -> F64 { radians_per_second * 60.0 / tau }
+
+// The first reading is taken as the top is let go.
+pub fn Story.seconds(self) -> F64 { F64(max(@readings.size - 1, 0)) / F64(readings_per_second) }
+
+// The commonest mood of the last half second, which is steady enough to be read.
+pub fn Story.recent_mood(self) -> Mood {
+  recent = @readings[max(@readings.size - readings_per_second / 2, 0)..]
+  Mood.all.max_by(mood => recent.count(it => it.mood == mood)) else panic("there are moods")
+}
+
+fn Story.seconds_while(self, is_wanted: fn(Mood) -> Bool) -> F64 {
   F64(@readings.count(reading => is_wanted(reading.mood))) / F64(readings_per_second)
 }
 
 pub fn Story.seconds_spun(self) -> F64 { @seconds_while(mood => mood.is_spinning) }
 
-pub fn Story.seconds_in(self, wanted: Mood) -> F64 { @seconds_while(mood => mood == wanted) }
+fn Story.seconds_in(self, wanted: Mood) -> F64 { @seconds_while(mood => mood == wanted) }
 
 // The rarest thing that the top did for long enough to be seen.
 pub fn Story.verdict(self) -> Verdict {

@@ -21,3 +21,7 @@ test "the verdict is the rarest thing that lasted" {
   expect story_of([(:asleep, 200), (:turning_over, 10), (:on_its_head, 9)]).verdict() == :tried
   expect story_of([(:turning_over, 20), (:on_its_head, 10)]).verdict() == :turned_over
 }
+
+test "the recent mood ignores a flicker, and the distant past" {
+  expect story_of([(:wandering, 50), (:asleep, 7), (:circling, 3)]).recent_mood() == :asleep
+}

@@ -1,0 +1,166 @@
+// The dish on the page: its picture, what's said about the top, and the controls for a launch.
+import browser
+import icons { Icon }
+import vectors { vec2 }
+import ./bench
+import ./paint/camera { Camera, Pixel }
+import ./paint/scene
+import ./paint/sheet
+import ./play
+import ./rules/dish
+import ./rules/launch
+import ./rules/story { Story }
+
+const eye = Camera {
+  target: dish.dome.center,
+  center: vec2(400.0, 315.0),
+  scale: 3.6,
+  elevation: 0.48,
+}
+
+pub view Stage() {
+  <section class="stage panel" aria-label="The dish">
+    <div class="picture">
+      <Picture/>
+      <Caption/>
+      <p class="hint">{hint()}</p>
+    </div>
+    <Controls/>
+  </section>
+}
+
+view Picture() {
+  var width = 0
+
+  task repaint {
+    restart on play.current?.ticks,
+      play.is_held,
+      play.string_offset,
+      play.how.lean,
+      bench.work,
+      @width
+
+    await next_draw()
+    paint(document.element("canvas#dish"))
+  }
+
+  <canvas
+    id="dish"
+    class.moving={play.is_moving}
+    role="img"
+    aria-label={if play.is_held { "The top, held on its string" } else { "The top in its dish" }}
+    on.mount={ResizeObserver(_ => @width = element.client_width).observe(element)}
+    on.pointerdown={press(event)}
+    on.pointermove={play.draw_string(event.id, point_of(event))}
+    on.pointerup={play.release_string(event.id)}
+    on.pointercancel={play.drop_string(event.id)}
+  ></canvas>
+}
+
+fn paint(canvas: HTMLCanvasElement) {
+  pen = sheet.fresh_pen(canvas, scene.width, scene.height) else return
+  if not play.is_held and play.current is some(spin) {
+    scene.paint_spin(pen, eye, spin)
+  } else {
+    scene.paint_held(pen, eye, bench.top, play.how, play.string_offset)
+  }
+}
+
+fn point_of(event: PointerEvent) -> Pixel { vec2(event.x, event.y) * (scene.width / event.width) }
+
+// A press taps a moving top away from the pointer. Otherwise it takes hold of the string.
+fn press(event: PointerEvent) {
+  if event.button != 0 { return }
+  if play.is_moving and play.current is some(spin) {
+    play.tap(eye.heading(point_of(event), eye.project(launch.upper_end(spin.body, spin.top))))
+  } else {
+    play.grab_string(event.id, point_of(event))
+  }
+}
+
+fn hint() -> Str {
+  if play.dragged_pull is not none { return "Let go to spin it." }
+  if play.is_moving { return "Press beside the top to tap it." }
+  if play.is_held {
+    "Drag the ring to pull the string."
+  } else {
+    "Drag across the dish to spin it again."
+  }
+}
+
+view Caption() {
+  <div class="caption">
+    if play.is_held {
+      <h2>"Wound and ready"</h2>
+      <p>"This pull gives {rpm_text(starting_rpm())}."</p>
+    } else if play.is_moving and play.current is some(spin) {
+      <Commentary story={spin.story}/>
+    }
+    <div role="status">
+      if not play.is_held and not play.is_moving and play.current is some(spin) {
+        <h2>{spin.story.verdict().label}</h2>
+        <p>
+          "It spun for {spin.story.seconds_spun().to_fixed(1)} s. {spin.story.verdict().advice}"
+        </p>
+      }
+    </div>
+  </div>
+}
+
+view Commentary(story: Story) {
+  now = story.readings.last() else return
+
+  <h2>{story.recent_mood().label}</h2>
+  <p>
+    "{story.seconds().to_fixed(1)} s · {rpm_text(now.turns_per_minute)} · leaning {now.lean.to_fixed(0)}°"
+  </p>
+}
+
+fn starting_rpm() -> F64 {
+  how = launch.Launch { ..play.how, pull: play.dragged_pull else play.how.pull }
+  story.turns_per_minute(how.spin_rate(bench.top))
+}
+
+fn rpm_text(rate: F64) -> Text {
+  "{((rate / 10.0).round().to_int_clamped(0, 100_000) * 10).with_commas()} rpm"
+}
+
+view Controls() {
+  live pull = play.dragged_pull else play.how.pull
+
+  <div class="controls">
+    <label>
+      <span>"Pull " <b>"{@pull}%"</b></span>
+      <input
+        type="range"
+        aria-label="Pull"
+        min="5"
+        max="100"
+        value={@pull}
+        on.input={play.set_pull(value)}
+      />
+    </label>
+    <label>
+      <span>"Lean " <b>"{play.how.lean}°"</b></span>
+      <input
+        type="range"
+        aria-label="Lean"
+        min="0"
+        max="30"
+        value={play.how.lean}
+        on.input={play.set_lean(value)}
+      />
+    </label>
+    <div class="buttons">
+      <button class="primary" on.click={play.let_go()}>
+        <Icon name={icons.tornado}/>"Pull the string"
+      </button>
+      <button disabled={not play.is_moving} on.click={play.tap(0.0)}>
+        <Icon name={icons.pointer}/>"Tap"
+      </button>
+      <button disabled={play.current is none} on.click={play.pick_up()}>
+        <Icon name={icons.hand_grab}/>"Pick up"
+      </button>
+    </div>
+  </div>
+}

@@ -1,0 +1,80 @@
+import test_tabs { BrowserTab, becomes_true, css, wait }
+import ./helpers { aim_chisel, open_workshop }
+
+with test_tabs
+
+fn caption(tab: BrowserTab) -> List<Text> { tab.texts(css(".caption h2, .caption p")) }
+
+// Points at the dish, in the picture's own pixels.
+fn aim(tab: BrowserTab, x: F64, y: F64) {
+  zoom = tab.bounding_box(css("#dish")).width / 800.0
+  tab.point_at(css("#dish"), x * zoom, y * zoom)
+}
+
+fn drag_string(tab: BrowserTab, length: F64) {
+  aim(tab, 420.0, 200.0)
+  tab.pointer_down()
+  aim(tab, 420.0 + length, 200.0)
+}
+
+// The Sleeper's spin inertia is 16,380, so a full pull gives 380 × √(20,000 / 36,380) radians a
+// second, which is 2,690 turns a minute.
+test "the page says how fast a pull will spin the top" {
+  tab = open_workshop()
+  expect caption(tab) == ["Wound and ready", "This pull gives 1,750 rpm."]
+  expect tab.is_disabled("Tap") and tab.is_disabled("Pick up")
+  tab.type("Pull", "100")
+  tab.type("Lean", "4")
+  expect caption(tab)[1] == "This pull gives 2,690 rpm."
+  tab.click("Pull the string")
+  expect caption(tab) == ["Nodding and circling", "0.0 s · 2,690 rpm · leaning 4°"]
+}
+
+test "dragging the string sets the pull, and letting go spins the top" {
+  tab = open_workshop()
+  drag_string(tab, 140.0)
+  expect tab.value("Pull") == "50" and tab.is_visible("Let go to spin it.")
+  tab.pointer_up()
+  expect caption(tab)[1] == "0.0 s · 1,350 rpm · leaning 13°" and tab.value("Pull") == "50"
+}
+
+test "a tiny drag, or one that the browser cancels, spins nothing" {
+  tab = open_workshop()
+  drag_string(tab, 15.0)
+  tab.pointer_up()
+  tab.finger_down(css("#dish"), 300.0, 200.0)
+  tab.finger_move(css("#dish"), 600.0, 200.0)
+  tab.cancel_touch()
+  expect caption(tab)[0] == "Wound and ready" and tab.value("Pull") == "65"
+}
+
+test "the Sleeper falls asleep, wakes at a tap, and comes to rest" {
+  set_time_limit(120s)
+  tab = open_workshop()
+  tab.click("Pull the string")
+  wait(15s)
+  expect caption(tab)[0] == "Asleep"
+  aim(tab, 200.0, 300.0)
+  tab.pointer_down()
+  tab.pointer_up()
+  wait(1s)
+  expect caption(tab)[0] is "Nodding and circling" | "Wandering"
+  expect becomes_true(40s, () => tab.is_visible("Slept upright"))
+  expect tab.is_disabled("Tap") and tab.is_visible("Drag across the dish to spin it again.")
+
+  // A late tap that slips a little mustn't wipe the result.
+  drag_string(tab, 15.0)
+  tab.pointer_up()
+  expect tab.is_visible("Slept upright")
+  tab.click("Pick up")
+  expect caption(tab)[0] == "Wound and ready"
+}
+
+test "a cut on the lathe takes the top out of the dish" {
+  tab = open_workshop()
+  tab.click("Pull the string")
+  wait(1s)
+  aim_chisel(tab, 10.0, 9.0)
+  tab.pointer_down()
+  expect caption(tab)[0] == "Wound and ready"
+}
