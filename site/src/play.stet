@@ -14,9 +14,16 @@ const least_dragged_pull = 10
 // A hidden tab gets no frames, so a longer gap than this many milliseconds counts as this one.
 const longest_frame = 250.0
 
+pub table Pace | label: Str | factor: F64 {
+  slow         | "⅛×"       | 0.125
+  real         | "1×"       | 1.0
+  fast         | "4×"       | 4.0
+}
+
 data Tug { pointer: Int, from: Pixel, offset: Pixel = Pixel.zero() }
 
 pub var how = classics.sleeper.launch
+pub var pace = Pace.real
 
 // This is none while the top is held above the dish.
 pub var current: Spin? = none
@@ -36,6 +43,7 @@ pub live is_held = @current is none or @dragged_pull is not none
 
 pub fn set_pull(pull: Pull) { @how.pull = pull }
 pub fn set_lean(lean: Lean) { @how.lean = lean }
+pub fn set_pace(to: Pace) { @pace = to }
 
 pub fn let_go() {
   @tug = none
@@ -83,7 +91,8 @@ task keep_time {
   var last_frame = await Window.next_frame(), owed_ticks = 0.0
   loop {
     now = await Window.next_frame()
-    owed_ticks += min(now - last_frame, longest_frame) / 1000.0 * F64(ticks_per_second)
+    owed_ticks += min(now - last_frame, longest_frame) / 1000.0 * @pace.factor
+      * F64(ticks_per_second)
     last_frame = now
     ticks = owed_ticks.floor()
     owed_ticks -= ticks

@@ -4,11 +4,13 @@ canvas { display: block; width: 100%; aspect-ratio: 800 / 540; cursor: grab; tou
 canvas:active { cursor: grabbing; }
 canvas.moving { cursor: pointer; }
 
-.caption, .hint { position: absolute; pointer-events: none; text-shadow: 0 1px 6px #000; }
-.caption { top: 14px; left: 18px; max-width: 21rem; }
+.caption, .hint { position: absolute; pointer-events: none; border-radius: 8px; background: #1a1511b8; }
+.caption { top: 8px; left: 8px; max-width: min(24rem, 52%); padding: 6px 10px; }
 .caption h2 { margin: 0; font: 500 1.6rem var(--font-heading); letter-spacing: 0; color: #f3dca4; }
 .caption p { margin: 2px 0 0; color: #d9cfbd; font-variant-numeric: tabular-nums; }
-.hint { right: 0; bottom: 6px; left: 0; margin: 0; color: #c4b9a5; font-size: 0.85rem; text-align: center; }
+.hint { bottom: 6px; left: 50%; translate: -50%; margin: 0; padding: 1px 10px; white-space: nowrap; color: #c4b9a5; font-size: 0.85rem; text-align: center; }
+
+.ways { position: absolute; top: 12px; right: 12px; display: flex; gap: 8px; }
 
 .controls { display: flex; flex-wrap: wrap; align-items: center; gap: 10px 20px; padding: 10px 14px; border-top: 1px solid var(--border); }
 .controls label { flex: 1 1 110px; gap: 0; color: var(--muted-foreground); font-size: 0.85rem; }

@@ -3,42 +3,34 @@ import browser
 import icons { Icon }
 import vectors { vec2 }
 import ./bench
-import ./paint/camera { Camera, Pixel }
+import ./chart { Chart }
+import ./paint/camera { Pixel }
 import ./paint/scene
 import ./paint/sheet
-import ./play
-import ./rules/dish
+import ./play { Pace }
 import ./rules/launch
 import ./rules/story { Story }
-
-const eye = Camera {
-  target: dish.dome.center,
-  center: vec2(400.0, 315.0),
-  scale: 3.6,
-  elevation: 0.48,
-}
+import ./viewpoint { View }
 
 pub view Stage() {
   <section class="stage panel" aria-label="The dish">
     <div class="picture">
       <Picture/>
       <Caption/>
+      <Ways/>
       <p class="hint">{hint()}</p>
     </div>
     <Controls/>
+    <Chart story={play.current?.story else Story {}}/>
   </section>
 }
 
 view Picture() {
   var width = 0
+  live showing = (play.current?.ticks, play.is_held, play.string_offset, play.how.lean, bench.work)
 
   task repaint {
-    restart on play.current?.ticks,
-      play.is_held,
-      play.string_offset,
-      play.how.lean,
-      bench.work,
-      @width
+    restart on @showing, viewpoint.eye, viewpoint.shown, @width
 
     await next_draw()
     paint(document.element("canvas#dish"))
@@ -59,10 +51,10 @@ view Picture() {
 
 fn paint(canvas: HTMLCanvasElement) {
   pen = sheet.fresh_pen(canvas, scene.width, scene.height) else return
-  if not play.is_held and play.current is some(spin) {
-    scene.paint_spin(pen, eye, spin)
-  } else {
-    scene.paint_held(pen, eye, bench.top, play.how, play.string_offset)
+  match play.current {
+    some(spin) if viewpoint.shown == :trail => scene.paint_tracing(pen, viewpoint.eye, spin)
+    some(spin) if not play.is_held => scene.paint_spin(pen, viewpoint.eye, spin, play.pace.factor)
+    else => scene.paint_held(pen, viewpoint.eye, bench.top, play.how, play.string_offset)
   }
 }
 
@@ -72,7 +64,8 @@ fn point_of(event: PointerEvent) -> Pixel { vec2(event.x, event.y) * (scene.widt
 fn press(event: PointerEvent) {
   if event.button != 0 { return }
   if play.is_moving and play.current is some(spin) {
-    play.tap(eye.heading(point_of(event), eye.project(launch.upper_end(spin.body, spin.top))))
+    target = viewpoint.eye.project(launch.upper_end(spin.body, spin.top))
+    play.tap(viewpoint.eye.heading(point_of(event), target))
   } else {
     play.grab_string(event.id, point_of(event))
   }
@@ -123,6 +116,30 @@ fn starting_rpm() -> F64 {
 
 fn rpm_text(rate: F64) -> Text {
   "{((rate / 10.0).round().to_int_clamped(0, 100_000) * 10).with_commas()} rpm"
+}
+
+// The ways to watch a spin.
+view Ways() {
+  <div class="ways">
+    <div class="segmented" role="group" aria-label="View">
+      for choice in View.all {
+        <button
+          class="small"
+          aria-pressed={choice == viewpoint.chosen}
+          on.click={viewpoint.choose(choice)}
+        >
+          {choice.label}
+        </button>
+      }
+    </div>
+    <div class="segmented" role="group" aria-label="Speed">
+      for choice in Pace.all {
+        <button class="small" aria-pressed={choice == play.pace} on.click={play.set_pace(choice)}>
+          {choice.label}
+        </button>
+      }
+    </div>
+  </div>
 }
 
 view Controls() {

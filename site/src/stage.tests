@@ -1,5 +1,8 @@
 import test_tabs { BrowserTab, becomes_true, css, wait }
 import ./helpers { aim_chisel, open_workshop }
+import ./rules/classics
+import ./rules/spin { Spin }
+import ./rules/top { Top }
 
 with test_tabs
 
@@ -9,6 +12,15 @@ fn caption(tab: BrowserTab) -> List<Text> { tab.texts(css(".caption h2, .caption
 fn aim(tab: BrowserTab, x: F64, y: F64) {
   zoom = tab.bounding_box(css("#dish")).width / 800.0
   tab.point_at(css("#dish"), x * zoom, y * zoom)
+}
+
+fn clock(tab: BrowserTab) -> F64 { caption(tab)[1].cut(' ').0.to_float() else panic("no clock") }
+
+// The trail is pale and the glaze is blue, so red tells them apart.
+fn brightest_near(tab: BrowserTab, x: F64, y: F64) -> Int {
+  zoom = tab.bounding_box(css("#dish")).width / 800.0
+  spots = [(0.0, 0.0), (1.0, 0.0), (-1.0, 0.0), (0.0, 1.0), (0.0, -1.0)]
+  spots.map(((dx, dy)) => tab.color_at(css("#dish"), x * zoom + dx, y * zoom + dy).r).max() else 0
 }
 
 fn drag_string(tab: BrowserTab, length: F64) {
@@ -77,4 +89,53 @@ test "a cut on the lathe takes the top out of the dish" {
   aim_chisel(tab, 10.0, 9.0)
   tab.pointer_down()
   expect caption(tab)[0] == "Wound and ready"
+}
+
+test "time runs at the chosen speed" {
+  tab = open_workshop()
+  tab.click("Pull the string")
+  wait(1s)
+  for (pace, passed) in [("1×", 2.0), ("4×", 8.0), ("⅛×", 0.25)] {
+    tab.click(pace)
+    before = clock(tab)
+    wait(2s)
+    expect (clock(tab) - before).is_near(passed, 0.11)
+  }
+}
+
+// The numbers come from the rules, by way of the camera that the page should be using.
+test "the trail's view shows the line where the tip really went" {
+  set_time_limit(120s)
+  tab = open_workshop()
+  tab.click("Trail")
+  tab.click("4×")
+  tab.click("Pull the string")
+  expect becomes_true(20s, () => tab.is_visible("Slept upright"))
+  wait(3s)
+  var spin = Spin(Top(classics.sleeper.profile), classics.sleeper.launch)
+  spin.advance(60 * 4000)
+  expect caption(tab)[1].starts_with("It spun for {spin.story.seconds_spun().to_fixed(1)} s.")
+  (size, middle) = (spin.trail.high - spin.trail.low, (spin.trail.high + spin.trail.low) / 2.0)
+  scale = min(700.0 / size.x, 400.0 / size.y)
+  longest = spin.trail.strokes.max_by(stroke => stroke.size) else panic("no trail")
+  for point in [longest[20], longest[100], longest[200]] {
+    offset = (point - middle) * scale
+    expect brightest_near(tab, 400.0 + offset.x, 295.0 - offset.y) > 120
+  }
+
+  expect brightest_near(tab, 700.0, 270.0) < 60
+}
+
+test "the chart follows the spin" {
+  tab = open_workshop()
+  expect tab.is_visible("Each spin is charted here as it goes.")
+  tab.click("4×")
+  tab.click("Pull the string")
+  wait(4s)
+  expect tab.texts(css(".scales span")) == ["Spin, up to 2,000 rpm", "Lean, up to 45°", "0 to 20 s"]
+
+  // It starts at 1,749 of 2,000 rpm and 13 of 45 degrees, and the chart counts down from 100.
+  expect (tab.attribute(css("polyline.speed"), "points") else "").starts_with("0,12.6 ")
+  expect (tab.attribute(css("polyline.lean"), "points") else "").starts_with("0,71.1 ")
+  expect tab.texts(css("figcaption span")).any(it => it.starts_with("Asleep "))
 }

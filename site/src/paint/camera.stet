@@ -26,3 +26,17 @@ pub fn Camera.squash(self) -> F64 { @elevation.sin() }
 pub fn Camera.heading(self, from: Pixel, to: Pixel) -> F64 {
   ((from.y - to.y) / @squash()).atan2(to.x - from.x)
 }
+
+// Goes this share of the way to another camera, or all of it once the rest couldn't be seen.
+pub fn Camera.toward(self, goal: Camera, share: F64) -> Camera {
+  left = (goal.target - @target).length()
+    + (goal.scale - @scale).abs()
+    + (goal.elevation - @elevation).abs()
+  if left < 0.005 { return goal }
+  Camera {
+    target: @target.mix(goal.target, share),
+    center: @center.mix(goal.center, share),
+    scale: @scale + (goal.scale - @scale) * share,
+    elevation: @elevation + (goal.elevation - @elevation) * share,
+  }
+}

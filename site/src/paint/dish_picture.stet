@@ -7,11 +7,9 @@ import ../rules/dish { Vector, rim_height, rim_radius, up }
 import ../rules/top { Top }
 import ../rules/trail { Trail }
 import ./camera { Camera }
+import ./shadow
 
 const lip_radius = rim_radius + 5.0
-
-// A shadow falls this far to the right and back for each millimeter of height.
-const shadow_slant = vec3(0.3, 0.22, 0.0)
 
 pub fn paint_dish(pen: CanvasRenderingContext2D, camera: Camera) {
   paint_underside(pen, camera)
@@ -61,9 +59,9 @@ pub fn paint_trail(pen: CanvasRenderingContext2D, camera: Camera, trail: Trail) 
     pen.fill_rect(pixel.x - 0.7, pixel.y - 0.7, 1.4, 1.4)
   }
 
-  pen.stroke_style = "rgb(255 236 180 / 0.85)"
+  pen.stroke_style = "rgb(255 236 180 / 0.8)"
   pen.line_join = :bevel
-  pen.line_width = 0.8
+  pen.line_width = 1.1
   for stroke in trail.strokes {
     pen.begin_path()
     for point in stroke {
@@ -75,40 +73,12 @@ pub fn paint_trail(pen: CanvasRenderingContext2D, camera: Camera, trail: Trail) 
   }
 }
 
-// The shadow is that of the top's rings. It's painted twice, a little wider the second time, to
-// soften its edge.
 pub fn paint_shadow(pen: CanvasRenderingContext2D, camera: Camera, top: Top, body: Body) {
-  axis = body.axis()
-  side = axis.unit_perpendicular() else return
-  spokes = List.filled_by(20, i => {
-    angle = tau * F64(i) / 20.0
-    side * angle.cos() + axis.cross(side) * angle.sin()
-  })
-
-  rings = top.outline.spaced_rings(1.0)
   pen.save()
-  trace_level(pen, camera, rim_height, rim_radius)
+  trace_level(pen, camera, rim_height, lip_radius)
   pen.clip()
-  pen.fill_style = "rgb(2 10 16 / 0.2)"
-  for spread in [0.0, 1.0] {
-    pen.begin_path()
-    for ring in rings {
-      middle = body.position + axis * (ring.height - top.balance)
-      for n, spoke in spokes {
-        pixel = camera.project(cast(middle + spoke * (ring.radius + spread)))
-        if n == 0 { pen.move_to(pixel.x, pixel.y) } else { pen.line_to(pixel.x, pixel.y) }
-      }
-    }
-
-    pen.fill()
-  }
-
+  shadow.paint(pen, camera, top, body)
   pen.restore()
-}
-
-fn cast(point: Vector) -> Vector {
-  floor = dish.floor_height(min(point.xy().length(), rim_radius))
-  vec3(point.x, point.y, floor) + shadow_slant * (point.z - floor)
 }
 
 pub fn paint_dome(pen: CanvasRenderingContext2D, camera: Camera) {

@@ -6,6 +6,7 @@ import extra/space { Quat }
 import ../rules/body { Body }
 import ../rules/dish { up }
 import ../rules/launch { Launch }
+import ../rules/motion { ticks_per_second }
 import ../rules/spin { Spin }
 import ../rules/top { Top }
 import ./camera { Camera, Pixel }
@@ -18,16 +19,48 @@ pub const height = 540.0
 // The picture is exposed for this many seconds, which is what blurs a fast top.
 const exposure = 0.005
 
+const ripple_ticks = 0.3 * F64(ticks_per_second)
+
 // Where the string's ring hangs, from the top's neck.
 const ring_rest = vec2(135.0, -20.0)
 
-pub fn paint_spin(pen: CanvasRenderingContext2D, camera: Camera, spin: Spin) {
+// `pace` is how fast time is being shown.
+pub fn paint_spin(pen: CanvasRenderingContext2D, camera: Camera, spin: Spin, pace: F64) {
+  paint_marked_dish(pen, camera, spin)
+  blur = spin.body.rotation(spin.top).length() * exposure * pace
+  top_picture.paint(pen, camera, spin.top, spin.body, blur)
+  paint_tap(pen, camera, spin)
+  dish_picture.paint_dome(pen, camera)
+}
+
+// The top would hide its own trail, so here it's only a shadow and the point where it touches.
+pub fn paint_tracing(pen: CanvasRenderingContext2D, camera: Camera, spin: Spin) {
+  paint_marked_dish(pen, camera, spin)
+  touch = camera.project(spin.contact.point)
+  pen.fill_style = "#fff"
+  pen.begin_path()
+  pen.arc(touch.x, touch.y, 3, 0, tau)
+  pen.fill()
+  paint_tap(pen, camera, spin)
+}
+
+fn paint_marked_dish(pen: CanvasRenderingContext2D, camera: Camera, spin: Spin) {
   dish_picture.paint_dish(pen, camera)
   dish_picture.paint_shadow(pen, camera, spin.top, spin.body)
   dish_picture.paint_trail(pen, camera, spin.trail)
-  blur = spin.body.rotation(spin.top).length() * exposure
-  top_picture.paint(pen, camera, spin.top, spin.body, blur)
-  dish_picture.paint_dome(pen, camera)
+}
+
+// A ripple spreads from where the last tap landed.
+fn paint_tap(pen: CanvasRenderingContext2D, camera: Camera, spin: Spin) {
+  tap = spin.taps.last() else return
+  age = F64(spin.ticks - tap.tick) / ripple_ticks
+  if age >= 1.0 { return }
+  center = camera.project(tap.point)
+  pen.stroke_style = "rgb(255 248 232 / {(1.0 - age).to_fixed(2)})"
+  pen.line_width = 2
+  pen.begin_path()
+  pen.arc(center.x, center.y, 8.0 + 30.0 * age.sqrt(), 0, tau)
+  pen.stroke()
 }
 
 // `drawn` is how far the string has been dragged. The top turns as the string comes off it.

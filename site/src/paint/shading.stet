@@ -21,7 +21,7 @@ fn channel(value: F64) -> Int { value.to_int_clamped(0, 255) }
 fn wood(normal: Vector, height: F64) -> Vector {
   grain =
     1.0 + 0.035 * (height * 5.3).sin() + 0.04 * (height * 1.7 + 2.0 * (height * 0.6).sin()).sin()
-  light = 0.34 + 0.72 * max(normal.dot(lamp), 0.0) + 0.14 * max(normal.dot(window), 0.0)
+  light = 0.42 + 0.64 * max(normal.dot(lamp), 0.0) + 0.14 * max(normal.dot(window), 0.0)
   vec3(184.0, 112.0, 68.0) * (light * grain) + vec3(70.0, 66.0, 58.0) * gleam(normal, lamp, 10)
 }
 

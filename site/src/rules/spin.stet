@@ -1,7 +1,7 @@
 // One spin of a top, from the pull of the string until it lies still. It moves in fixed ticks and
 // draws no random numbers, so the same top and launch always do the same thing.
 import ./body { Body, gravity }
-import ./dish { Contact }
+import ./dish { Contact, Vector }
 import ./launch { Launch }
 import ./mood { Mood }
 import ./motion { ticks_per_second }
@@ -9,7 +9,7 @@ import ./story { Reading, Story, readings_per_second }
 import ./top { Top }
 import ./trail { Trail }
 
-const ticks_per_mark = 20
+const ticks_per_mark = 10
 const ticks_per_reading = ticks_per_second / readings_per_second
 
 // A top that bounces along on its side is still scraping between the bounces.
@@ -22,6 +22,8 @@ const resting_energy = 0.003
 // A hop that's lower than this doesn't break the trail.
 const touching_gap = 0.05
 
+pub data Tap { tick: Int, point: Vector }
+
 pub type Spin {
   pub readonly top: Top,
   pub readonly launch: Launch,
@@ -29,7 +31,7 @@ pub type Spin {
   pub readonly contact: Contact,
   pub readonly trail: Trail = Trail(),
   pub readonly story: Story = Story {},
-  pub readonly taps: Int = 0,
+  pub readonly taps: List<Tap> = [],
   pub readonly ticks: Int = 0,
   last_moved: Int = 0,
   scraping_until: Int = 0,
@@ -63,7 +65,7 @@ pub fn Spin.advance(edit self, ticks: Int) -> ignorable F64 {
 pub fn Spin.tap(edit self, heading: F64) {
   if @is_over() { return }
   launch.tap(edit @body, @top, heading)
-  @taps += 1
+  @taps.push(Tap { tick: @ticks, point: launch.upper_end(@body, @top) })
   @last_moved = @ticks
 }
 

@@ -43,7 +43,7 @@ test "a tap wakes a sleeping top" {
   expect spin.story.readings.last()?.mood == :asleep
   spin.tap(1.0)
   spin.advance(ticks_per_second)
-  expect spin.story.readings.last()?.mood is some(:circling | :wandering) and spin.taps == 1
+  expect spin.story.readings.last()?.mood is some(:circling | :wandering) and spin.taps.size == 1
 }
 
 test "the tip draws on the dish until the side scrapes, and then there are only scuffs" {

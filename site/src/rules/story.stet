@@ -12,7 +12,7 @@ pub data Story { readings: List<Reading> = [] }
 pub table Verdict | label: Str           | advice: Str {
   turned_over     | "Turned over"        | "Friction lifted its heavy end, and stood it on its head."
   tried           | "Tried to turn over" | "A harder pull or a rounder belly might get it there."
-  slept           | "Slept upright"      | "Tap it as it sleeps, and see whether it recovers."
+  slept           | "Slept upright"      | "Friction at its tip raised it until it seemed still."
   wandered        | "Wandered"           | "A blunt tip rolls like a wheel. A finer one stays at home."
   circled         | "Circled"            | "A rounder tip or less lean would help it rise and sleep."
   toppled         | "Toppled"            | "Try a harder pull, or a wide band of brass low down."
@@ -35,7 +35,23 @@ fn Story.seconds_while(self, is_wanted: fn(Mood) -> Bool) -> F64 {
 
 pub fn Story.seconds_spun(self) -> F64 { @seconds_while(mood => mood.is_spinning) }
 
-fn Story.seconds_in(self, wanted: Mood) -> F64 { @seconds_while(mood => mood == wanted) }
+pub fn Story.seconds_in(self, wanted: Mood) -> F64 { @seconds_while(mood => mood == wanted) }
+
+// A run of readings that have the same mood.
+pub data Chapter { mood: Mood, start: Size, size: Size }
+
+pub fn Story.chapters(self) -> List<Chapter> {
+  var chapters = List<Chapter>()
+  for i, reading in @readings {
+    if chapters.last()?.mood != reading.mood {
+      chapters.push(Chapter { mood: reading.mood, start: i, size: 0 })
+    }
+
+    chapters[chapters.size - 1].size += 1
+  }
+
+  chapters
+}
 
 // The rarest thing that the top did for long enough to be seen.
 pub fn Story.verdict(self) -> Verdict {

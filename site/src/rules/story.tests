@@ -25,3 +25,9 @@ test "the verdict is the rarest thing that lasted" {
 test "the recent mood ignores a flicker, and the distant past" {
   expect story_of([(:wandering, 50), (:asleep, 7), (:circling, 3)]).recent_mood() == :asleep
 }
+
+test "a story is cut into chapters where its mood changes" {
+  chapters = story_of([(:circling, 3), (:asleep, 5), (:circling, 1)]).chapters()
+  expect chapters.map(it => (it.mood, it.start, it.size))
+    == [(:circling, 0, 3), (:asleep, 3, 5), (:circling, 8, 1)]
+}

@@ -9,6 +9,10 @@ const longest_step = 5.0
 pub type Trail {
   pub readonly strokes: List<List<Vector>> = [],
   pub readonly scuffs: List<Vector> = [],
+
+  // The corners of a box that holds every mark, and the middle of the dish.
+  pub readonly low: Vector = Vector.zero(),
+  pub readonly high: Vector = Vector.zero(),
   is_down: Bool = false,
 }
 
@@ -26,12 +30,16 @@ pub fn Trail.draw_to(edit self, point: Vector) {
   }
 
   @is_down = true
+  @take_in(point)
 }
 
 pub fn Trail.scuff(edit self, point: Vector) {
   @lift()
   @scuffs.push(point)
+  @take_in(point)
 }
+
+fn Trail.take_in(edit self, point: Vector) { (@low, @high) = (@low.min(point), @high.max(point)) }
 
 fn Trail.step_to(self, point: Vector) -> F64 {
   if @is_down and @strokes.last()?.last() is some(last) { return (point - last).length() }
