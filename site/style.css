@@ -11,7 +11,7 @@ body { background: radial-gradient(120% 700px at 60% 0, #2b211a, #14100d) no-rep
 
 .workshop {
   display: grid;
-  grid-template: "title title" auto "lathe dish" auto / minmax(400px, 460px) minmax(0, 1fr);
+  grid-template: "title title" auto "lathe stage" auto "shelf stage" 1fr / minmax(400px, 460px) minmax(0, 1fr);
   align-items: start;
   gap: 14px;
   max-width: 1360px;
@@ -25,3 +25,6 @@ body { background: radial-gradient(120% 700px at 60% 0, #2b211a, #14100d) no-rep
 .workshop > header p { margin: 0; color: var(--muted-foreground); }
 
 .panel { overflow: hidden; border: 1px solid var(--border); border-radius: 12px; background: #1d1814; }
+.lathe { grid-area: lathe; }
+.stage { grid-area: stage; }
+.shelf { grid-area: shelf; }

@@ -1,4 +1,6 @@
+import widgets/toasts
 import ./lathe { Lathe }
+import ./shelf { Shelf }
 import ./stage { Stage }
 
 view Page() {
@@ -9,5 +11,7 @@ view Page() {
     </header>
     <Lathe/>
     <Stage/>
+    <Shelf/>
+    <toasts.ToastList/>
   </main>
 }

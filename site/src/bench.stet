@@ -61,6 +61,8 @@ fn change(make_change: fn(edit Profile)) {
   @history.change(edit @work, make_change)
 }
 
+pub fn mount(other: Profile) { change(it => it = copy other) }
+
 pub fn widen(by: Int) {
   radius = Radius.of(@band.radius + by) else return
   cut = Cut { band: @selected, radius }

@@ -2,7 +2,7 @@
 import ./bench
 import ./paint/camera { Pixel }
 import ./rules/classics
-import ./rules/launch { Lean, Pull }
+import ./rules/launch { Launch, Lean, Pull }
 import ./rules/motion { ticks_per_second }
 import ./rules/spin { Spin }
 
@@ -44,6 +44,11 @@ pub live is_held = @current is none or @dragged_pull is not none
 pub fn set_pull(pull: Pull) { @how.pull = pull }
 pub fn set_lean(lean: Lean) { @how.lean = lean }
 pub fn set_pace(to: Pace) { @pace = to }
+
+pub fn set_up(other: Launch) {
+  @how = other
+  pick_up()
+}
 
 pub fn let_go() {
   @tug = none

@@ -1,8 +1,7 @@
 // The tops that the shelf starts with. Each is only a profile and a launch that suits it.
+import ./collection { Design }
 import ./launch { Launch }
-import ./profile { Profile }
-
-pub data Design { name: Text, profile: Profile, launch: Launch }
+import ./profile
 
 pub const sleeper = design("Sleeper", "3b-6-10-15-21b-22b-15-7-3-2-2-2-3-4", 65, 13)
 

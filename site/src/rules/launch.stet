@@ -1,4 +1,5 @@
 // The two things that a hand does to a top: it pulls the string, and it taps.
+import json { Json }
 import vectors { vec3 }
 import extra/space { Quat }
 import ./body { Body }
@@ -9,6 +10,7 @@ import ./top { Top }
 pub type Pull = Int where 5 <= it <= 100
 pub type Lean = Int where 0 <= it <= 30
 pub data Launch { pull: Pull = 70, lean: Lean = 10 }
+pub Launch is Json
 
 const drop_point = vec3(-34.0, 0.0, 0.0)
 const drop_height = 5.0

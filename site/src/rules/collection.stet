@@ -1,0 +1,28 @@
+// The tops that a collector has named and kept.
+import json { Json }
+import unicode
+import ./launch { Launch }
+import ./profile { Profile }
+
+pub const max_name_length = 24
+
+// A top, and the launch that suits it.
+pub data Design { key name: Text, profile: Profile, launch: Launch }
+pub Design is Json
+
+pub data Collection { designs: List<Design> = [] }
+pub Collection is Json
+
+// Returns false, and keeps nothing, if the name is taken. A kept top is never written over.
+pub fn Collection.keep(edit self, design: Design) -> Bool {
+  claim result == not old @designs.any(it => is_same_name(it.name, design.name))
+  claim @designs == if result { old @designs + [design] } else { old @designs }
+
+  if @designs.any(it => is_same_name(it.name, design.name)) { return false }
+  @designs.push(design)
+  true
+}
+
+pub fn Collection.remove(edit self, name: Str) { @designs.retain(it => it.name != name) }
+
+pub fn is_same_name(a: Str, b: Str) -> Bool { unicode.name_key(a) == unicode.name_key(b) }

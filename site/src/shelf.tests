@@ -1,0 +1,93 @@
+import test_tabs { BrowserTab, becomes_true, css }
+import ./helpers { open_workshop, shown_code, sleeper }
+
+with test_tabs
+
+fn keep_as(tab: BrowserTab, name: Str) {
+  tab.click("Keep this top")
+  tab.type("Name", name)
+  tab.click("Keep")
+}
+
+fn own_tops(tab: BrowserTab) -> List<Text> { tab.texts(css("li:has(.remove) .tile")) }
+
+test "the tippe top comes off the shelf with its launch, and turns over" {
+  set_time_limit(120s)
+  tab = open_workshop()
+  tab.click("Tippe top")
+  expect tab.texts(css(".tile[aria-pressed=true]")) == ["Tippe top"]
+  expect (tab.value("Pull"), tab.value("Lean")) == ("70", "10")
+  tab.click("Pull the string")
+  expect becomes_true(4s, () => tab.texts(css(".caption h2")) == ["On its head"])
+  tab.click("4×")
+  expect becomes_true(10s, () => tab.is_visible("Turned over"))
+}
+
+test "work that a top from the shelf replaced can be had back" {
+  tab = open_workshop()
+  tab.click("Wider")
+  mine = shown_code(tab)
+  expect tab.count(css(".tile[aria-pressed=true]")) == 0
+  tab.click("Carrot")
+  tab.click("Undo")
+  expect shown_code(tab) == mine and mine != sleeper
+}
+
+test "a kept top outlasts a reload, with its launch" {
+  tab = open_workshop()
+  tab.click("Wider")
+  tab.type("Lean", "3")
+  mine = shown_code(tab)
+  keep_as(tab, "  Plum ")
+  tab.click("Carrot")
+  tab.reload()
+  expect own_tops(tab) == ["Plum"]
+  tab.click("Plum")
+  expect shown_code(tab) == mine and tab.value("Lean") == "3"
+}
+
+test "a name can't be blank or taken, and a canceled one is forgotten" {
+  tab = open_workshop()
+  keep_as(tab, "Plum")
+  tab.click("Keep this top")
+  for name in ["", "  ", "PLUM", "acorn"] {
+    tab.type("Name", name)
+    tab.press_in("Name", "enter")
+    expect tab.is_disabled("Keep")
+    expect tab.is_visible("There's already a top with that name.") == not name.is_blank()
+  }
+
+  tab.click("Cancel")
+  tab.click("Keep this top")
+  expect tab.value("Name") == "" and own_tops(tab) == ["Plum"]
+}
+
+test "a removed top can be put back" {
+  tab = open_workshop()
+  keep_as(tab, "Plum")
+  keep_as(tab, "Pear")
+  tab.click("Remove Plum")
+  expect own_tops(tab) == ["Pear"]
+  tab.click("Put it back")
+  expect own_tops(tab) == ["Pear", "Plum"]
+}
+
+test "two tabs share one shelf" {
+  (first, second) = (open_workshop(), open_workshop())
+  second.click("Keep this top")
+  second.type("Name", "Plum")
+  keep_as(first, "Plum")
+  expect becomes_true(1s, () => second.is_disabled("Keep"))
+  second.type("Name", "Pear")
+  second.click("Keep")
+  expect becomes_true(1s, () => own_tops(first) == ["Plum", "Pear"])
+}
+
+test "a saved top that's been cut through by hand isn't let onto the shelf" {
+  tab = open_workshop()
+  keep_as(tab, "Plum")
+  saved = tab.stored(:local, "collection") else panic("nothing was saved")
+  tab.store(:local, "collection", saved.replace(`"radius":7`, `"radius":0`))
+  tab.reload()
+  expect own_tops(tab).is_empty() and shown_code(tab) == sleeper
+}
