@@ -23,6 +23,7 @@ body { background: radial-gradient(120% 700px at 60% 0, #2b211a, #14100d) no-rep
 .workshop > header { grid-area: title; display: flex; flex-wrap: wrap; align-items: baseline; gap: 2px 18px; }
 .workshop h1 { margin: 0; font-size: 1.75rem; font-weight: 500; letter-spacing: 0; color: #f3dca4; }
 .workshop > header p { margin: 0; color: var(--muted-foreground); }
+.tools { display: flex; align-self: center; gap: 2px; margin-left: auto; }
 
 .panel { overflow: hidden; border: 1px solid var(--border); border-radius: 12px; background: #1d1814; }
 .lathe { grid-area: lathe; }

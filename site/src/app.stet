@@ -1,4 +1,6 @@
+import icons { Icon }
 import widgets/toasts
+import ./address
 import ./lathe { Lathe }
 import ./shelf { Shelf }
 import ./stage { Stage }
@@ -8,6 +10,9 @@ view Page() {
     <header>
       <h1>"Tops from the Lathe"</h1>
       <p>"Turn a top and pull its string. Will it sleep, wander or turn over?"</p>
+      <div class="tools">
+        <button class="ghost small" on.click={address.copy_link()}><Icon name={icons.link}/>"Copy link"</button>
+      </div>
     </header>
     <Lathe/>
     <Stage/>

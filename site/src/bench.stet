@@ -61,6 +61,9 @@ fn change(make_change: fn(edit Profile)) {
   @history.change(edit @work, make_change)
 }
 
+// Unlike `mount`, this leaves nothing to undo.
+pub fn start_with(first: Profile) { @work = first }
+
 pub fn mount(other: Profile) { change(it => it = copy other) }
 
 pub fn widen(by: Int) {

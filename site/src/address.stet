@@ -1,0 +1,59 @@
+// The page's address holds the top and its launch, so they outlast a reload and can be sent to a
+// friend, who will see the very same spin.
+import browser
+import router
+import widgets/toasts
+import ./bench
+import ./play
+import ./rules/launch { Launch, Lean, Pull }
+import ./rules/profile
+
+// Browsers limit how often an address may change, so it waits for the hand to pause.
+const pause = 300ms
+
+var has_read = false
+
+task follow_the_work {
+  restart on bench.work, play.how
+
+  if not @has_read {
+    @has_read = true
+    read()
+    return
+  }
+
+  await sleep(pause)
+  write()
+}
+
+fn read() {
+  code = router.query("top") else return
+  if profile.from_code(code) is some(work) {
+    bench.start_with(work)
+    usual = Launch {}
+    play.set_up(Launch {
+      pull: pull_in_address() else usual.pull,
+      lean: lean_in_address() else usual.lean,
+    })
+  } else {
+    toasts.show("That link's top can't be turned on this lathe, so here's another.", kind: :warning)
+  }
+}
+
+fn pull_in_address() -> Pull? { Pull.of(try router.query("pull")?.to_int()) }
+fn lean_in_address() -> Lean? { Lean.of(try router.query("lean")?.to_int()) }
+
+fn write() {
+  router.replace("?top={bench.work.code()}&pull={play.how.pull}&lean={play.how.lean}")
+}
+
+pub action copy_link() {
+  skip if running
+
+  write()
+  if await Clipboard.write(window.location.href) {
+    toasts.show("Copied a link to this top and its launch.", kind: :success)
+  } else {
+    toasts.show("This browser wouldn't copy it. The link is in the address bar.", kind: :warning)
+  }
+}
