@@ -11,7 +11,7 @@ body { background: radial-gradient(120% 700px at 60% 0, #2b211a, #14100d) no-rep
 
 .workshop {
   display: grid;
-  grid-template: "title title" auto "lathe stage" auto "shelf stage" 1fr / minmax(400px, 460px) minmax(0, 1fr);
+  grid-template: "title title" auto "lathe stage" auto "shelf stage" 1fr "logbook logbook" auto / minmax(400px, 460px) minmax(0, 1fr);
   align-items: start;
   gap: 14px;
   max-width: 1360px;
@@ -29,3 +29,5 @@ body { background: radial-gradient(120% 700px at 60% 0, #2b211a, #14100d) no-rep
 .lathe { grid-area: lathe; }
 .stage { grid-area: stage; }
 .shelf { grid-area: shelf; }
+.logbook { grid-area: logbook; min-width: 0; }
+.logbook h2 { margin: 6px 0 8px; font: 500 1.3rem var(--font-heading); color: #f3dca4; }

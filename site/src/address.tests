@@ -1,12 +1,12 @@
 import test_tabs { css, wait }
-import ./helpers { open_workshop, shown_code, sleeper }
+import ./helpers { open_workshop, shown_code, sleeper, lean_slider, pull_slider }
 
 with test_tabs
 
 test "a link opens its top and its launch, with nothing to undo" {
   tab = open_workshop("/?top=2-9b-14-3&pull=40&lean=25")
   expect shown_code(tab) == "2-9b-14-3" and tab.is_disabled("Undo")
-  expect (tab.value("Pull"), tab.value("Lean")) == ("40", "25")
+  expect (tab.value(pull_slider), tab.value(lean_slider)) == ("40", "25")
 }
 
 test "a link to a top in two pieces is refused, and a bad launch is replaced" {
@@ -14,16 +14,17 @@ test "a link to a top in two pieces is refused, and a bad launch is replaced" {
   expect shown_code(tab) == sleeper
   expect tab.is_visible("That link's top can't be turned on this lathe, so here's another.")
   tab.visit("/?top=5-1-5&pull=900&lean=x")
-  expect shown_code(tab) == "5-1-5" and (tab.value("Pull"), tab.value("Lean")) == ("70", "10")
+  expect shown_code(tab) == "5-1-5"
+    and (tab.value(pull_slider), tab.value(lean_slider)) == ("70", "10")
 }
 
 test "the work on the lathe outlasts a reload" {
   tab = open_workshop("/?top=2-9b-14-3")
   tab.click("Band 3, wood")
-  tab.type("Pull", "33")
+  tab.type(pull_slider, "33")
   wait(1s)
   tab.reload()
-  expect shown_code(tab) == "2-9b-14b-3" and tab.value("Pull") == "33"
+  expect shown_code(tab) == "2-9b-14b-3" and tab.value(pull_slider) == "33"
 }
 
 test "a copied link has the very latest cut" {

@@ -1,6 +1,8 @@
 import test_tabs { BrowserTab, TestColor, css, open_tab }
 
 pub const sleeper = "3b-6-10-15-21b-22b-15-7-3-2-2-2-3-4"
+pub const pull_slider = "Pull, in percent"
+pub const lean_slider = "Lean, in degrees"
 
 // Frames are few, since every one of them has to be painted.
 pub fn open_workshop(address: Str = "/") -> BrowserTab {

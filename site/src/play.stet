@@ -4,7 +4,7 @@ import ./paint/camera { Pixel }
 import ./rules/classics
 import ./rules/launch { Launch, Lean, Pull }
 import ./rules/motion { ticks_per_second }
-import ./rules/spin { Spin }
+import ./rules/spin { Outcome, Spin }
 
 // A drag of this many of the picture's pixels is a full pull. One under a tenth of that is more
 // likely to be a late tap, and doesn't count.
@@ -27,6 +27,7 @@ pub var pace = Pace.real
 
 // This is none while the top is held above the dish.
 pub var current: Spin? = none
+pub var outcomes: List<Outcome> = []
 var tug: Tug? = none
 
 pub live is_moving = @current is some(spin) and not spin.is_over()
@@ -101,6 +102,13 @@ task keep_time {
     last_frame = now
     ticks = owed_ticks.floor()
     owed_ticks -= ticks
-    if edit @current is some(spin) { spin.advance(ticks.to_int_clamped()) }
+    advance(ticks.to_int_clamped())
+  }
+}
+
+fn advance(ticks: Int) {
+  if edit @current is some(spin) and not spin.is_over() {
+    spin.advance(ticks)
+    if spin.is_over() { @outcomes.push(spin.outcome()) }
   }
 }

@@ -1,5 +1,5 @@
 import test_tabs { BrowserTab, becomes_true, css }
-import ./helpers { open_workshop, shown_code, sleeper }
+import ./helpers { open_workshop, shown_code, sleeper, lean_slider, pull_slider }
 
 with test_tabs
 
@@ -16,7 +16,7 @@ test "the tippe top comes off the shelf with its launch, and turns over" {
   tab = open_workshop()
   tab.click("Tippe top")
   expect tab.texts(css(".tile[aria-pressed=true]")) == ["Tippe top"]
-  expect (tab.value("Pull"), tab.value("Lean")) == ("70", "10")
+  expect (tab.value(pull_slider), tab.value(lean_slider)) == ("70", "10")
   tab.click("Pull the string")
   expect becomes_true(4s, () => tab.texts(css(".caption h2")) == ["On its head"])
   tab.click("4×")
@@ -36,14 +36,14 @@ test "work that a top from the shelf replaced can be had back" {
 test "a kept top outlasts a reload, with its launch" {
   tab = open_workshop()
   tab.click("Wider")
-  tab.type("Lean", "3")
+  tab.type(lean_slider, "3")
   mine = shown_code(tab)
   keep_as(tab, "  Plum ")
   tab.click("Carrot")
   tab.reload()
   expect own_tops(tab) == ["Plum"]
   tab.click("Plum")
-  expect shown_code(tab) == mine and tab.value("Lean") == "3"
+  expect shown_code(tab) == mine and tab.value(lean_slider) == "3"
 }
 
 test "a name can't be blank or taken, and a canceled one is forgotten" {

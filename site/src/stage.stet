@@ -150,7 +150,7 @@ view Controls() {
       <span>"Pull " <b>"{@pull}%"</b></span>
       <input
         type="range"
-        aria-label="Pull"
+        aria-label="Pull, in percent"
         min="5"
         max="100"
         value={@pull}
@@ -161,7 +161,7 @@ view Controls() {
       <span>"Lean " <b>"{play.how.lean}°"</b></span>
       <input
         type="range"
-        aria-label="Lean"
+        aria-label="Lean, in degrees"
         min="0"
         max="30"
         value={play.how.lean}

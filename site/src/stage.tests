@@ -1,5 +1,5 @@
 import test_tabs { BrowserTab, becomes_true, css, wait }
-import ./helpers { aim_chisel, open_workshop }
+import ./helpers { aim_chisel, open_workshop, lean_slider, pull_slider }
 import ./rules/classics
 import ./rules/spin { Spin }
 import ./rules/top { Top }
@@ -35,8 +35,8 @@ test "the page says how fast a pull will spin the top" {
   tab = open_workshop()
   expect caption(tab) == ["Wound and ready", "This pull gives 1,750 rpm."]
   expect tab.is_disabled("Tap") and tab.is_disabled("Pick up")
-  tab.type("Pull", "100")
-  tab.type("Lean", "4")
+  tab.type(pull_slider, "100")
+  tab.type(lean_slider, "4")
   expect caption(tab)[1] == "This pull gives 2,690 rpm."
   tab.click("Pull the string")
   expect caption(tab) == ["Nodding and circling", "0.0 s · 2,690 rpm · leaning 4°"]
@@ -45,9 +45,9 @@ test "the page says how fast a pull will spin the top" {
 test "dragging the string sets the pull, and letting go spins the top" {
   tab = open_workshop()
   drag_string(tab, 140.0)
-  expect tab.value("Pull") == "50" and tab.is_visible("Let go to spin it.")
+  expect tab.value(pull_slider) == "50" and tab.is_visible("Let go to spin it.")
   tab.pointer_up()
-  expect caption(tab)[1] == "0.0 s · 1,350 rpm · leaning 13°" and tab.value("Pull") == "50"
+  expect caption(tab)[1] == "0.0 s · 1,350 rpm · leaning 13°" and tab.value(pull_slider) == "50"
 }
 
 test "a tiny drag, or one that the browser cancels, spins nothing" {
@@ -57,7 +57,7 @@ test "a tiny drag, or one that the browser cancels, spins nothing" {
   tab.finger_down(css("#dish"), 300.0, 200.0)
   tab.finger_move(css("#dish"), 600.0, 200.0)
   tab.cancel_touch()
-  expect caption(tab)[0] == "Wound and ready" and tab.value("Pull") == "65"
+  expect caption(tab)[0] == "Wound and ready" and tab.value(pull_slider) == "65"
 }
 
 test "the Sleeper falls asleep, wakes at a tap, and comes to rest" {

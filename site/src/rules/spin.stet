@@ -5,7 +5,8 @@ import ./dish { Contact, Vector }
 import ./launch { Launch }
 import ./mood { Mood }
 import ./motion { ticks_per_second }
-import ./story { Reading, Story, readings_per_second }
+import ./profile { Profile }
+import ./story { Reading, Story, Verdict, readings_per_second }
 import ./top { Top }
 import ./trail { Trail }
 
@@ -23,6 +24,16 @@ const resting_energy = 0.003
 const touching_gap = 0.05
 
 pub data Tap { tick: Int, point: Vector }
+
+// What's worth remembering of a spin once it's over.
+pub data Outcome {
+  profile: Profile,
+  mass: F64,
+  launch: Launch,
+  taps: Int,
+  seconds: F64,
+  verdict: Verdict,
+}
 
 pub type Spin {
   pub readonly top: Top,
@@ -60,6 +71,17 @@ pub fn Spin.advance(edit self, ticks: Int) -> ignorable F64 {
   }
 
   hardest
+}
+
+pub fn Spin.outcome(self) -> Outcome {
+  Outcome {
+    profile: @top.profile,
+    mass: @top.mass,
+    launch: @launch,
+    taps: @taps.size,
+    seconds: @story.seconds_spun(),
+    verdict: @story.verdict(),
+  }
 }
 
 pub fn Spin.tap(edit self, heading: F64) {

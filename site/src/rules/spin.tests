@@ -1,5 +1,4 @@
 import ./classics
-import ./profile { Profile }
 
 const minute = 60 * ticks_per_second
 

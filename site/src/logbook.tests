@@ -1,0 +1,52 @@
+import test_tabs { BrowserTab, css, wait }
+import ./helpers { open_workshop, shown_code, lean_slider, pull_slider }
+import ./rules/classics
+import ./rules/spin { Spin }
+import ./rules/top { Top }
+
+with test_tabs
+
+fn column(tab: BrowserTab, number: Int) -> List<Text> {
+  tab.texts(css(".logbook tbody td:nth-child({number})"))
+}
+
+test "finished spins are written down once, newest first, and can be launched again" {
+  set_time_limit(120s)
+  acorn = classics.all[3]
+  var spin = Spin(Top(acorn.profile), acorn.launch)
+  spin.advance(60 * 4000)
+  seconds = "{spin.story.seconds_spun().to_fixed(1)} s"
+
+  tab = open_workshop()
+  tab.click("4×")
+  tab.click("Acorn")
+  tab.click("Pull the string")
+  wait(6s)
+  tab.click("Carrot")
+  tab.type(lean_slider, "20")
+  tab.click("Pull the string")
+  tab.click("Tap")
+  tab.type(lean_slider, "0")
+  wait(3s)
+  expect column(tab, 2) == ["Carrot", "Acorn"] and column(tab, 3) == ["Toppled", "Circled"]
+  expect column(tab, 4)[1] == seconds and column(tab, 5) == ["70%", "80%"]
+  expect column(tab, 6) == ["20°", "12°"] and column(tab, 7) == ["1", "0"]
+
+  tab.click("Launch spin 1 again")
+  tab.set_frame_rate(7)
+  wait(6s)
+  expect shown_code(tab) == acorn.profile.code()
+  expect column(tab, 1) == ["3", "2", "1"] and column(tab, 4)[0] == seconds
+}
+
+test "a spin that's cut short isn't written down" {
+  tab = open_workshop("/?top=1-2-3-4")
+  empty = "Each spin of this visit is written down here when the top comes to rest."
+  tab.click("Pull the string")
+  tab.click("Pick up")
+  wait(5s)
+  expect tab.is_visible(empty)
+  tab.click("Pull the string")
+  wait(5s)
+  expect column(tab, 2) == ["Unnamed, 0.2 g"] and not tab.is_visible(empty)
+}
