@@ -5,6 +5,7 @@ import ./rules/classics
 import ./rules/launch { Launch, Lean, Pull }
 import ./rules/motion { ticks_per_second }
 import ./rules/spin { Outcome, Spin }
+import ./sound
 
 // A drag of this many of the picture's pixels is a full pull. One under a tenth of that is more
 // likely to be a late tap, and doesn't count.
@@ -62,6 +63,8 @@ pub fn tap(heading: F64) {
   if edit @current is some(spin) { spin.tap(heading) }
 }
 
+pub fn tap_from_left() { tap(0.0) }
+
 pub fn grab_string(pointer: Int, at: Pixel) {
   if @tug is none or @tug?.pointer == pointer { @tug = Tug { pointer, from: at } }
 }
@@ -108,7 +111,8 @@ task keep_time {
 
 fn advance(ticks: Int) {
   if edit @current is some(spin) and not spin.is_over() {
-    spin.advance(ticks)
+    knock = spin.advance(ticks)
+    sound.play(spin.body.rotation(spin.top).length(), knock)
     if spin.is_over() { @outcomes.push(spin.outcome()) }
   }
 }

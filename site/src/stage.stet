@@ -172,7 +172,7 @@ view Controls() {
       <button class="primary" on.click={play.let_go()}>
         <Icon name={icons.tornado}/>"Pull the string"
       </button>
-      <button disabled={not play.is_moving} on.click={play.tap(0.0)}>
+      <button disabled={not play.is_moving} on.click={play.tap_from_left()}>
         <Icon name={icons.pointer}/>"Tap"
       </button>
       <button disabled={play.current is none} on.click={play.pick_up()}>

@@ -1,0 +1,53 @@
+import test_tabs { css, wait }
+import ./helpers { aim_chisel, open_workshop, shown_code, sleeper }
+
+with test_tabs
+
+test "the keys do what the help says" {
+  tab = open_workshop()
+  tab.press("s")
+  expect tab.is_enabled("Tap")
+  tab.press("p")
+  expect tab.is_visible("Wound and ready")
+  tab.click("Wider")
+  tab.press("ctrl+z")
+  expect shown_code(tab) == sleeper
+  tab.press("ctrl+shift+z")
+  expect shown_code(tab) != sleeper
+  tab.press("?")
+  expect tab.is_visible("A turner's notes")
+  tab.click("Back to the lathe")
+  expect not tab.is_visible("A turner's notes")
+}
+
+test "a key that's held down taps only once" {
+  tab = open_workshop("/?top=1-2-3-4")
+  tab.press("s")
+  tab.key_down("t")
+  tab.key_repeat("t")
+  tab.key_up("t")
+  wait(6s)
+  expect tab.texts(css(".logbook tbody td:nth-child(7)")) == ["1"]
+}
+
+test "an undo in the middle of a cut ends the cut, even if its band has gone" {
+  tab = open_workshop()
+  tab.click("Add a band")
+  aim_chisel(tab, 15.0, 20.0)
+  tab.pointer_down()
+  tab.press("ctrl+z")
+  tab.press("ctrl+z")
+  aim_chisel(tab, 3.0, 20.0)
+  tab.pointer_up()
+  expect shown_code(tab) == sleeper
+}
+
+test "a spin goes on with the sound turned on" {
+  tab = open_workshop()
+  tab.click("Sound")
+  expect tab.attribute("Sound", "aria-pressed") == "true"
+  tab.click("Carrot")
+  tab.press("s")
+  wait(5s)
+  expect tab.texts(css(".caption h2")) == ["Toppled"]
+}
