@@ -28,6 +28,19 @@ body { background: radial-gradient(120% 700px at 60% 0, #2b211a, #14100d) no-rep
 .panel { overflow: hidden; border: 1px solid var(--border); border-radius: 12px; background: #1d1814; }
 .lathe { grid-area: lathe; }
 .stage { grid-area: stage; }
-.shelf { grid-area: shelf; }
+.shelf { grid-area: shelf; align-self: stretch; }
 .logbook { grid-area: logbook; min-width: 0; }
 .logbook h2 { margin: 6px 0 8px; font: 500 1.3rem var(--font-heading); color: #f3dca4; }
+
+.help { width: min(34rem, 100% - 2rem); }
+.help li + li { margin-top: 6px; }
+
+@media (max-width: 920px) {
+  .workshop {
+    grid-template: "title" "stage" "shelf" "lathe" "logbook" / minmax(0, 1fr);
+    max-width: 720px;
+    padding: 10px 10px 24px;
+  }
+
+  .tools { margin-left: -8px; }
+}

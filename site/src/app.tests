@@ -51,3 +51,20 @@ test "a spin goes on with the sound turned on" {
   wait(5s)
   expect tab.texts(css(".caption h2")) == ["Toppled"]
 }
+
+test "the page fits a phone, even with the longest top" {
+  tab = open_workshop("/?top=28" + "-28b".repeat(19))
+  for width in [360, 700, 940] {
+    tab.resize(width, 800)
+    wait(300ms)
+    expect not tab.overflows_horizontally(css("html"))
+    expect not tab.overflows_horizontally(css(".lathe"))
+      and not tab.overflows_horizontally(css(".stage"))
+    expect not tab.bounding_box(css(".caption")).overlaps(tab.bounding_box(css(".ways")))
+  }
+}
+
+test "nothing that's pressed at random breaks the page" {
+  set_time_limit(120s)
+  open_workshop().run_random_steps(120)
+}

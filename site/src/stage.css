@@ -1,3 +1,4 @@
+.stage { container-type: inline-size; }
 .picture { position: relative; background: radial-gradient(70% 80% at 45% 45%, #3a2c20, #1a1511); }
 
 canvas { display: block; width: 100%; aspect-ratio: 800 / 540; cursor: grab; touch-action: pan-y; }
@@ -17,3 +18,15 @@ canvas.moving { cursor: pointer; }
 .controls input { width: 100%; min-width: 0; }
 .controls b { color: var(--foreground); font-variant-numeric: tabular-nums; }
 .buttons { display: flex; flex-wrap: wrap; gap: 8px; }
+
+/* A small picture has no corners to spare, so the words and the buttons go above and below it. */
+@container (max-width: 640px) {
+  .picture { display: grid; justify-items: center; }
+  .caption, .hint, .ways { position: static; translate: none; background: none; }
+  .caption { order: -1; justify-self: stretch; max-width: none; height: 5.4rem; padding: 8px 14px 0; font-size: 0.85rem; }
+  .caption h2 { font-size: 1.35rem; }
+  canvas { mask-image: linear-gradient(transparent, #000 8%); }
+  .ways { order: 1; margin: 6px 0 10px; }
+  .buttons { flex: 1 1 100%; }
+  .buttons button { flex: 1 1 auto; }
+}
