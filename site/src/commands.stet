@@ -42,14 +42,26 @@ pub view Help() {
   if not @is_helping { return }
   <dialog.Dialog class="help" aria-label="A turner's notes" on.close={@is_helping = false}>
     <h2>"A turner's notes"</h2>
-    <p>"Nothing here is scripted. Each top is a rigid body, and what it does comes from its shape, its materials and your launch."</p>
+    <p>
+      "Nothing here is scripted. Each top is a rigid body, and what it does comes from its shape, its materials and your launch."
+    </p>
     <ul>
-      <li><b>"To make it sleep,"</b>" give it a tip of 2 or 3 mm and a wide band of brass low down. Brass is twelve times as heavy as wood."</li>
-      <li><b>"To make it wander,"</b>" widen the first band. A blunt tip rolls along like a wheel."</li>
-      <li><b>"To turn it over,"</b>" make a ball whose balance point is below its middle, with a short stem to land on. Watch it at ⅛× speed."</li>
+      <li>
+        <b>"To make it sleep,"</b>
+        " give it a tip of 2 or 3 mm and a wide band of brass low down. Brass is twelve times as heavy as wood."
+      </li>
+      <li>
+        <b>"To make it wander,"</b>" widen the first band. A blunt tip rolls along like a wheel."
+      </li>
+      <li>
+        <b>"To turn it over,"</b>
+        " make a ball whose balance point is below its middle, with a short stem to land on. Watch it at ⅛× speed."
+      </li>
     </ul>
     <p>"On the lathe, the arrow keys choose and cut a band, and Enter swaps its material."</p>
     <shortcuts.Sheet commands={commands}/>
-    <footer><button class="primary" on.click={@is_helping = false}>"Back to the lathe"</button></footer>
+    <footer>
+      <button class="primary" on.click={@is_helping = false}>"Back to the lathe"</button>
+    </footer>
   </dialog.Dialog>
 }

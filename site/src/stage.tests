@@ -1,3 +1,4 @@
+import math { pi }
 import test_tabs { BrowserTab, becomes_true, css, wait }
 import ./helpers { aim_chisel, open_workshop, lean_slider, pull_slider }
 import ./rules/classics
@@ -21,6 +22,12 @@ fn brightest_near(tab: BrowserTab, x: F64, y: F64) -> Int {
   zoom = tab.bounding_box(css("#dish")).width / 800.0
   spots = [(0.0, 0.0), (1.0, 0.0), (-1.0, 0.0), (0.0, 1.0), (0.0, -1.0)]
   spots.map(((dx, dy)) => tab.color_at(css("#dish"), x * zoom + dx, y * zoom + dy).r).max() else 0
+}
+
+fn is_wood_at(tab: BrowserTab, x: F64, y: F64) -> Bool {
+  zoom = tab.bounding_box(css("#dish")).width / 800.0
+  color = tab.color_at(css("#dish"), x * zoom, y * zoom)
+  color.a == 255 and color.r > 2 * color.b
 }
 
 fn drag_string(tab: BrowserTab, length: F64) {
@@ -138,4 +145,38 @@ test "the chart follows the spin" {
   expect (tab.attribute(css("polyline.speed"), "points") else "").starts_with("0,12.6 ")
   expect (tab.attribute(css("polyline.lean"), "points") else "").starts_with("0,71.1 ")
   expect tab.texts(css("figcaption span")).any(it => it.starts_with("Asleep "))
+}
+
+// The Carrot's balance point is 34 mm from its tip, and is held near (278, 225) in the picture. So
+// its lower part is straight below that when it's upright, and swings to the right as it leans.
+test "the held top is drawn at its lean" {
+  tab = open_workshop()
+  tab.click("Carrot")
+  tab.type(lean_slider, "0")
+  wait(300ms)
+  expect is_wood_at(tab, 278.0, 215.0) and is_wood_at(tab, 278.0, 305.0)
+  expect not is_wood_at(tab, 318.0, 290.0)
+  tab.type(lean_slider, "30")
+  wait(300ms)
+  expect is_wood_at(tab, 318.0, 290.0) and not is_wood_at(tab, 278.0, 305.0)
+}
+
+test "a press taps the top away from the pointer" {
+  for (press_x, heading) in [(20.0, 0.0), (780.0, pi)] {
+    var spin = Spin(Top(classics.sleeper.profile), classics.sleeper.launch)
+    head = viewpoint.whole_dish.project(launch.upper_end(spin.body, spin.top))
+    spin.tap(heading)
+    spin.advance(4000)
+
+    tab = open_workshop()
+    tab.click("Pull the string")
+    aim(tab, press_x, head.y)
+    tab.pointer_down()
+    tab.pointer_up()
+    wait(2s)
+    leans = (tab.attribute(css("polyline.lean"), "points") else "").words().list()
+    drawn = leans[20].cut(',').1?.to_float() else panic("no such point")
+    expect ((100.0 - drawn) * 0.45).is_near(spin.story.readings[20].lean, 0.5)
+    tab.close()
+  }
 }

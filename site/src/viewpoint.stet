@@ -12,7 +12,7 @@ pub table View | label: Str {
   trail        | "Trail"
 }
 
-const whole_dish = Camera {
+pub const whole_dish = Camera {
   target: dish.dome.center,
   center: vec2(400.0, 315.0),
   scale: 3.6,

@@ -88,3 +88,17 @@ test "every top comes to rest in the dish" (shape: Profile, how: Launch) {
 test "a thin rod that lies on both of its ends stops rattling" {
   expect played_out(profile.of("1-1b-1"), Launch { pull: 5, lean: 0 }).is_over()
 }
+
+test "no flurry of taps knocks a top out of the dish or through it" (
+  shape: Profile,
+  taps: [(u8, u8); 12],
+) {
+  set_time_limit(120s)
+  var spin = Spin(Top(shape), Launch { pull: 100 })
+  for (heading, pause) in taps {
+    spin.tap(F64(heading) / 40.0)
+    spin.advance(1 + Int(pause))
+    expect spin.contact.gap >= 0.0
+    expect (spin.body.position - dish.dome.center).length() < dish.dome.radius
+  }
+}
