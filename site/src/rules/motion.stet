@@ -18,7 +18,7 @@ const spot_radius = 0.4
 const rolling_drag = 0.04
 
 // A rocking top also presses a little ahead of its contact point, by up to this much. That fades
-// below this many radians a second, so it calms a wobble but can't prop up a top that has stopped.
+// below this many radians a second, so it calms a wobble but doesn't hold a stopped top upright.
 const rocking_lead = 0.06
 const rocking_rate = 4.0
 

@@ -1,5 +1,6 @@
-// One spin of a top, from the pull of the string until it lies still. It moves in fixed ticks and
-// draws no random numbers, so the same top and launch always do the same thing.
+// One spin of a top, from the pull of the string until it lies still. It moves in fixed ticks, and
+// `uses nothing` keeps it from the clock and from chance, so the same top and launch always do the
+// same thing.
 import ./body { Body, gravity }
 import ./dish { Contact, Vector }
 import ./launch { Launch }
@@ -48,7 +49,7 @@ pub type Spin {
   scraping_until: Int = 0,
 }
 
-pub fn Spin.new(top: Top, how: Launch) -> Spin {
+pub fn Spin.new(top: Top, how: Launch) -> Spin uses nothing {
   body = how.released(top)
   contact = dish.floor.contact(top, body.position, body.axis())
   var spin = Spin { top, launch: how, body, contact }
@@ -59,7 +60,7 @@ pub fn Spin.new(top: Top, how: Launch) -> Spin {
 pub fn Spin.is_over(self) -> Bool { @ticks - @last_moved >= resting_ticks }
 
 // Returns the speed of the hardest knock in that time, or 0.
-pub fn Spin.advance(edit self, ticks: Int) -> ignorable F64 {
+pub fn Spin.advance(edit self, ticks: Int) -> ignorable F64 uses nothing {
   var hardest = 0.0
   for _ in 0..ticks {
     if @is_over() { break }
@@ -84,7 +85,7 @@ pub fn Spin.outcome(self) -> Outcome {
   }
 }
 
-pub fn Spin.tap(edit self, heading: F64) {
+pub fn Spin.tap(edit self, heading: F64) uses nothing {
   if @is_over() { return }
   launch.tap(edit @body, @top, heading)
   @taps.push(Tap { tick: @ticks, point: launch.upper_end(@body, @top) })
