@@ -95,3 +95,10 @@ test "the picture has the profile's shape and materials" {
   wait(300ms)
   expect lathe_color(tab, 11.0, -12.0).a == 255
 }
+
+// The Sleeper balances 14.9 mm from its tip, which is just short of the end of band 5.
+test "the balance mark is at the balance point" {
+  tab = open_workshop()
+  wait(300ms)
+  expect lathe_color(tab, 5.65, -0.5).b > 220 and lathe_color(tab, 5.28, -0.5).r < 40
+}

@@ -180,3 +180,29 @@ test "a press taps the top away from the pointer" {
     tab.close()
   }
 }
+
+test "a fallen top is drawn where it lies, and the chart's key adds up its moods" {
+  set_time_limit(120s)
+  carrot = classics.all[5]
+  var spin = Spin(Top(carrot.profile), carrot.launch)
+  spin.advance(60 * 4000)
+  tab = open_workshop()
+  tab.click("Carrot")
+  tab.click("Pull the string")
+  expect becomes_true(8s, () => tab.is_visible("Toppled"))
+  wait(300ms)
+  for along in [-15.0, 0.0, 8.0] {
+    pixel = viewpoint.whole_dish.project(spin.body.position + spin.body.axis() * along)
+    expect is_wood_at(tab, pixel.x, pixel.y)
+  }
+
+  expect not is_wood_at(tab, 278.0, 215.0)
+  rattled = F64(spin.story.readings.count(reading => reading.mood == :rattling)) / 20.0
+  expect tab.texts(css("figcaption span")).has("Rattling to rest {rattled.to_fixed(1)} s")
+
+  // Close up, it's in the middle of the picture.
+  expect not is_wood_at(tab, 400.0, 270.0)
+  tab.click("Close")
+  wait(3s)
+  expect is_wood_at(tab, 400.0, 270.0)
+}
