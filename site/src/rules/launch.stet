@@ -28,10 +28,17 @@ pub fn Launch.spin_rate(self, top: Top) -> F64 {
   free_spin * F64(@pull) / 100.0 * (hand_inertia / (hand_inertia + top.spin_inertia)).sqrt()
 }
 
-// The top as it's held just above the dish, before the string is pulled.
+// The top as it's held just above the dish, before the string is pulled. A tall one that leans far
+// wouldn't fit under the dome there, so it's held over the middle instead.
 pub fn Launch.held(self, top: Top) -> Body {
+  usual = @held_over(top, drop_point)
+  if dish.dome.contact(top, usual.position, usual.axis()).gap > 0.0 { return usual }
+  @held_over(top, Vector.zero())
+}
+
+fn Launch.held_over(self, top: Top, point: Vector) -> Body {
   turn = Quat.from_rotation_vector(vec3(0.0, -F64(@lean).to_radians(), 0.0))
-  above = drop_point + up * 40.0
+  above = point + up * 40.0
   contact = dish.floor.contact(top, above, turn.rotate(up))
   position = above - contact.normal * (contact.gap - drop_height)
   Body { position, velocity: Vector.zero(), turn, momentum: Vector.zero() }

@@ -71,3 +71,24 @@ test "a top gains no energy, never sinks into the dish, and stays under the dome
     expect dish.dome.contact(top, body.position, body.axis()).gap >= -0.5
   }
 }
+
+fn starts_clear(shape: Profile, how: Launch) -> Bool {
+  top = Top(shape)
+  body = how.held(top)
+  dish.dome.contact(top, body.position, body.axis()).gap > 0.0
+    and dish.floor.contact(top, body.position, body.axis()).gap > 4.0
+}
+
+test "a top starts clear of the dish and the dome" (shape: Profile, how: Launch) {
+  expect starts_clear(shape, how)
+}
+
+test "so does the largest, at any lean" {
+  for code in [
+    "28b" + "-1".repeat(18) + "-28",
+    "1b-20b" + "-1".repeat(17) + "-28",
+    "28" + "-28".repeat(19),
+  ] {
+    for lean in 0..=30 { expect starts_clear(profile.of(code), Launch { lean }) }
+  }
+}
