@@ -36,6 +36,14 @@ fn drag_string(tab: BrowserTab, length: F64) {
   aim(tab, 420.0 + length, 200.0)
 }
 
+// Pulls the string, and returns the caption once the top is at rest.
+fn last_words(tab: BrowserTab) -> List<Text> {
+  tab.click("4×")
+  tab.click("Pull the string")
+  expect becomes_true(20s, () => tab.is_disabled("Tap"))
+  caption(tab)
+}
+
 // The Sleeper's spin inertia is 16,380, so a full pull gives 380 × √(20,000 / 36,380) radians a
 // second, which is 2,690 turns a minute.
 test "the page says how fast a pull will spin the top" {
@@ -87,6 +95,20 @@ test "the Sleeper falls asleep, wakes at a tap, and comes to rest" {
   expect tab.is_visible("Slept upright")
   tab.click("Pick up")
   expect caption(tab)[0] == "Wound and ready"
+}
+
+test "the caption and the logbook tell a top that stands from one that lies" {
+  set_time_limit(120s)
+  tab = open_workshop("/?top=20-20-20-20-20-20-20-20-3-3-3-3-3-3&pull=70&lean=10")
+  expect last_words(tab)
+    == ["Stopped standing", "It spun for 1.9 s. Try a harder pull, or a finer tip."]
+  expect tab.texts(css(".logbook tbody td:nth-child(3)")) == ["Stopped standing"]
+  tab.close()
+
+  other = open_workshop("/?top=1-28-28-3-3&pull=10&lean=10")
+  expect last_words(other)
+    == ["Toppled", "It spun for 0.1 s. Try a harder pull, or a wide band of brass low down."]
+  expect other.texts(css(".logbook tbody td:nth-child(3)")) == ["Toppled"]
 }
 
 test "a cut on the lathe takes the top out of the dish" {

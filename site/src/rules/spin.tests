@@ -13,6 +13,12 @@ fn classic(name: Str) -> Spin {
   Spin(Top(design.profile), design.launch)
 }
 
+// The top is a classic's name, or a profile's code.
+fn verdict_on(top: Str, pull: launch.Pull, lean: launch.Lean) -> Text {
+  shape = profile.from_code(top) else classic(top).top.profile
+  played_out(shape, Launch { pull, lean }).outcome().verdict.label
+}
+
 test "each classic does what it's known for" {
   set_time_limit(120s)
   for (name, verdict) in [
@@ -27,6 +33,32 @@ test "each classic does what it's known for" {
     spin.advance(minute)
     expect (name, spin.is_over(), spin.story.verdict()) == (name, true, verdict)
   }
+}
+
+test "a short spin that ends on the first band alone has stopped standing" {
+  expect verdict_on("20-20-20-20-20-20-20-20-3-3-3-3-3-3", 70, 10) == "Stopped standing"
+  expect verdict_on("Blank", 100, 20) == "Stopped standing"
+
+  // This rocks onto its side, and rights itself.
+  expect verdict_on("Tippe top", 10, 20) == "Stopped standing"
+
+  // This leans by 12°, and its second band is only a quarter of a millimeter off the dish.
+  expect verdict_on("7-25b-4", 41, 22) == "Stopped standing"
+}
+
+test "a short spin that ends with any other band on the dish has toppled" {
+  // This lies on its tip and the edge of its second band, and leans by only 10°.
+  expect verdict_on("1-28-28-3-3", 10, 10) == "Toppled"
+
+  // This lies on its tip and the very line where its second band begins.
+  expect verdict_on("4-7-7-6", 9, 0) == "Toppled"
+
+  // This ends upside down.
+  expect verdict_on("8-6-10-10-7b", 12, 27) == "Toppled"
+}
+
+test "a longer spin that ends standing is still named for what it did" {
+  expect verdict_on("Tippe top", 70, 30) == "Circled"
 }
 
 test "the tippe top needs both its brass and its spin" {
