@@ -1,3 +1,5 @@
+import math { tau }
+import vectors { vec3 }
 import ./classics
 
 const minute = 60 * ticks_per_second
@@ -59,6 +61,36 @@ test "a short spin that ends with any other band on the dish has toppled" {
 
 test "a longer spin that ends standing is still named for what it did" {
   expect verdict_on("Tippe top", 70, 30) == "Circled"
+}
+
+// How near the dish a top comes, apart from its first band. This walks round the surface in three
+// dimensions, in steps of a degree, which can put the answer up to 0.002 mm too high.
+fn clearance_by_search(spin: Spin) -> F64 {
+  var least = dish.floor.radius
+  for ring in spin.top.outline.rings.filter(it => it.height >= 3.0) {
+    for degrees in 0..360 {
+      angle = F64(degrees) * tau / 360.0
+      (x, y) = (ring.radius * angle.cos(), ring.radius * angle.sin())
+      point = spin.body.position + spin.body.turn.rotate(vec3(x, y, ring.height - spin.top.balance))
+      least = min(least, dish.floor.radius - (point - dish.floor.center).length())
+    }
+  }
+
+  least
+}
+
+test "no top that stands is said to have toppled, and none that lies is said to stand" (
+  shape: Profile,
+  how: Launch,
+  tap_heading: u8?,
+) {
+  set_time_limit(300s)
+  var spin = Spin(Top(shape), how)
+  if tap_heading is some(heading) { spin.tap(F64(heading) / 40.0) }
+  spin.advance(3 * minute)
+  said = spin.outcome().verdict.label
+  expect said != "Toppled" or clearance_by_search(spin) < 0.052
+  expect said != "Stopped standing" or clearance_by_search(spin) >= 0.05
 }
 
 test "the tippe top needs both its brass and its spin" {
