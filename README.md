@@ -37,6 +37,11 @@ It's written in Stet, whose pages are experimental. It has only been tried in Ch
 - Checked by the compiler: a spin can't read the clock, random numbers or anything else outside it.
 - Only tested: the frame rate makes no difference. Weight, balance and inertia match textbook solids and a slow sum, and a leaning top circles at a gyroscope's rate. Generated tops gain no energy, don't sink into the dish, and come to rest.
 
+**A top that stands is never said to have toppled, and one that lies is never said to be standing.** A spin of under 2 seconds that didn't turn over, or try to, is named for how it ends: "Stopped standing" or "Toppled". A top is standing if it rests on its first band alone. For close calls, everything from the line where its second band begins has to be at least 0.05 mm clear of the dish. Its lean doesn't count, and nor does any rocking or scraping on the way.
+
+- Proved: a top that was found to be standing isn't called "Toppled", and no other is called "Stopped standing". That finding changes no other verdict.
+- Only tested: finding whether it's standing. The verdicts of generated spins are compared with a search over the top's surface.
+
 It's also proved that keeping a top on the shelf never replaces another. The page itself is only tested, and nobody has listened to its sound.
 
 ## Choices that the brief left open
@@ -44,6 +49,7 @@ It's also proved that keeping a top on the shelf never replaces another. The pag
 - A glass dome covers the dish, since a top that lands on its side at speed rolls off like a wheel.
 - The friction and the drag are plausible, but weren't measured from real tops.
 - A top with a blunt enough tip may stop while it's still standing, and never scrape.
+- A top that stops upside down isn't on its first band, so after a short spin it has toppled. One that rests on the rounded edge of its first band alone is standing, even at a steep lean.
 - If a top scrapes and recovers, its trail goes on. Its side leaves red scuffs.
 - Changing a top on the lathe takes it out of the dish. A spin that's cut short isn't logged, and launching a logged one again doesn't repeat its taps.
 

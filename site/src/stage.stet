@@ -91,10 +91,9 @@ view Caption() {
     }
     <div role="status">
       if not play.is_held and not play.is_moving and play.current is some(spin) {
-        <h2>{spin.story.verdict().label}</h2>
-        <p>
-          "It spun for {spin.story.seconds_spun().to_fixed(1)} s. {spin.story.verdict().advice}"
-        </p>
+        outcome = spin.outcome()
+        <h2>{outcome.verdict.label}</h2>
+        <p>"It spun for {outcome.seconds.to_fixed(1)} s. {outcome.verdict.advice}"</p>
       }
     </div>
   </div>

@@ -39,6 +39,12 @@ pub fn Hollow.contact(self, top: Top, position: Vector, axis: Vector) -> Contact
   Contact { point, normal: (@center - point) / distance, gap: @radius - distance, ring }
 }
 
+// How far one ring of a top is from this surface, where it's nearest.
+pub fn Hollow.gap_to(self, ring: Ring, top: Top, position: Vector, axis: Vector) -> F64 {
+  from_tip = @center - position + axis * top.balance
+  @radius - reach(ring, from_tip.cross(axis).length(), from_tip.dot(axis)).sqrt()
+}
+
 // If the axis runs through the center, all of a ring is equally far, and any side of it will do.
 fn away_from(sideways: Vector, axis: Vector) -> Vector {
   if sideways.length() > 1e-9 { return -sideways / sideways.length() }

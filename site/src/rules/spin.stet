@@ -6,7 +6,7 @@ import ./dish { Contact, Vector }
 import ./launch { Launch }
 import ./mood { Mood }
 import ./motion { ticks_per_second }
-import ./profile { Profile }
+import ./profile { Profile, band_height }
 import ./story { Reading, Story, Verdict, readings_per_second }
 import ./top { Top }
 import ./trail { Trail }
@@ -21,7 +21,7 @@ const scrape_memory = ticks_per_second / 4
 const resting_ticks = ticks_per_second / 2
 const resting_energy = 0.003
 
-// A hop that's lower than this doesn't break the trail.
+// Anything that's nearer than this to the dish is on it, so a lower hop doesn't break the trail.
 const touching_gap = 0.05
 
 pub data Tap { tick: Int, point: Vector }
@@ -81,7 +81,7 @@ pub fn Spin.outcome(self) -> Outcome {
     launch: @launch,
     taps: @taps.size,
     seconds: @story.seconds_spun(),
-    verdict: @story.verdict(),
+    verdict: @story.verdict(@is_standing()),
   }
 }
 
@@ -110,6 +110,16 @@ fn Spin.leave_mark(edit self) {
 }
 
 fn Spin.is_touching(self) -> Bool { @contact.gap < touching_gap }
+
+// Only the first band is on the dish. The contact point can't tell that, since a top that lies on
+// its tip and its side has just one of the two as its contact. This goes by a ring's height and not
+// its band, so that the ring where the second band begins has to be clear too.
+fn Spin.is_standing(self) -> Bool {
+  @top.outline.rings.all(ring => {
+    ring.height < band_height
+      or dish.floor.gap_to(ring, @top, @body.position, @body.axis()) >= touching_gap
+  })
+}
 
 fn Spin.is_scraping(self) -> Bool { @is_touching() and mood.is_scraping(@body, @top, @contact) }
 

@@ -33,7 +33,7 @@ test "each classic does what it's known for" {
   ] {
     var spin = classic(name)
     spin.advance(minute)
-    expect (name, spin.is_over(), spin.story.verdict()) == (name, true, verdict)
+    expect (name, spin.is_over(), spin.outcome().verdict) == (name, true, verdict)
   }
 }
 
@@ -96,8 +96,8 @@ test "no top that stands is said to have toppled, and none that lies is said to 
 test "the tippe top needs both its brass and its spin" {
   shape = classic("Tippe top").top.profile
   all_wood = profile.of(shape.code().replace("b", ""))
-  expect played_out(all_wood, Launch {}).story.verdict() != :turned_over
-  expect played_out(shape, Launch { pull: 15 }).story.verdict() != :turned_over
+  expect played_out(all_wood, Launch {}).outcome().verdict != :turned_over
+  expect played_out(shape, Launch { pull: 15 }).outcome().verdict != :turned_over
 }
 
 test "a tap wakes a sleeping top" {

@@ -15,6 +15,7 @@ pub table Verdict | label: Str           | advice: Str {
   slept           | "Slept upright"      | "Friction at its tip raised it until it seemed still."
   wandered        | "Wandered"           | "A blunt tip rolls like a wheel. A finer one stays at home."
   circled         | "Circled"            | "A rounder tip or less lean would help it rise and sleep."
+  stood           | "Stopped standing"   | "Try a harder pull, or a finer tip."
   toppled         | "Toppled"            | "Try a harder pull, or a wide band of brass low down."
 }
 
@@ -53,11 +54,23 @@ pub fn Story.chapters(self) -> List<Chapter> {
   chapters
 }
 
-// The rarest thing that the top did for long enough to be seen.
-pub fn Story.verdict(self) -> Verdict {
+// The rarest thing that the top did for long enough to be seen. If its spin was too short for any,
+// the verdict is how it ended.
+pub fn Story.verdict(self, is_standing: Bool) -> Verdict {
+  claim result != if is_standing { Verdict.toppled } else { :stood }
+
   if @seconds_in(:on_its_head) >= 0.5 { return :turned_over }
   if @seconds_in(:turning_over) >= 0.5 { return :tried }
-  if @seconds_spun() < 2.0 { return :toppled }
+  if @seconds_spun() < 2.0 {
+    return if is_standing { :stood } else { :toppled }
+  }
+
   if @seconds_in(:asleep) >= 3.0 { return :slept }
   if 2.0 * @seconds_in(:wandering) >= @seconds_in(:circling) { :wandered } else { :circled }
+}
+
+// How a top ends only decides between "Toppled" and "Stopped standing".
+pub proof fn standing_changes_no_other_verdict(story: Story) {
+  spec if_lying = story.verdict(false)
+  claim story.verdict(true) == if if_lying == :toppled { Verdict.stood } else { if_lying }
 }

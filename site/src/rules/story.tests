@@ -13,13 +13,19 @@ test "time on its side doesn't count as spinning" {
 }
 
 test "the verdict is the rarest thing that lasted" {
-  expect story_of([]).verdict() == :toppled
-  expect story_of([(:circling, 39), (:rattling, 200)]).verdict() == :toppled
-  expect story_of([(:circling, 100), (:wandering, 49), (:asleep, 59)]).verdict() == :circled
-  expect story_of([(:circling, 100), (:wandering, 50)]).verdict() == :wandered
-  expect story_of([(:wandering, 200), (:asleep, 60)]).verdict() == :slept
-  expect story_of([(:asleep, 200), (:turning_over, 10), (:on_its_head, 9)]).verdict() == :tried
-  expect story_of([(:turning_over, 20), (:on_its_head, 10)]).verdict() == :turned_over
+  expect story_of([]).verdict(false) == :toppled
+  expect story_of([(:circling, 39), (:rattling, 200)]).verdict(false) == :toppled
+  expect story_of([(:circling, 100), (:wandering, 49), (:asleep, 59)]).verdict(false) == :circled
+  expect story_of([(:circling, 100), (:wandering, 50)]).verdict(false) == :wandered
+  expect story_of([(:wandering, 200), (:asleep, 60)]).verdict(false) == :slept
+  expect story_of([(:asleep, 200), (:turning_over, 10), (:on_its_head, 9)]).verdict(false) == :tried
+  expect story_of([(:turning_over, 20), (:on_its_head, 10)]).verdict(false) == :turned_over
+}
+
+test "a short spin that ends standing has stood, unless it did something rarer" {
+  expect story_of([(:circling, 39), (:scraping, 20), (:running_down, 200)]).verdict(true) == :stood
+  expect story_of([(:circling, 40)]).verdict(true) == :circled
+  expect story_of([(:turning_over, 10)]).verdict(true) == :tried
 }
 
 test "the recent mood ignores a flicker, and the distant past" {
