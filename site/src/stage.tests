@@ -111,6 +111,36 @@ test "the caption and the logbook tell a top that stands from one that lies" {
   expect other.texts(css(".logbook tbody td:nth-child(3)")) == ["Toppled"]
 }
 
+test "the advice leaves out a harder pull at 100%, and less lean at 0°" {
+  set_time_limit(120s)
+  for (top, pull, lean, verdict, advice) in [
+    ("Carrot", "100", "10", "Toppled", "Try a wide band of brass low down."),
+    ("Blank", "100", "20", "Stopped standing", "Try a finer tip."),
+    ("Blank", "100", "10", "Tried to turn over", "A rounder belly might get it there."),
+    ("Sleeper", "20", "0", "Circled", "A rounder tip would help it rise and sleep."),
+    ("Sleeper", "20", "5", "Circled", "A rounder tip or less lean would help it rise and sleep."),
+  ] {
+    tab = open_workshop()
+    tab.click(top)
+    tab.type(pull_slider, pull)
+    tab.type(lean_slider, lean)
+    words = last_words(tab)
+    expect (words[0], words[1].cut_text(" s. ").1) == (verdict, some(advice))
+    tab.close()
+  }
+}
+
+test "the advice is about the spin's own launch, wherever the sliders go afterwards" {
+  tab = open_workshop()
+  tab.click("Carrot")
+  tab.type(pull_slider, "100")
+  words: List<Text> = ["Toppled", "It spun for 0.3 s. Try a wide band of brass low down."]
+  expect last_words(tab) == words
+  tab.type(pull_slider, "50")
+  wait(1s)
+  expect caption(tab) == words and tab.value(pull_slider) == "50"
+}
+
 test "a cut on the lathe takes the top out of the dish" {
   tab = open_workshop()
   tab.click("Pull the string")
