@@ -1,5 +1,6 @@
 // The story of a spin: a reading every twentieth of a second, and the verdict that they add up to.
 import math { tau }
+import ./launch { Launch, Lean, Pull }
 import ./mood { Mood }
 
 pub const readings_per_second = 20
@@ -17,6 +18,20 @@ pub table Verdict | label: Str           | advice: Str {
   circled         | "Circled"            | "A rounder tip or less lean would help it rise and sleep."
   stood           | "Stopped standing"   | "Try a harder pull, or a finer tip."
   toppled         | "Toppled"            | "Try a harder pull, or a wide band of brass low down."
+}
+
+// What to try next, after a spin that had this launch.
+pub fn Verdict.advice_after(self, how: Launch) -> Str {
+  // It never asks for a launch that can't be set.
+  claim if result.contains("pull") {
+    any pull: Pull { pull > how.pull }
+  }
+
+  claim if result.contains("lean") {
+    any lean: Lean { lean < how.lean }
+  }
+
+  @advice
 }
 
 pub fn turns_per_minute(radians_per_second: F64) -> F64 { radians_per_second * 60.0 / tau }
