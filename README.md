@@ -42,6 +42,11 @@ It's written in Stet, whose pages are experimental. It has only been tried in Ch
 - Proved: a top that was found to be standing isn't called "Toppled", and no other is called "Stopped standing". That finding changes no other verdict.
 - Only tested: finding whether it's standing. The verdicts of generated spins are compared with a search over the top's surface.
 
+**The advice never asks for a pull or a lean that can't be set.** It leaves out a harder pull after one of 100%, and less lean after one of 0°. It's about the launch that the spin had, wherever the sliders go afterwards.
+
+- Proved: advice only says "pull" if there's a harder one than the launch that it's given, and "lean" if there's a smaller one.
+- Only tested: the rest of its words, that the caption gives it the spin's own launch, and that the sliders reach 100% and 0°.
+
 It's also proved that keeping a top on the shelf never replaces another. The page itself is only tested, and nobody has listened to its sound.
 
 ## Choices that the brief left open

@@ -10,14 +10,14 @@ pub data Reading { mood: Mood, lean: F64, turns_per_minute: F64 }
 
 pub data Story { readings: List<Reading> = [] }
 
-pub table Verdict | label: Str           | advice: Str {
-  turned_over     | "Turned over"        | "Friction lifted its heavy end, and stood it on its head."
-  tried           | "Tried to turn over" | "A harder pull or a rounder belly might get it there."
-  slept           | "Slept upright"      | "Friction at its tip raised it until it seemed still."
-  wandered        | "Wandered"           | "A blunt tip rolls like a wheel. A finer one stays at home."
-  circled         | "Circled"            | "A rounder tip or less lean would help it rise and sleep."
-  stood           | "Stopped standing"   | "Try a harder pull, or a finer tip."
-  toppled         | "Toppled"            | "Try a harder pull, or a wide band of brass low down."
+pub table Verdict | label: Str {
+  turned_over     | "Turned over"
+  tried           | "Tried to turn over"
+  slept           | "Slept upright"
+  wandered        | "Wandered"
+  circled         | "Circled"
+  stood           | "Stopped standing"
+  toppled         | "Toppled"
 }
 
 // What to try next, after a spin that had this launch.
@@ -31,7 +31,19 @@ pub fn Verdict.advice_after(self, how: Launch) -> Str {
     any lean: Lean { lean < how.lean }
   }
 
-  @advice
+  match self {
+    :turned_over => "Friction lifted its heavy end, and stood it on its head."
+    :tried if how.pull == 100 => "A rounder belly might get it there."
+    :tried => "A harder pull or a rounder belly might get it there."
+    :slept => "Friction at its tip raised it until it seemed still."
+    :wandered => "A blunt tip rolls like a wheel. A finer one stays at home."
+    :circled if how.lean == 0 => "A rounder tip would help it rise and sleep."
+    :circled => "A rounder tip or less lean would help it rise and sleep."
+    :stood if how.pull == 100 => "Try a finer tip."
+    :stood => "Try a harder pull, or a finer tip."
+    :toppled if how.pull == 100 => "Try a wide band of brass low down."
+    :toppled => "Try a harder pull, or a wide band of brass low down."
+  }
 }
 
 pub fn turns_per_minute(radians_per_second: F64) -> F64 { radians_per_second * 60.0 / tau }
