@@ -63,6 +63,24 @@ test "the keys and the buttons change the chosen band" {
   expect shown_code(tab) == "4b-4-6-10-15-21b-21b-17b-7-3-2-2-2-3-4"
 }
 
+test "adding or removing a band leaves the others as they were, at either end or between" {
+  for (chosen, added, removed) in [
+    (1, "2b-2b-9-14b-5", "9-14b-5"),
+    (3, "2b-9-14b-14b-5", "2b-9-5"),
+    (4, "2b-9-14b-5-5", "2b-9-14b"),
+  ] {
+    tab = open_workshop("/?top=2b-9-14b-5")
+    for _ in chosen..4 { tab.press_in(css("#lathe"), "left") }
+    tab.click("Add a band")
+    expect shown_code(tab) == added
+    tab.click("Remove this band")
+    expect shown_code(tab) == "2b-9-14b-5"
+    tab.click("Remove this band")
+    expect shown_code(tab) == removed
+    tab.close()
+  }
+}
+
 test "bands can be removed down to three, even when it's the last that's chosen" {
   tab = open_workshop()
   tab.click("Band 14, wood")

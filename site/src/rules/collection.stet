@@ -23,6 +23,11 @@ pub fn Collection.keep(edit self, design: Design) -> Bool {
   true
 }
 
-pub fn Collection.remove(edit self, name: Str) { @designs.retain(it => it.name != name) }
+pub fn Collection.remove(edit self, name: Str) {
+  // Every other top stays, and in its place.
+  claim @designs == (old @designs).filter(it => it.name != name)
+
+  @designs.retain(it => it.name != name)
+}
 
 pub fn is_same_name(a: Str, b: Str) -> Bool { unicode.name_key(a) == unicode.name_key(b) }

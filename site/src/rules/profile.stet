@@ -73,11 +73,20 @@ pub fn Profile.can_shrink(self) -> Bool { @bands.size > min_bands }
 pub fn Profile.double_band(edit self, band: Size) {
   require band < @bands.size
 
+  // The bands on either side stay as they were, and in their order.
+  spec was = old @bands
+  claim @bands == if was.size < max_bands { was[..=band] + was[band..] } else { was }
+
   if @can_grow() { @bands.insert(band, @bands[band]) }
 }
 
+// Takes a band out and closes the gap, unless that would leave too few.
 pub fn Profile.remove_band(edit self, band: Size) {
   require band < @bands.size
+
+  // The bands on either side stay as they were, and in their order.
+  spec was = old @bands
+  claim @bands == if was.size > min_bands { was[..band] + was[band + 1..] } else { was }
 
   if @can_shrink() { _ = @bands.remove(band) }
 }
