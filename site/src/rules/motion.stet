@@ -30,7 +30,9 @@ const contact_rounds = 4
 
 // A top is settling when its motion couldn't lift it by this many millimeters.
 const settling_energy = 0.1
-const settling_rounds = 8
+
+// The two points that it lies on share its weight out in this many rounds.
+const sharing_rounds = 3
 
 // How the top met the dish in a tick. The knock is the speed of a landing, or 0 if there was none.
 pub data Touch { contact: Contact, knock: F64 }
@@ -40,8 +42,12 @@ pub fn step(edit body: Body, top: Top) -> Touch {
   body.velocity -= up * (gravity * tick)
   body.momentum *= 1.0 - air_grip * top.windage / top.spin_inertia * tick
   on_glass = meet(edit body, top, dish.dome)
+  falling = copy body
   on_floor = meet(edit body, top, dish.floor)
-  if body.kinetic_energy(top) < settling_energy * top.mass * gravity { settle(edit body, top) }
+  if on_floor.knock == 0.0 and body.kinetic_energy(top) < settling_energy * top.mass * gravity {
+    settle(edit body, top, hold_between(falling, body, on_floor.contact))
+  }
+
   Touch { contact: on_floor.contact, knock: max(on_glass.knock, on_floor.knock) }
 }
 
@@ -50,26 +56,59 @@ fn meet(edit body: Body, top: Top, hollow: Hollow) -> Touch {
   Touch { contact, knock: hold_up(edit body, top, contact) }
 }
 
-// A fallen top lies on two points that are equally low. Holding up just one in each tick would
-// see-saw it for ever, so this also holds up whichever part is about to be the lowest.
-fn settle(edit body: Body, top: Top) {
-  for _ in 0..settling_rounds {
-    var ahead = copy body
-    ahead.coast(top, tick)
-    next = dish.floor.contact(top, ahead.position, ahead.axis())
-    if next.gap > -1e-6 { return }
-    travel = ahead.velocity_at(top, next.point) * tick
-    gap = max(next.gap - travel.dot(next.normal), 0.0)
-    _ = hold_up(edit body, top, Contact { ..next, point: next.point - travel, gap })
+// What holding a top up at one point has added to its motion in this tick.
+data Hold { contact: Contact, velocity: Vector = Vector.zero(), momentum: Vector = Vector.zero() }
+
+fn hold_between(before: Body, after: Body, contact: Contact) -> Hold {
+  Hold {
+    contact,
+    velocity: after.velocity - before.velocity,
+    momentum: after.momentum - before.momentum,
   }
 }
 
+// A fallen top lies on two points that are equally low. Holding up just one in each tick would
+// see-saw it for ever, so this also holds up whichever part is about to be the lowest.
+fn settle(edit body: Body, top: Top, lowest: Hold) {
+  var first = lowest, second = Hold { contact: about_to_sink(body, top) else return }
+  hold_afresh(edit body, top, edit second)
+
+  // The first point took the whole weight. Unless it gives some back, the two together push too
+  // hard, and walk the top up the dish.
+  for _ in 0..sharing_rounds {
+    hold_afresh(edit body, top, edit first)
+    hold_afresh(edit body, top, edit second)
+  }
+
+  if about_to_sink(body, top) is some(last) { _ = hold_up(edit body, top, last, may_bounce: false) }
+}
+
+// The part that would be lowest a tick from now, if it would be in the dish. This is where it is
+// now.
+fn about_to_sink(body: Body, top: Top) -> Contact? {
+  var ahead = copy body
+  ahead.coast(top, tick)
+  next = dish.floor.contact(top, ahead.position, ahead.axis())
+  if next.gap > -1e-6 { return none }
+  travel = ahead.velocity_at(top, next.point) * tick
+  Contact { ..next, point: next.point - travel, gap: max(next.gap - travel.dot(next.normal), 0.0) }
+}
+
+// Takes a hold back, and works it out again for the motion that the other one has left.
+fn hold_afresh(edit body: Body, top: Top, edit hold: Hold) {
+  body.velocity -= hold.velocity
+  body.momentum -= hold.momentum
+  unheld = copy body
+  _ = hold_up(edit body, top, hold.contact, may_bounce: false)
+  hold = hold_between(unheld, body, hold.contact)
+}
+
 // Keeps the contact point from sinking in during the next tick, and returns the knock.
-fn hold_up(edit body: Body, top: Top, contact: Contact) -> F64 {
+fn hold_up(edit body: Body, top: Top, contact: Contact, may_bounce: Bool = true) -> F64 {
   approach = -body.velocity_at(top, contact.point).dot(contact.normal)
   if approach * tick <= contact.gap { return 0.0 }
 
-  knock = if approach > least_bounce_speed { approach } else { 0.0 }
+  knock = if may_bounce and approach > least_bounce_speed { approach } else { 0.0 }
   bounce = top.material_at(contact.ring).bounce
   parting = if knock > 0.0 { knock * bounce } else { -contact.gap / tick }
   impulse = contact_impulse(body, top, contact, parting)

@@ -1,16 +1,10 @@
 import math { pi }
+import ./helpers { energy_height }
 import ./launch { Launch }
 import ./profile { Profile }
 
 fn run(edit body: Body, top: Top, seconds: F64) {
   for _ in 0..(seconds * 4000.0).to_int_clamped() { _ = step(edit body, top) }
-}
-
-// The height, in millimeters, that all of the top's energy would lift it to. A body's
-// velocity is the one for the middle of its next tick, so this takes back half a tick of gravity.
-fn energy_height(body: Body, top: Top) -> F64 {
-  now = Body { ..body, velocity: body.velocity + up * (gravity * tick / 2.0) }
-  now.position.z + now.kinetic_energy(top) / (top.mass * gravity)
 }
 
 test "a dropped top falls as Galileo says" {

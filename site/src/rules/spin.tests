@@ -1,6 +1,7 @@
 import math { tau }
 import vectors { vec3 }
 import ./classics
+import ./helpers { energy_height }
 
 const minute = 60 * ticks_per_second
 
@@ -164,5 +165,59 @@ test "no flurry of taps knocks a top out of the dish or through it" (
     spin.advance(1 + Int(pause))
     expect spin.contact.gap >= 0.0
     expect (spin.body.position - dish.dome.center).length() < dish.dome.radius
+  }
+}
+
+// Plays a spin to its end, and returns the most that its energy ever rose above an earlier low.
+// Only a tap may add any, so the count starts again after each one.
+fn most_energy_gained(take spin: Spin, taps: [(u8, u8)] = []) -> F64 {
+  var least = energy_height(spin.body, spin.top), most = 0.0, wait = 0
+  while not spin.is_over() {
+    expect spin.ticks < 3 * minute
+    if taps.get(spin.taps.size) is some((heading, pause)) and wait >= 20 * Int(pause) {
+      spin.tap(F64(heading) / 40.0)
+      (least, wait) = (energy_height(spin.body, spin.top), 0)
+    }
+
+    spin.advance(1)
+    wait += 1
+    energy = energy_height(spin.body, spin.top)
+    expect energy.is_finite()
+    (least, most) = (min(least, energy), max(most, energy - least))
+  }
+
+  most
+}
+
+// This is in millimeters of height. A hard pull gives a top some hundreds.
+const energy_error = 0.02
+
+type Taps = List<(u8, u8)> where it.size <= 4
+
+test "no top gains energy between its launch and its rest, but from a tap" (
+  shape: Profile,
+  how: Launch,
+  taps: Taps,
+) {
+  set_time_limit(300s)
+  expect most_energy_gained(Spin(Top(shape), how), taps) <= energy_error
+}
+
+test "nor does a classic, as it sleeps, turns over, scrapes and rattles" {
+  set_time_limit(120s)
+  for design in classics.all {
+    expect most_energy_gained(classic(design.name)) <= energy_error
+  }
+}
+
+// Each of these ends on two points that are close together, and once rose by 0.04 mm or more.
+test "a fallen top doesn't creep up the dish" {
+  set_time_limit(120s)
+  for (code, how) in [
+    ("1b-2-3-7b-9-10b", Launch { pull: 95, lean: 3 }),
+    ("1-1-3-4b-1-1", Launch { pull: 94, lean: 10 }),
+    ("2-2b-1-1-2-3-2-2b-3b-2b-3-1-3b-2-28-28b-1-28", Launch { pull: 100, lean: 25 }),
+  ] {
+    expect most_energy_gained(Spin(Top(profile.of(code)), how)) <= energy_error / 2.0
   }
 }
