@@ -9,6 +9,9 @@ import ./top { Top }
 pub const ticks_per_second = 4000
 const tick = 1.0 / F64(ticks_per_second)
 
+// No part of a top comes this many millimeters nearer to a surface in one tick.
+const longest_stride = 5.0
+
 const air_grip = 0.00018
 
 // The radius of the spot that a top drills into the glaze with.
@@ -41,14 +44,19 @@ pub fn step(edit body: Body, top: Top) -> Touch {
   body.coast(top, tick)
   body.velocity -= up * (gravity * tick)
   body.momentum *= 1.0 - air_grip * top.windage / top.spin_inertia * tick
-  on_glass = meet(edit body, top, dish.dome)
+  glass_knock = if is_near_glass(body, top) { meet(edit body, top, dish.dome).knock } else { 0.0 }
   falling = copy body
   on_floor = meet(edit body, top, dish.floor)
   if on_floor.knock == 0.0 and body.kinetic_energy(top) < settling_energy * top.mass * gravity {
     settle(edit body, top, hold_between(falling, body, on_floor.contact))
   }
 
-  Touch { contact: on_floor.contact, knock: max(on_glass.knock, on_floor.knock) }
+  Touch { contact: on_floor.contact, knock: max(glass_knock, on_floor.knock) }
+}
+
+// Most of the time it isn't, which saves a search of all its rings.
+fn is_near_glass(body: Body, top: Top) -> Bool {
+  (body.position - dish.dome.center).length() + top.extent + longest_stride > dish.dome.radius
 }
 
 fn meet(edit body: Body, top: Top, hollow: Hollow) -> Touch {

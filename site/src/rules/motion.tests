@@ -86,3 +86,15 @@ test "so does the largest, at any lean" {
     for lean in 0..=30 { expect starts_clear(profile.of(code), Launch { lean }) }
   }
 }
+
+test "the glass is only passed over when no part of a top could reach it in a tick" (
+  shape: Profile,
+  how: Launch,
+  x: i8,
+  y: i8,
+) {
+  top = Top(shape)
+  body = Body { ..how.released(top), position: vec3(F64(x) / 1.5, F64(y) / 1.5, 20.0) }
+  if is_near_glass(body, top) { return }
+  expect dish.dome.contact(top, body.position, body.axis()).gap > 4.99
+}

@@ -17,6 +17,9 @@ pub type Top {
 
   // How much the air can grip it: its surface, with each part counted by its radius squared.
   pub readonly windage: F64,
+
+  // How far its farthest part is from the balance point.
+  pub readonly extent: F64,
 }
 
 pub fn Top.new(profile: Profile) -> Top {
@@ -28,7 +31,9 @@ pub fn Top.new(profile: Profile) -> Top {
   spread = discs.sum(disc => disc.mass * (disc.height - balance).powi(2))
   tumble_inertia = spin_inertia / 2.0 + spread
   windage = windage_of(outline.rings)
-  Top { profile, outline, mass, balance, spin_inertia, tumble_inertia, windage }
+  distances = outline.rings.map(ring => ring.radius.hypot(ring.height - balance))
+  extent = distances.max() else panic("a top has rings")
+  Top { profile, outline, mass, balance, spin_inertia, tumble_inertia, windage, extent }
 }
 
 pub fn Top.material_at(self, ring: Ring) -> Material { @profile.bands[ring.band].material }
