@@ -4,6 +4,7 @@
 // reckons it, is the part that's farthest from that sphere's center.
 import vectors { Vec3, vec3 }
 import ./outline { Outline, Ring }
+import ./surface
 import ./top { Top }
 
 // z points up, and the origin is the bottom of the dish.
@@ -30,11 +31,20 @@ pub data Contact { point: Vector, normal: Vector, gap: F64, ring: Ring }
 
 // The part of a top that's nearest to this surface, given where its balance point is.
 pub fn Hollow.contact(self, top: Top, position: Vector, axis: Vector) -> Contact {
+  claim any ring in top.outline.rings { identical(ring, result.ring) }
+  claim if identical(self, floor) { surface.is_lowest_part(result, top, position, axis) }
+
   tip = position - axis * top.balance
   along = (@center - tip).dot(axis)
   sideways = @center - tip - axis * along
   ring = farthest_ring(top.outline, sideways.length(), along)
-  point = tip + axis * ring.height + away_from(sideways, axis) * ring.radius
+  away = away_from(sideways, axis)
+  proof if identical(self, floor) and surface.is_in_range(tip, axis) {
+    surface.splits_squarely(tip, axis)
+    surface.far_side_is_lowest(top.outline, ring, away, tip, axis)
+  }
+
+  point = tip + axis * ring.height + away * ring.radius
   distance = (@center - point).length()
   Contact { point, normal: (@center - point) / distance, gap: @radius - distance, ring }
 }
@@ -46,9 +56,19 @@ pub fn Hollow.gap_to(self, ring: Ring, top: Top, position: Vector, axis: Vector)
 }
 
 // If the axis runs through the center, all of a ring is equally far, and any side of it will do.
+// That goes for a very near miss too, whose direction is partly rounding and may not be square to
+// the axis.
 fn away_from(sideways: Vector, axis: Vector) -> Vector {
-  if sideways.length() > 1e-9 { return -sideways / sideways.length() }
-  axis.unit_perpendicular() else panic("a top's axis has a length of 1")
+  claim if surface.is_sideways(sideways, axis) { surface.points_away(result, sideways, axis) }
+
+  if sideways.length() > 1e-6 {
+    proof surface.opposite_points_away(sideways, axis)
+    return -sideways / sideways.length()
+  }
+
+  square = if axis.z.abs() < 0.7 { vec3(axis.y, -axis.x, 0.0) } else { vec3(0.0, axis.z, -axis.y) }
+  proof surface.any_spoke_will_do(square, sideways, axis)
+  square / square.length()
 }
 
 // The ring that reaches farthest from a center, which is `across` from the axis and `along` it. The

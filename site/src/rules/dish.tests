@@ -59,3 +59,20 @@ test "no part of a top is lower than its contact point" (
     expect (hollow.radius - (contact.point - hollow.center).length()).is_near(contact.gap, 1e-9)
   }
 }
+
+// A blunt top stands on a whole ring, with its axis through the center. Rounding once put its
+// contact point a thousandth of a millimeter or more off that ring.
+test "the contact point is on the top when its axis runs through the center, or nearly" {
+  top = Top(profile.of("28-28-28"))
+  for tilt in [0.0, 0.1, 0.2, 0.9, 1.5] {
+    for miss in [0.0, 2e-9, 1e-7, 2e-6, 1e-3] {
+      axis = vec3(tilt.sin() * 0.6, tilt.sin() * 0.8, tilt.cos())
+      position = floor.center - axis * 325.0 + vec3(0.8, -0.6, 0.0) * miss
+      contact = floor.contact(top, position, axis)
+      offset = contact.point - position
+      expect contact.ring.radius > 20.0
+      expect (offset.dot(axis) + top.balance).is_near(contact.ring.height, 1e-5)
+      expect offset.cross(axis).length().is_near(contact.ring.radius, 1e-5)
+    }
+  }
+}

@@ -1,7 +1,7 @@
 // The outline is a top's actual shape. It's a smooth curve through each band's radius, closed by a
 // rounded cap at either end, and kept as a stack of rings that straight lines join. The same rings
 // are weighed, tested against the dish and drawn, so those can't disagree.
-import ./profile { Profile, Radius, band_height }
+import ./profile { Profile, Radius, band_height, max_bands, max_radius }
 
 const steps_per_cap = 14
 
@@ -11,11 +11,20 @@ const steps_per_band = 6
 // A ring's height is measured from the tip. Its band is the one that's just below it.
 pub data Ring { radius: F64, height: F64, band: Size }
 
+// No top is wider or longer than the lathe allows, give or take some rounding.
+const widest = F64(max_radius) + 0.001
+const longest = F64(max_bands) * band_height + 0.001
+
+pub spec fn Ring.fits_the_lathe(self) -> Bool {
+  0.0 <= @radius <= widest and 0.0 <= @height <= longest
+}
+
 pub type Outline { pub readonly rings: List<Ring> }
   // The top is one piece: it narrows to nothing at its two ends, and nowhere between them.
   claim @rings.size >= 3
   claim @rings[0].radius == 0.0 and @rings[@rings.size - 1].radius == 0.0
   claim every i in 1..@rings.size - 1 { @rings[i].radius > 0.0 }
+  claim every ring in @rings { ring.fits_the_lathe() }
 
 pub fn Outline.new(profile: Profile) -> Outline {
   length = F64(profile.bands.size) * band_height
@@ -45,7 +54,7 @@ pub fn Outline.spaced_rings(self, spacing: F64) -> List<Ring> {
 }
 
 fn tip_cap(profile: Profile) -> List<Ring> {
-  claim result.size > 0 and every ring in result { ring.radius > 0.0 }
+  claim result.size > 0 and every ring in result { ring.radius > 0.0 and ring.fits_the_lathe() }
 
   knot = knot_at(profile, 0)
   List.filled_by(steps_per_cap, i => {
@@ -55,7 +64,7 @@ fn tip_cap(profile: Profile) -> List<Ring> {
 }
 
 fn head_cap(profile: Profile) -> List<Ring> {
-  claim every ring in result { ring.radius > 0.0 }
+  claim every ring in result { ring.radius > 0.0 and ring.fits_the_lathe() }
 
   band = profile.bands.size - 1
   knot = knot_at(profile, band)
@@ -68,11 +77,12 @@ fn head_cap(profile: Profile) -> List<Ring> {
 
 // The rings from the middle of the first band to the middle of the last.
 fn flank(profile: Profile) -> List<Ring> {
-  claim every ring in result { ring.radius > 0.0 }
+  claim every ring in result { ring.radius > 0.0 and ring.fits_the_lathe() }
 
   List.filled_by((profile.bands.size - 1) * steps_per_band, i => {
     (lower, step) = (i / steps_per_band, i % steps_per_band + 1)
     part = F64(step) / F64(steps_per_band)
+    prove 0.0 <= F64(lower) <= 18.0 and 0.0 <= part <= 1.0
     Ring {
       radius: flank_radius(knot_at(profile, lower), knot_at(profile, lower + 1), part),
       height: (F64(lower) + 0.5 + part) * band_height,
@@ -84,7 +94,8 @@ fn flank(profile: Profile) -> List<Ring> {
 // The outline passes through a knot in the middle of each band. Its flare is how fast it's widening
 // there, in millimeters for each band.
 type Knot { radius: Radius, flare: F64 }
-  claim @flare.abs() <= 2.0 * F64(@radius)
+  claim @flare.abs() <= 2.0 * F64(@radius) + 1e-9
+  claim @flare.abs() <= 2.0 * F64(max_radius - @radius) + 1e-9
 
 // The flare is the harmonic mean of the steps on either side, which keeps the curve from bulging
 // past a band's radius or pinching in below it.
@@ -94,6 +105,8 @@ fn knot_at(profile: Profile, band: Size) -> Knot {
   above = if band == profile.bands.size - 1 { 0 } else { profile.bands[band + 1].radius }
   (before, after) = (radius - below, above - radius)
   if before * after <= 0 { return Knot { radius, flare: 0.0 } }
+  prove (before * after).abs() <= radius * (before + after).abs()
+  prove (before * after).abs() <= (max_radius - radius) * (before + after).abs()
   Knot { radius, flare: F64(2 * before * after) / F64(before + after) }
 }
 
@@ -101,11 +114,11 @@ fn knot_at(profile: Profile, band: Size) -> Knot {
 fn flank_radius(lower: Knot, upper: Knot, part: F64) -> F64 {
   require 0.0 <= part <= 1.0
 
-  claim result > 0.0
+  claim 0.0 < result <= widest
 
   (start, end) = (F64(lower.radius), F64(upper.radius))
   (leaving, arriving) = (start + lower.flare / 3.0, end - upper.flare / 3.0)
-  prove 0.3 <= leaving <= 50.0 and 0.3 <= arriving <= 50.0
+  prove 0.3 <= leaving <= 28.0001 and 0.3 <= arriving <= 28.0001
   middle = mix(leaving, arriving, part)
   early = mix(mix(start, leaving, part), middle, part)
   late = mix(middle, mix(arriving, end, part), part)
@@ -131,9 +144,9 @@ fn cap_part(step: Int) -> F64 {
 
 // A cap is a parabola that leaves the axis level, and meets its knot without a crease.
 fn cap_radius(radius: Radius, flare: F64, part: F64) -> F64 {
-  require flare.abs() <= 100.0, 0.001 <= part <= 1.0
+  require flare.abs() <= 2.0 * F64(max_radius - radius) + 1e-9, 0.001 <= part <= 1.0
 
-  claim result > 0.0
+  claim 0.0 < result <= widest
 
   shoulder = max(F64(radius) - flare / 2.0, 0.0)
   2.0 * part * (1.0 - part) * shoulder + part * part * F64(radius)
