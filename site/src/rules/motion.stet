@@ -40,7 +40,38 @@ const sharing_rounds = 3
 // How the top met the dish in a tick. The knock is the speed of a landing, or 0 if there was none.
 pub data Touch { contact: Contact, knock: F64 }
 
+// This is the contact that dish.stet finds for the body. If the top had sunk in, it was found
+// there, and then the two were lifted out together.
+pub spec fn is_contact_of(contact: Contact, body: Body, top: Top, hollow: Hollow) -> Bool {
+  identical(contact, hollow.contact(top, body.position, body.axis()))
+    or any sunk: Vector { was_lifted_from(sunk, contact, body, top, hollow) }
+}
+
+pub spec fn was_lifted_from(
+  sunk: Vector,
+  contact: Contact,
+  body: Body,
+  top: Top,
+  hollow: Hollow,
+) -> Bool {
+  found = hollow.contact(top, sunk, body.axis())
+  lift = found.normal * -found.gap
+  not (found.gap >= 0.0)
+    and identical(body.position, sunk + lift)
+    and identical(contact, Contact { ..found, point: found.point + lift, gap: 0.0 })
+}
+
 pub fn step(edit body: Body, top: Top) -> Touch {
+  claim is_contact_of(result.contact, body, top, dish.floor)
+
+  // It's only pushed at its contact with the dish or the dome, or where it's about to sink in.
+  claim never uses Body.push except [hold_up]
+  claim before hold_up(pushed, _, contact, _) {
+    is_contact_of(contact, pushed, top, dish.floor)
+      or is_contact_of(contact, pushed, top, dish.dome)
+      or any about_to_sink(_, _) returned next { identical(next, some(contact)) }
+  }
+
   body.coast(top, tick)
   body.velocity -= up * (gravity * tick)
   body.momentum *= 1.0 - air_grip * top.windage / top.spin_inertia * tick
@@ -60,7 +91,12 @@ fn is_near_glass(body: Body, top: Top) -> Bool {
 }
 
 fn meet(edit body: Body, top: Top, hollow: Hollow) -> Touch {
+  claim is_contact_of(result.contact, body, top, hollow)
+
+  spec found_at = body.position
   contact = lift_out(edit body, hollow.contact(top, body.position, body.axis()))
+  prove identical(contact, hollow.contact(top, body.position, body.axis()))
+    or was_lifted_from(found_at, contact, body, top, hollow)
   Touch { contact, knock: hold_up(edit body, top, contact) }
 }
 
@@ -94,12 +130,23 @@ fn settle(edit body: Body, top: Top, lowest: Hold) {
 // The part that would be lowest a tick from now, if it would be in the dish. This is where it is
 // now.
 fn about_to_sink(body: Body, top: Top) -> Contact? {
-  var ahead = copy body
-  ahead.coast(top, tick)
+  spec later = a_tick_later(body, top)
+  spec lowest = dish.floor.contact(top, later.position, later.axis())
+  claim if result is some(part) {
+    identical(part.ring, lowest.ring) and not (lowest.gap >= 0.0)
+  }
+
+  ahead = a_tick_later(body, top)
   next = dish.floor.contact(top, ahead.position, ahead.axis())
   if next.gap > -1e-6 { return none }
   travel = ahead.velocity_at(top, next.point) * tick
   Contact { ..next, point: next.point - travel, gap: max(next.gap - travel.dot(next.normal), 0.0) }
+}
+
+fn a_tick_later(body: Body, top: Top) -> Body {
+  var ahead = body
+  ahead.coast(top, tick)
+  ahead
 }
 
 // Takes a hold back, and works it out again for the motion that the other one has left.

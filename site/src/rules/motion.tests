@@ -1,7 +1,8 @@
 import math { pi }
-import ./helpers { energy_height }
+import ./helpers { distance_from_ring, energy_height, follow, gap_under }
 import ./launch { Launch }
 import ./profile { Profile }
+import ./spin { Spin }
 
 fn run(edit body: Body, top: Top, seconds: F64) {
   for _ in 0..(seconds * 4000.0).to_int_clamped() { _ = step(edit body, top) }
@@ -97,4 +98,51 @@ test "the glass is only passed over when no part of a top could reach it in a ti
   body = Body { ..how.released(top), position: vec3(F64(x) / 1.5, F64(y) / 1.5, 20.0) }
   if is_near_glass(body, top) { return }
   expect dish.dome.contact(top, body.position, body.axis()).gap > 4.99
+}
+
+// Plays a spin, and checks each second point that it would be held at while it's settling. Returns
+// how many there were.
+fn count_second_points(shape: Profile, how: Launch) -> Int {
+  top = Top(shape)
+  var count = 0
+  follow(Spin(top, how), [], (spin, _) => {
+    var body = Body { ..spin.body, velocity: spin.body.velocity - up * (gravity * tick) }
+    first = meet(edit body, top, dish.floor)
+    if first.knock > 0.0 or body.kinetic_energy(top) >= 0.1 * top.mass * gravity { return }
+    second = about_to_sink(body, top) else return
+    count += 1
+    expect distance_from_ring(second, body, top) < 0.001
+    expect second.gap.is_near(gap_under(second.point), 0.001)
+
+    // It isn't held up in the air. Anything that's this near counts as touching.
+    expect gap_under(second.point) < 0.05
+  })
+
+  count
+}
+
+test "a settling top's second point is on the top, and on the dish" (shape: Profile, how: Launch) {
+  set_time_limit(300s)
+  _ = count_second_points(shape, how)
+}
+
+test "so it is for a top on its side, on both of its ends, or on a whole ring" {
+  for code in ["1-6-20-6-2-2", "5-1-1-1-5", "28-28-28"] {
+    expect count_second_points(profile.of(code), Launch { pull: 5, lean: 25 }) > 100
+  }
+}
+
+test "a top that has fallen is held still at both of its points" {
+  top = Top(profile.of("5-1-1-1-5"))
+  var body = Launch { pull: 5, lean: 25 }.released(top)
+  run(edit body, top, 5.0)
+  for _ in 0..100 {
+    _ = step(edit body, top)
+    for band in [0, 4] {
+      gaps = top.outline.rings
+        .filter(ring => ring.band == band)
+        .map(ring => dish.floor.gap_to(ring, top, body.position, body.axis()))
+      expect (gaps.min() else 1.0).abs() < 1e-5
+    }
+  }
 }

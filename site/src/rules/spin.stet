@@ -48,6 +48,8 @@ pub type Spin {
   last_moved: Int = 0,
   scraping_until: Int = 0,
 }
+  // The contact is never stale, and never another surface's.
+  claim motion.is_contact_of(@contact, @body, @top, dish.floor)
 
 pub fn Spin.new(top: Top, how: Launch) -> Spin uses nothing {
   body = how.released(top)

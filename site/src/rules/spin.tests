@@ -1,7 +1,5 @@
-import math { tau }
-import vectors { vec3 }
 import ./classics
-import ./helpers { energy_height }
+import ./helpers { Taps, clearance_by_search, distance_from_ring, energy_height, follow, gap_under }
 
 const minute = 60 * ticks_per_second
 
@@ -64,22 +62,6 @@ test "a longer spin that ends standing is still named for what it did" {
   expect verdict_on("Tippe top", 70, 30) == "Circled"
 }
 
-// How near the dish a top comes, apart from its first band. This walks round the surface in three
-// dimensions, in steps of a degree, which can put the answer up to 0.002 mm too high.
-fn clearance_by_search(spin: Spin) -> F64 {
-  var least = dish.floor.radius
-  for ring in spin.top.outline.rings.filter(it => it.height >= 3.0) {
-    for degrees in 0..360 {
-      angle = F64(degrees) * tau / 360.0
-      (x, y) = (ring.radius * angle.cos(), ring.radius * angle.sin())
-      point = spin.body.position + spin.body.turn.rotate(vec3(x, y, ring.height - spin.top.balance))
-      least = min(least, dish.floor.radius - (point - dish.floor.center).length())
-    }
-  }
-
-  least
-}
-
 test "no top that stands is said to have toppled, and none that lies is said to stand" (
   shape: Profile,
   how: Launch,
@@ -90,8 +72,8 @@ test "no top that stands is said to have toppled, and none that lies is said to 
   if tap_heading is some(heading) { spin.tap(F64(heading) / 40.0) }
   spin.advance(3 * minute)
   said = spin.outcome().verdict.label
-  expect said != "Toppled" or clearance_by_search(spin) < 0.052
-  expect said != "Stopped standing" or clearance_by_search(spin) >= 0.05
+  expect said != "Toppled" or clearance_by_search(spin, 3.0) < 0.052
+  expect said != "Stopped standing" or clearance_by_search(spin, 3.0) >= 0.05
 }
 
 test "the tippe top needs both its brass and its spin" {
@@ -170,29 +152,20 @@ test "no flurry of taps knocks a top out of the dish or through it" (
 
 // Plays a spin to its end, and returns the most that its energy ever rose above an earlier low.
 // Only a tap may add any, so the count starts again after each one.
-fn most_energy_gained(take spin: Spin, taps: [(u8, u8)] = []) -> F64 {
-  var least = energy_height(spin.body, spin.top), most = 0.0, wait = 0
-  while not spin.is_over() {
-    expect spin.ticks < 3 * minute
-    if taps.get(spin.taps.size) is some((heading, pause)) and wait >= 20 * Int(pause) {
-      spin.tap(F64(heading) / 40.0)
-      (least, wait) = (energy_height(spin.body, spin.top), 0)
-    }
-
-    spin.advance(1)
-    wait += 1
+fn most_energy_gained(first: Spin, taps: [(u8, u8)] = []) -> F64 {
+  var least = energy_height(first.body, first.top), most = 0.0
+  follow(first, taps, (spin, was_tapped) => {
     energy = energy_height(spin.body, spin.top)
     expect energy.is_finite()
-    (least, most) = (min(least, energy), max(most, energy - least))
-  }
+    least = if was_tapped { energy } else { min(least, energy) }
+    most = max(most, energy - least)
+  })
 
   most
 }
 
 // This is in millimeters of height. A hard pull gives a top some hundreds.
 const energy_error = 0.02
-
-type Taps = List<(u8, u8)> where it.size <= 4
 
 test "no top gains energy between its launch and its rest, but from a tap" (
   shape: Profile,
@@ -219,5 +192,41 @@ test "a fallen top doesn't creep up the dish" {
     ("2-2b-1-1-2-3-2-2b-3b-2b-3-1-3b-2-28-28b-1-28", Launch { pull: 100, lean: 25 }),
   ] {
     expect most_energy_gained(Spin(Top(profile.of(code)), how)) <= energy_error / 2.0
+  }
+}
+
+fn expect_lowest_contact(spin: Spin) {
+  (body, top, contact) = (spin.body, spin.top, spin.contact)
+
+  // The proof that dish.stet finds the lowest part only holds for such a pose.
+  tip = body.position - body.axis() * top.balance
+  expect tip.max_abs_component() <= 120.0 and body.axis().length_squared().is_near(1.0, 1e-14)
+
+  expect distance_from_ring(contact, body, top) < 1e-5
+  expect contact.gap >= 0.0 and contact.gap.is_near(gap_under(contact.point), 1e-9)
+  expect (contact.point + contact.normal * (330.0 - contact.gap) - dish.floor.center).length()
+    < 1e-9
+
+  // Lifting one part out of the dish can leave another a hair lower, until the next tick.
+  expect dish.floor.contact(top, body.position, body.axis()).gap >= contact.gap - 0.001
+  expect dish.dome.contact(top, body.position, body.axis()).gap >= -0.5
+  if spin.ticks % 4000 == 500 or spin.is_over() {
+    expect clearance_by_search(spin, 0.0).is_near(contact.gap + 0.0005, 0.0015)
+  }
+}
+
+test "at every tick of a spin, its contact is on the top and is the lowest part" (
+  shape: Profile,
+  how: Launch,
+  taps: Taps,
+) {
+  set_time_limit(300s)
+  follow(Spin(Top(shape), how), taps, (spin, _) => expect_lowest_contact(spin))
+}
+
+test "so it is for each classic, as it sleeps, turns over, scrapes and rattles" {
+  set_time_limit(120s)
+  for design in classics.all {
+    follow(classic(design.name), [], (spin, _) => expect_lowest_contact(spin))
   }
 }
