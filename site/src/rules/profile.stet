@@ -92,13 +92,32 @@ pub fn Profile.remove_band(edit self, band: Size) {
 }
 
 // A profile is written as its radii, with a "b" after those of brass, as in "1-4-12b-3".
-pub fn Profile.code(self) -> Text {
-  @bands.map(band => "{band.radius}{if band.material == :brass { "b" } else { "" }}").join("-")
+pub fn Profile.code(self) -> Text { @bands.map(band => band_code(band)).join("-") }
+
+fn band_code(band: Band) -> Text {
+  "{band.radius}{if band.material == :brass { "b" } else { "" }}"
 }
 
 pub fn from_code(code: Str) -> Profile? {
+  spec parts = code.parts('-')
+  claim if min_bands <= parts.size <= max_bands
+      and (every part in parts { band_from_code(part) is not none }) {
+    result is not none
+  }
+
+  claim if result is some(read) {
+    read.bands.size == parts.size
+      and every i, band in read.bands { band_from_code(parts[i]) == some(band) }
+  }
+
   var bands = List<Band>()
-  for part in code.split('-') { bands.push(try band_from_code(part)) }
+  for part in code.split('-') {
+    invariant bands.size <= parts.size and _rest.remaining() == parts[bands.size..]
+    invariant every i, band in bands { band_from_code(parts[i]) == some(band) }
+
+    bands.push(try band_from_code(part))
+  }
+
   if not (min_bands <= bands.size <= max_bands) { return none }
   Profile { bands }
 }
@@ -107,6 +126,25 @@ fn band_from_code(code: Str) -> Band? {
   material: Material = if code.ends_with("b") { :brass } else { :wood }
   digits = code.strip_suffix("b") else code
   Band { radius: try Radius.of(try digits.parse_digits(10)), material }
+}
+
+// A link gives back the very top that it was made from.
+pub proof fn reads_back(profile: Profile) {
+  claim from_code(profile.code()) == some(profile)
+
+  prove every band in profile.bands {
+    band_from_code(band_code(band)) == some(band) and not band_code(band).has('-')
+  } by {
+    band_reads_back(band)
+  }
+
+  prove profile.code().parts('-') == profile.bands.map(band => band_code(band))
+}
+
+proof fn band_reads_back(band: Band) {
+  claim band_from_code(band_code(band)) == some(band) and not band_code(band).has('-')
+
+  number_reads_back(band.radius, 0)
 }
 
 // For a code that's written in the source, and so is known to be right.

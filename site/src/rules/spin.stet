@@ -52,6 +52,9 @@ pub type Spin {
   claim motion.is_contact_of(@contact, @body, @top, dish.floor)
 
 pub fn Spin.new(top: Top, how: Launch) -> Spin uses nothing {
+  claim identical(result.top, top) and result.launch == how
+  claim identical(result.body, how.released(top)) and result.ticks == 0 and result.taps.is_empty()
+
   body = how.released(top)
   contact = dish.floor.contact(top, body.position, body.axis())
   var spin = Spin { top, launch: how, body, contact }
@@ -63,8 +66,18 @@ pub fn Spin.is_over(self) -> Bool { @ticks - @last_moved >= resting_ticks }
 
 // Returns the speed of the hardest knock in that time, or 0.
 pub fn Spin.advance(edit self, ticks: Int) -> ignorable F64 uses nothing {
+  claim identical(@top, old @top) and @launch == old @launch and identical(@taps, old @taps)
+  claim @ticks == old @ticks + max(ticks, 0)
+    or (@is_over() and @ticks <= old @ticks + max(ticks, 0))
+
+  // Only the physics moves it. Its moods, its trail and the length of a frame have no say.
+  claim identical(@body, moved(old @body, @top, @ticks - old @ticks))
+
   var hardest = 0.0
-  for _ in 0..ticks {
+  for done in 0..ticks {
+    invariant @ticks == old @ticks + done
+    invariant identical(@body, moved(old @body, @top, done))
+
     if @is_over() { break }
     touch = motion.step(edit @body, @top)
     hardest = max(hardest, touch.knock)
@@ -76,7 +89,27 @@ pub fn Spin.advance(edit self, ticks: Int) -> ignorable F64 uses nothing {
   hardest
 }
 
+// Where this many ticks of motion take a body.
+spec fn moved(body: Body, top: Top, ticks: Int) -> Body {
+  if ticks <= 0 { body } else { stepped(moved(body, top, ticks - 1), top) }
+}
+
+fn stepped(body: Body, top: Top) -> Body {
+  var next = body
+  _ = motion.step(edit next, top)
+  next
+}
+
+pub proof fn two_frames_move_it_as_one(body: Body, top: Top, first: Size, second: Size) {
+  claim identical(moved(moved(body, top, first), top, second), moved(body, top, first + second))
+
+  if second > 0 { two_frames_move_it_as_one(body, top, first, second - 1) }
+}
+
 pub fn Spin.outcome(self) -> Outcome {
+  // This is what the logbook launches again.
+  claim result.profile == @top.profile and result.launch == @launch
+
   Outcome {
     profile: @top.profile,
     mass: @top.mass,
@@ -88,6 +121,8 @@ pub fn Spin.outcome(self) -> Outcome {
 }
 
 pub fn Spin.tap(edit self, heading: F64) uses nothing {
+  claim identical(@top, old @top) and @launch == old @launch
+
   if @is_over() { return }
   launch.tap(edit @body, @top, heading)
   @taps.push(Tap { tick: @ticks, point: launch.upper_end(@body, @top) })

@@ -21,8 +21,12 @@ pub type Top {
   // How far its farthest part is from the balance point.
   pub readonly extent: F64,
 }
+  // The shape that touches the dish is the profile's own.
+  claim identical(@outline, Outline(@profile))
 
-pub fn Top.new(profile: Profile) -> Top {
+pub fn Top.new(profile: Profile) -> Top uses nothing {
+  claim result.profile == profile
+
   outline = Outline(profile)
   discs = discs_of(profile, outline.rings)
   mass = discs.sum(disc => disc.mass)
