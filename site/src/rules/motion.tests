@@ -1,4 +1,5 @@
 import math { pi }
+import extra/space { Quat }
 import ./helpers { distance_from_ring, energy_height, follow, gap_under }
 import ./launch { Launch }
 import ./profile { Profile }
@@ -14,6 +15,37 @@ test "a dropped top falls as Galileo says" {
   body.position = up * 70.0
   run(edit body, top, 0.1)
   expect body.position.z.is_near(70.0 - 9810.0 * 0.1 * 0.1 / 2.0, 0.2)
+}
+
+// Drops a top on end into the middle of the dish, and returns the share of its speed that it keeps.
+fn rebound(code: Str, tilt: F64) -> F64 {
+  top = Top(profile.of(code))
+  var body = Launch { lean: 0 }.held(top)
+  body.turn = Quat.from_rotation_vector(vec3(tilt, 0.0, 0.0))
+  body.position = up * 30.0
+  for _ in 0..4000 {
+    knock = step(edit body, top).knock
+    if knock > 0.0 { return body.velocity.z / knock }
+  }
+
+  panic("it never landed")
+}
+
+test "a top bounces as the material of the band that lands does" {
+  expect rebound("2b-9-2", 0.0).is_near(0.45, 1e-3) and rebound("2b-9-2", pi).is_near(0.35, 1e-3)
+  expect rebound("2-9b-2b", 0.0).is_near(0.35, 1e-3) and rebound("2-9b-2b", pi).is_near(0.45, 1e-3)
+}
+
+// A sliding body is slowed by its weight times the friction of whatever it slides on.
+test "a top slides as the material of the band that touches does" {
+  for (code, friction) in [("2b-9-2", 0.22), ("2-9b-2b", 0.35)] {
+    top = Top(profile.of(code))
+    var body = Launch { lean: 0 }.held(top)
+    (body.position, body.velocity) = (up * top.balance, vec3(100.0, 0.0, 0.0))
+    _ = step(edit body, top)
+    support = body.velocity.z + gravity * tick
+    expect ((100.0 - body.velocity.x) / support).is_near(friction, 1e-3)
+  }
 }
 
 // The textbook's rate for a fast top on a point is m g l / (I ω), in the same sense as its spin.

@@ -146,6 +146,7 @@ test "no flurry of taps knocks a top out of the dish or through it" (
     spin.tap(F64(heading) / 40.0)
     spin.advance(1 + Int(pause))
     expect spin.contact.gap >= 0.0
+    expect_lowest_contact(spin)
     expect (spin.body.position - dish.dome.center).length() < dish.dome.radius
   }
 }
