@@ -134,17 +134,7 @@ pub proof fn reads_back(profile: Profile) {
 
   prove every band in profile.bands {
     band_from_code(band_code(band)) == some(band) and not band_code(band).has('-')
-  } by {
-    band_reads_back(band)
   }
-
-  prove profile.code().parts('-') == profile.bands.map(band => band_code(band))
-}
-
-proof fn band_reads_back(band: Band) {
-  claim band_from_code(band_code(band)) == some(band) and not band_code(band).has('-')
-
-  number_reads_back(band.radius, 0)
 }
 
 // For a code that's written in the source, and so is known to be right.

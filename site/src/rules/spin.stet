@@ -76,6 +76,8 @@ pub fn Spin.advance(edit self, ticks: Int) -> ignorable F64 uses nothing {
   var hardest = 0.0
   for done in 0..ticks {
     invariant @ticks == old @ticks + done
+
+    // Each pass is one tick of motion, which watching leaves alone.
     invariant identical(@body, moved(old @body, @top, done))
 
     if @is_over() { break }

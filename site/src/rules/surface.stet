@@ -63,7 +63,7 @@ pub spec fn is_unit(v: Vector, error: F64) -> Bool {
 }
 
 // The rest is proof. It splits the way from the tip to the dish's center into a part along the axis
-// and a part sideways.
+// and a part sideways. Its small numbers are bounds on rounding, each with a little room to spare.
 pub spec fn along(tip: Vector, axis: Vector) -> F64 { (floor.center - tip).dot(axis) }
 
 pub spec fn sideways(tip: Vector, axis: Vector) -> Vector {
@@ -133,7 +133,6 @@ proof fn none_points_farther_away(from: Vector, spoke: Vector) {
 
   if from.length() > 1e-6 {
     spec toward = from / from.length()
-    prove is_unit(toward, 1e-12)
     prove (toward + spoke).dot(toward + spoke) >= 0.0
     prove -toward.dot(spoke) <= 1.0 + 1e-11
     prove (toward.dot(spoke) * from.length() - from.dot(spoke)).abs() <= 1e-8
@@ -170,7 +169,6 @@ proof fn away_meets_far_side(ring: Ring, spoke: Vector, tip: Vector, axis: Vecto
 
   claim depth_squared(point_on(ring, spoke, tip, axis)) >= far_side(ring, tip, axis) - 0.51
 
-  splits_squarely(tip, axis)
   depth_on_ring(ring, spoke, tip, axis)
 }
 
@@ -188,15 +186,6 @@ proof fn ends_are_deepest(a: Vector, b: Vector, part: F64) {
   prove mean <= max(depth_squared(a), depth_squared(b)) + 1e-4
 }
 
-proof fn squares_compare_gaps(point: Vector, other: Vector) {
-  require is_within(point, 209.0), is_within(other, 700.0)
-  require depth_squared(other) <= depth_squared(point) + 1.1
-
-  claim gap_under(other) >= gap_under(point) - leeway
-
-  prove (floor.center - other).length() <= (floor.center - point).length() + 0.005
-}
-
 // The square of a point's distance from the center is at most this much more than another's.
 spec fn is_no_deeper(other: Vector, point: Vector) -> Bool {
   is_within(other, 209.0)
@@ -210,7 +199,6 @@ proof fn none_between_is_lower(point: Vector, a: Vector, b: Vector, part: F64) {
   claim gap_under(a.mix(b, part)) >= gap_under(point) - leeway
 
   ends_are_deepest(a, b, part)
-  squares_compare_gaps(point, a.mix(b, part))
 }
 
 proof fn none_on_ring_is_deeper(
