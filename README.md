@@ -22,20 +22,30 @@ It's written in Stet, whose pages are experimental. It has only been tried in Ch
 **A top is always one piece.** It has 3 to 20 bands, each 3 mm high, with a whole radius from 1 to 28 mm. Its outline is a smooth curve through the middle of each band, rounded off at both ends, and kept as a stack of thin rings. The same rings are weighed, touch the dish and are drawn.
 
 - A radius's type allows nothing else, whether it comes from the chisel, a link or a saved shelf.
-- Proved: every ring but the two end points has a radius above 0.
+- Proved: every ring but the two end points has a radius above 0, and none is more than 28 mm from the axis or 60 mm from the tip, give or take 0.001 mm.
 - Proved: a cut leaves the band under the chisel at the chisel's radius, and changes no material and no band off its path. Changing a material changes nothing else.
-- Only tested: the rings are in order, and pass through each band's radius.
+- Proved: adding a band puts a copy beside it, and removing one takes out just that one. The others stay as they were, in their order. Either does nothing only at the limit of 20 or 3.
+- Only tested: the rings are in order, and pass through each band's radius. The page's controls act on the band that's chosen.
 
 **The contact point is the lowest part of the actual shape.** The dish is part of a sphere, so "lowest" means farthest from that sphere's center.
 
-- Proved: the ring that's chosen is one of the top's own, and none reaches farther by the formula for that distance.
-- Only tested: the formula, and the point that's taken on that ring. They're compared with a search over the whole surface, for generated tops and poses.
-- A fallen top lies on two points at once. So once it's nearly still, it's also held up at whichever part would be lowest a tick later.
+- Proved: the point that's found against the dish is on one of the top's own rings. No point of the surface is more than 0.01 mm lower, on any side, on a ring or between two. That's for any top, in any pose whose axis is 1 long and whose tip is in a box that holds the dome.
+- Proved: the contact that a spin keeps is always the one that's found for its pose. If a tick sank the top in, it's found there, and the two are lifted out together.
+- Proved: the dish and the dome only hold a top up at a contact that's found in that way, or at a settling top's next lowest point (below). How hard they push, and the braking that goes with it, are only tested.
+- Only tested, at every tick of whole spins: the pose is one that the proof covers, and lifting leaves no part more than 0.001 mm lower than the contact. The dome's contact is only tested too, against a search of the surface, and so is passing over the dome while a top is far from it.
+- A fallen top lies on two points at once. So once it's nearly still, it's also held up at whichever part would be lowest a tick later, and the two share its weight. It's proved that this part's ring is the one that's found for that later pose. It's only tested that the point is on the top, and within 0.05 mm of the dish.
 
 **All that a top does comes from its profile, materials and launch,** and from your taps. The names for what it's doing are read from its motion, and don't affect it.
 
-- Checked by the compiler: a spin can't read the clock, random numbers or anything else outside it.
-- Only tested: the frame rate makes no difference. Weight, balance and inertia match textbook solids and a slow sum, and a leaning top circles at a gyroscope's rate. Generated tops gain no energy, don't sink into the dish, and come to rest.
+- Checked by the compiler: weighing a top and spinning it can't read the clock, random numbers or anything else outside them.
+- Proved: a top has its own profile's outline. A spin starts from its launch, and keeps that top and launch. Between taps, only the ticks of the physics move it, so its moods, its trail and how the ticks are split into frames can't change where a given number of ticks takes it. That the frame rate makes no difference to its story, or to when it ends, is only tested.
+- Only tested: the physics itself. Weight, balance and inertia match textbook solids and a slow sum, a leaning top circles at a gyroscope's rate, and the band that touches sets the bounce and the friction. Generated tops don't sink into the dish, and come to rest.
+- Only tested: from launch to rest, nothing but a tap raises a top's energy by more than would lift it 0.02 mm. That allows for the error of working in ticks, which was at most 0.007 mm in 3,000 varied spins.
+
+**A link, a top from the shelf and "launch again" give the very same spin,** apart from taps.
+
+- Proved: a profile reads back unchanged from the code that a link holds, and the outcome that's logged has its spin's own profile and launch.
+- Only tested: that the page passes those on, the pull and lean in a link, and saving the shelf. For one top that's turned by hand, each of the three is compared with the first spin by its whole chart, its caption and its row in the logbook.
 
 **A top that stands is never said to have toppled, and one that lies is never said to be standing.** A spin of under 2 seconds that didn't turn over, or try to, is named for how it ends: "Stopped standing" or "Toppled". A top is standing if it rests on its first band alone. For close calls, everything from the line where its second band begins has to be at least 0.05 mm clear of the dish. Its lean doesn't count, and nor does any rocking or scraping on the way.
 
@@ -47,7 +57,7 @@ It's written in Stet, whose pages are experimental. It has only been tried in Ch
 - Proved: advice only says "pull" if there's a harder one than the launch that it's given, and "lean" if there's a smaller one.
 - Only tested: the rest of its words, that the caption gives it the spin's own launch, and that the sliders reach 100% and 0°.
 
-It's also proved that keeping a top on the shelf never replaces another. The page itself is only tested, and nobody has listened to its sound.
+It's also proved that keeping a top on the shelf never replaces another, and that removing one leaves those with other names as they were. A proof says nothing about a call that panics. The page itself is only tested, and nobody has listened to its sound.
 
 ## Choices that the brief left open
 
@@ -60,6 +70,6 @@ It's also proved that keeping a top on the shelf never replaces another. The pag
 
 ## The code
 
-site/src/rules/ has the shape and the physics, with no vars or views. site/src/paint/ draws on the canvases. bench.stet and play.stet hold the state, and the other files in site/src/ are the parts of the page.
+site/src/rules/ has the shape and the physics, with no vars or views. Its surface.stet is all proof: it says what "on the top" and "lowest" mean. site/src/paint/ draws on the canvases. bench.stet and play.stet hold the state, and the other files in site/src/ are the parts of the page.
 
 It uses Stet's look, icons, dialog, toasts, shortcuts, extra/data_table, extra/undo and extra/space. It leaves out extra/gestures, which is for panning and zooming, since a drag here is a cut or a pull and a tap has to land as the pointer goes down. It leaves out widgets/tabs too, since the three views move one camera and aren't separate panels.
