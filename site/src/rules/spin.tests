@@ -62,6 +62,13 @@ test "a longer spin that ends standing is still named for what it did" {
   expect verdict_on("Tippe top", 70, 30) == "Circled"
 }
 
+test "a top that sleeps through most of a brief spin has slept" {
+  // These sleep for 2.6 of 3.8 s, 2.9 of 3.1 s and 2.3 of 3.0 s.
+  expect verdict_on("Flywheel", 24, 0) == "Slept upright"
+  expect verdict_on("1b-14b-2b", 22, 0) == "Slept upright"
+  expect verdict_on("2b-5b-3-1-1", 100, 1) == "Slept upright"
+}
+
 test "no top that stands is said to have toppled, and none that lies is said to stand" (
   shape: Profile,
   how: Launch,
