@@ -86,6 +86,11 @@ pub fn Story.chapters(self) -> List<Chapter> {
 pub fn Story.verdict(self, is_standing: Bool) -> Verdict {
   claim result != if is_standing { Verdict.toppled } else { :stood }
 
+  // A top isn't named for wandering or circling if it did less of each than of sleeping.
+  claim if result is :wandered | :circled {
+    @seconds_in(:wandering) > @seconds_in(:asleep) or @seconds_in(:circling) > @seconds_in(:asleep)
+  }
+
   if @seconds_in(:on_its_head) >= 0.5 { return :turned_over }
   if @seconds_in(:turning_over) >= 0.5 { return :tried }
   if @seconds_spun() < 2.0 {
