@@ -52,6 +52,11 @@ It's written in Stet, whose pages are experimental. It has only been tried in Ch
 - Proved: a top that was found to be standing isn't called "Toppled", and no other is called "Stopped standing". That finding changes no other verdict.
 - Only tested: finding whether it's standing. The verdicts of generated spins are compared with a search over the top's surface.
 
+**A top that mostly slept is never said to have wandered or circled.** Unless it turned over, or tried to, a spin of 2 seconds or more "Slept upright" if it slept for 3 seconds, or did nothing else for longer.
+
+- Proved: a top is only called "Wandered" or "Circled" if it did one of those for longer than it slept.
+- Only tested: reading those moods from its motion, and the rest of the choice of a verdict.
+
 **The advice never asks for a pull or a lean that can't be set.** It leaves out a harder pull after one of 100%, and less lean after one of 0°. It's about the launch that the spin had, wherever the sliders go afterwards.
 
 - Proved: advice only says "pull" if there's a harder one than the launch that it's given, and "lean" if there's a smaller one.

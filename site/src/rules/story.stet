@@ -81,8 +81,8 @@ pub fn Story.chapters(self) -> List<Chapter> {
   chapters
 }
 
-// The rarest thing that the top did for long enough to be seen. If its spin was too short for any,
-// the verdict is how it ended.
+// The rarest thing that the top did for long enough to be seen. A brief sleep counts if the top did
+// nothing else for longer. If its spin was too short for any, the verdict is how it ended.
 pub fn Story.verdict(self, is_standing: Bool) -> Verdict {
   claim result != if is_standing { Verdict.toppled } else { :stood }
 
@@ -97,8 +97,10 @@ pub fn Story.verdict(self, is_standing: Bool) -> Verdict {
     return if is_standing { :stood } else { :toppled }
   }
 
-  if @seconds_in(:asleep) >= 3.0 { return :slept }
-  if 2.0 * @seconds_in(:wandering) >= @seconds_in(:circling) { :wandered } else { :circled }
+  asleep = @seconds_in(:asleep)
+  (wandering, circling) = (@seconds_in(:wandering), @seconds_in(:circling))
+  if asleep >= 3.0 or asleep >= max(wandering, circling) { return :slept }
+  if 2.0 * wandering >= circling { :wandered } else { :circled }
 }
 
 // How a top ends only decides between "Toppled" and "Stopped standing".

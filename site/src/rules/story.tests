@@ -22,6 +22,13 @@ test "the verdict is the rarest thing that lasted" {
   expect story_of([(:turning_over, 20), (:on_its_head, 10)]).verdict(false) == :turned_over
 }
 
+test "a sleep of under three seconds counts only if nothing else lasted longer" {
+  expect story_of([(:asleep, 40)]).verdict(false) == :slept
+  expect story_of([(:wandering, 30), (:circling, 30), (:asleep, 30)]).verdict(false) == :slept
+  expect story_of([(:circling, 31), (:asleep, 30)]).verdict(false) == :circled
+  expect story_of([(:wandering, 31), (:asleep, 30)]).verdict(false) == :wandered
+}
+
 test "a short spin that ends standing has stood, unless it did something rarer" {
   expect story_of([(:circling, 39), (:scraping, 20), (:running_down, 200)]).verdict(true) == :stood
   expect story_of([(:circling, 40)]).verdict(true) == :circled
