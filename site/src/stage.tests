@@ -130,6 +130,15 @@ test "the advice leaves out a harder pull at 100%, and less lean at 0°" {
   }
 }
 
+test "the finest tip isn't called blunt" {
+  tab = open_workshop()
+  tab.click("Flywheel")
+  tab.type(pull_slider, "28")
+  tab.type(lean_slider, "15")
+  expect last_words(tab)
+    == ["Wandered", "It spun for 2.9 s. Even the finest tip rolls along while a top is tilted."]
+}
+
 test "the advice is about the spin's own launch, wherever the sliders go afterwards" {
   tab = open_workshop()
   tab.click("Carrot")

@@ -90,6 +90,19 @@ test "the tippe top needs both its brass and its spin" {
   expect played_out(shape, Launch { pull: 15 }).outcome().verdict != :turned_over
 }
 
+test "friction isn't said to have lifted a top that taps knocked onto its heavy head" {
+  var spin = Spin(Top(profile.of("12-16b-18-23-28-28b")), Launch { pull: 80, lean: 0 })
+  for pause in [767, 1694] {
+    spin.advance(pause)
+    spin.tap(1.25)
+  }
+
+  spin.advance(minute)
+  outcome = spin.outcome()
+  expect outcome.verdict == :turned_over and spin.top.balance > spin.top.outline.length() / 2.0
+  expect outcome.verdict.advice_after(outcome.launch) == "Friction or a tap stood it on its head."
+}
+
 test "a tap wakes a sleeping top" {
   var spin = classic("Sleeper")
   spin.advance(14 * ticks_per_second)
