@@ -4,7 +4,7 @@ import icons { Icon }
 import extra/data_table
 import ./bench
 import ./play
-import ./rules/spin { Outcome }
+import ./rules/outcome { Outcome }
 import ./shelf
 
 data Row { number: Int, top: Text, pull: Int, lean: Int, taps: Int, seconds: F64, verdict: Text }

@@ -4,7 +4,8 @@ import ./paint/camera { Pixel }
 import ./rules/classics
 import ./rules/launch { Launch, Lean, Pull }
 import ./rules/motion { ticks_per_second }
-import ./rules/spin { Outcome, Spin }
+import ./rules/outcome { Outcome }
+import ./rules/spin { Spin }
 import ./sound
 
 // A drag of this many of the picture's pixels is a full pull. One under a tenth of that is more

@@ -93,9 +93,7 @@ view Caption() {
       if not play.is_held and not play.is_moving and play.current is some(spin) {
         outcome = spin.outcome()
         <h2>{outcome.verdict.label}</h2>
-        <p>
-          "It spun for {outcome.seconds.to_fixed(1)} s. {outcome.verdict.advice_after(outcome.launch)}"
-        </p>
+        <p>"It spun for {outcome.seconds.to_fixed(1)} s. {outcome.advice()}"</p>
       }
     </div>
   </div>

@@ -6,8 +6,9 @@ import ./dish { Contact, Vector }
 import ./launch { Launch }
 import ./mood { Mood }
 import ./motion { ticks_per_second }
-import ./profile { Profile, band_height }
-import ./story { Reading, Story, Verdict, readings_per_second }
+import ./outcome { Outcome }
+import ./profile { band_height }
+import ./story { Reading, Story, readings_per_second }
 import ./top { Top }
 import ./trail { Trail }
 
@@ -25,16 +26,6 @@ const resting_energy = 0.003
 const touching_gap = 0.05
 
 pub data Tap { tick: Int, point: Vector }
-
-// What's worth remembering of a spin once it's over.
-pub data Outcome {
-  profile: Profile,
-  mass: F64,
-  launch: Launch,
-  taps: Int,
-  seconds: F64,
-  verdict: Verdict,
-}
 
 pub type Spin {
   pub readonly top: Top,
@@ -109,8 +100,8 @@ pub proof fn two_frames_move_it_as_one(body: Body, top: Top, first: Size, second
 }
 
 pub fn Spin.outcome(self) -> Outcome {
-  // This is what the logbook launches again.
-  claim result.profile == @top.profile and result.launch == @launch
+  // This is what the logbook launches again, and what the advice is about.
+  claim result.profile == @top.profile and result.launch == @launch and result.taps == @taps.size
 
   Outcome {
     profile: @top.profile,

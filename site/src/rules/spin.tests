@@ -1,5 +1,6 @@
 import ./classics
 import ./helpers { Taps, clearance_by_search, distance_from_ring, energy_height, follow, gap_under }
+import ./profile { Profile }
 
 const minute = 60 * ticks_per_second
 
@@ -100,7 +101,7 @@ test "friction isn't said to have lifted a top that taps knocked onto its heavy 
   spin.advance(minute)
   outcome = spin.outcome()
   expect outcome.verdict == :turned_over and spin.top.balance > spin.top.outline.length() / 2.0
-  expect outcome.verdict.advice_after(outcome.launch) == "Friction or a tap stood it on its head."
+  expect outcome.advice() == "Friction or a tap stood it on its head."
 }
 
 test "a tap wakes a sleeping top" {

@@ -1,6 +1,5 @@
 // The story of a spin: a reading every twentieth of a second, and the verdict that they add up to.
 import math { tau }
-import ./launch { Launch, Lean, Pull }
 import ./mood { Mood }
 
 pub const readings_per_second = 20
@@ -18,32 +17,6 @@ pub table Verdict | label: Str {
   circled         | "Circled"
   stood           | "Stopped standing"
   toppled         | "Toppled"
-}
-
-// What to try next, after a spin that had this launch.
-pub fn Verdict.advice_after(self, how: Launch) -> Str {
-  // It never asks for a launch that can't be set.
-  claim if result.contains("pull") {
-    any pull: Pull { pull > how.pull }
-  }
-
-  claim if result.contains("lean") {
-    any lean: Lean { lean < how.lean }
-  }
-
-  match self {
-    :turned_over => "Friction lifted its heavy end, and stood it on its head."
-    :tried if how.pull == 100 => "A rounder belly might get it there."
-    :tried => "A harder pull or a rounder belly might get it there."
-    :slept => "Friction at its tip raised it until it seemed still."
-    :wandered => "A blunt tip rolls like a wheel. A finer one stays at home."
-    :circled if how.lean == 0 => "A rounder tip would help it rise and sleep."
-    :circled => "A rounder tip or less lean would help it rise and sleep."
-    :stood if how.pull == 100 => "Try a finer tip."
-    :stood => "Try a harder pull, or a finer tip."
-    :toppled if how.pull == 100 => "Try a wide band of brass low down."
-    :toppled => "Try a harder pull, or a wide band of brass low down."
-  }
 }
 
 pub fn turns_per_minute(radians_per_second: F64) -> F64 { radians_per_second * 60.0 / tau }

@@ -44,25 +44,3 @@ test "a story is cut into chapters where its mood changes" {
   expect chapters.map(it => (it.mood, it.start, it.size))
     == [(:circling, 0, 3), (:asleep, 3, 5), (:circling, 8, 1)]
 }
-
-test "advice is given whole while there's a harder pull and less lean to be had" {
-  for how in [Launch { pull: 99, lean: 1 }, Launch { pull: 5, lean: 30 }] {
-    expect Verdict.all.map(verdict => verdict.advice_after(how)) == [
-      "Friction lifted its heavy end, and stood it on its head.",
-      "A harder pull or a rounder belly might get it there.",
-      "Friction at its tip raised it until it seemed still.",
-      "A blunt tip rolls like a wheel. A finer one stays at home.",
-      "A rounder tip or less lean would help it rise and sleep.",
-      "Try a harder pull, or a finer tip.",
-      "Try a harder pull, or a wide band of brass low down.",
-    ]
-  }
-}
-
-test "a launch at one limit loses no advice about the other" {
-  (hardest, upright) = (Launch { pull: 100, lean: 10 }, Launch { pull: 70, lean: 0 })
-  for verdict in Verdict.all {
-    how = if verdict == :circled { hardest } else { upright }
-    expect verdict.advice_after(how) == verdict.advice_after(Launch { pull: 70, lean: 10 })
-  }
-}

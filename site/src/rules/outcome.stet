@@ -1,0 +1,48 @@
+import ./launch { Launch, Lean, Pull }
+import ./profile { Profile, Radius }
+import ./story { Verdict }
+
+// What's worth remembering of a spin once it's over.
+pub data Outcome {
+  profile: Profile,
+  mass: F64,
+  launch: Launch,
+  taps: Int,
+  seconds: F64,
+  verdict: Verdict,
+}
+
+// Why the top did that, or what to try next.
+pub fn Outcome.advice(self) -> Str {
+  claim not result.is_empty()
+
+  // It never asks for a launch that can't be set, or a tip that can't be cut.
+  claim if result.contains("pull") {
+    any pull: Pull { pull > @launch.pull }
+  }
+
+  claim if result.contains("lean") {
+    any lean: Lean { lean < @launch.lean }
+  }
+
+  claim if result.contains("finer") or result.contains("blunt") {
+    any radius: Radius { radius < @profile.bands[0].radius }
+  }
+
+  // A tap can knock a top over too, so friction doesn't get all the credit after one.
+  claim if @verdict == :turned_over and @taps > 0 { result.contains("tap") }
+
+  match @verdict {
+    :turned_over => "Friction lifted its heavy end, and stood it on its head."
+    :tried if @launch.pull == 100 => "A rounder belly might get it there."
+    :tried => "A harder pull or a rounder belly might get it there."
+    :slept => "Friction at its tip raised it until it seemed still."
+    :wandered => "A blunt tip rolls like a wheel. A finer one stays at home."
+    :circled if @launch.lean == 0 => "A rounder tip would help it rise and sleep."
+    :circled => "A rounder tip or less lean would help it rise and sleep."
+    :stood if @launch.pull == 100 => "Try a finer tip."
+    :stood => "Try a harder pull, or a finer tip."
+    :toppled if @launch.pull == 100 => "Try a wide band of brass low down."
+    :toppled => "Try a harder pull, or a wide band of brass low down."
+  }
+}
