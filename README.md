@@ -57,10 +57,10 @@ It's written in Stet, whose pages are experimental. It has only been tried in Ch
 - Proved: a top is only called "Wandered" or "Circled" if it did one of those for longer than it slept.
 - Only tested: reading those moods from its motion, and the rest of the choice of a verdict.
 
-**The advice never asks for a pull or a lean that can't be set.** It leaves out a harder pull after one of 100%, and less lean after one of 0°. It's about the launch that the spin had, wherever the sliders go afterwards.
+**The advice never asks for a pull, a lean or a finer tip that can't be had.** It leaves out a harder pull after one of 100%, less lean after one of 0°, and a finer tip for one of 1 mm. It's about the launch that the spin had, wherever the sliders go afterwards.
 
-- Proved: advice only says "pull" if there's a harder one than the launch that it's given, and "lean" if there's a smaller one.
-- Only tested: the rest of its words, that the caption gives it the spin's own launch, and that the sliders reach 100% and 0°.
+- Proved: advice only says "pull" if there's a harder one than its spin had, "lean" if there's a smaller one, and "finer" or "blunt" if there's a finer tip. If a top was tapped and turned over, it mentions the tap.
+- Only tested: the rest of its words, that the caption shows it, and that the sliders reach 100% and 0°. Nothing checks that following it helps.
 
 It's also proved that keeping a top on the shelf never replaces another, and that removing one leaves those with other names as they were. A proof says nothing about a call that panics. The page itself is only tested, and nobody has listened to its sound.
 

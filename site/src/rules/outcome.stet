@@ -32,17 +32,20 @@ pub fn Outcome.advice(self) -> Str {
   // A tap can knock a top over too, so friction doesn't get all the credit after one.
   claim if @verdict == :turned_over and @taps > 0 { result.contains("tap") }
 
+  (is_hardest, is_finest) = (@launch.pull == 100, @profile.bands[0].radius == 1)
   match @verdict {
+    :turned_over if @taps > 0 => "Friction or a tap stood it on its head."
     :turned_over => "Friction lifted its heavy end, and stood it on its head."
-    :tried if @launch.pull == 100 => "A rounder belly might get it there."
+    :tried if is_hardest => "A rounder belly might get it there."
     :tried => "A harder pull or a rounder belly might get it there."
     :slept => "Friction at its tip raised it until it seemed still."
+    :wandered if is_finest => "Even the finest tip rolls along while a top is tilted."
     :wandered => "A blunt tip rolls like a wheel. A finer one stays at home."
     :circled if @launch.lean == 0 => "A rounder tip would help it rise and sleep."
     :circled => "A rounder tip or less lean would help it rise and sleep."
-    :stood if @launch.pull == 100 => "Try a finer tip."
-    :stood => "Try a harder pull, or a finer tip."
-    :toppled if @launch.pull == 100 => "Try a wide band of brass low down."
-    :toppled => "Try a harder pull, or a wide band of brass low down."
+    :stood if is_hardest and not is_finest => "Try a finer tip."
+    :stood if not is_finest => "Try a harder pull, or a finer tip."
+    :stood | :toppled if is_hardest => "Try a wide band of brass low down."
+    :stood | :toppled => "Try a harder pull, or a wide band of brass low down."
   }
 }

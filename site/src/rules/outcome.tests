@@ -1,6 +1,12 @@
-fn advice_for(verdict: Verdict, how: Launch) -> Text {
-  shape = profile.of("2-9-1")
-  Outcome { profile: shape, mass: 1.0, launch: how, taps: 0, seconds: 1.0, verdict }.advice()
+fn advice_for(verdict: Verdict, how: Launch, code: Str = "2-9-1", taps: Int = 0) -> Text {
+  Outcome {
+    profile: profile.of(code),
+    mass: 1.0,
+    launch: how,
+    taps,
+    seconds: 1.0,
+    verdict,
+  }.advice()
 }
 
 test "advice is given whole while there's a harder pull and less lean to be had" {
@@ -22,5 +28,14 @@ test "a launch at one limit loses no advice about the other" {
   for verdict in Verdict.all {
     how = if verdict == :circled { hardest } else { upright }
     expect advice_for(verdict, how) == advice_for(verdict, Launch { pull: 70, lean: 10 })
+  }
+}
+
+test "the finest tip loses only the advice about a finer one, and a tap only friction's credit" {
+  for verdict in Verdict.all {
+    usual = advice_for(verdict, Launch {})
+    expect (advice_for(verdict, Launch {}, code: "1-9-2") != usual)
+      == (verdict is :wandered | :stood)
+    expect (advice_for(verdict, Launch {}, taps: 1) != usual) == (verdict == :turned_over)
   }
 }
