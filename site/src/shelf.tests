@@ -1,4 +1,4 @@
-import test_tabs { BrowserTab, becomes_true, css }
+import test_tabs { BrowserTab, becomes_true, css, wait }
 import ./helpers { open_workshop, shown_code, sleeper, lean_slider, pull_slider }
 
 with test_tabs
@@ -90,4 +90,23 @@ test "a saved top that's been cut through by hand isn't let onto the shelf" {
   tab.store(:local, "collection", saved.replace(`"radius":7`, `"radius":0`))
   tab.reload()
   expect own_tops(tab).is_empty() and shown_code(tab) == sleeper
+}
+
+test "one shape that's kept with two launches goes by the name of the launch that's set" {
+  tab = open_workshop("/?top=1-2-3-4&pull=20&lean=5")
+  keep_as(tab, "Gentle")
+  tab.type(pull_slider, "100")
+  keep_as(tab, "Hard")
+  for name in ["Gentle", "Hard"] {
+    tab.click(name)
+    tab.click("Pull the string")
+    wait(5s)
+    expect tab.texts(css(".logbook tbody td:nth-child(2)"))[0] == name
+    expect tab.texts(css(".tile[aria-pressed=true]")) == [name]
+  }
+
+  // With neither launch, it's still that shape, and the logbook's rows keep their names.
+  tab.type(pull_slider, "50")
+  expect tab.texts(css(".tile[aria-pressed=true]")) == ["Gentle", "Hard"]
+  expect tab.texts(css(".logbook tbody td:nth-child(2)")) == ["Hard", "Gentle"]
 }
