@@ -4,6 +4,7 @@ import icons { Icon }
 import extra/data_table
 import ./bench
 import ./play
+import ./rules/collection
 import ./rules/outcome { Outcome }
 import ./shelf
 
@@ -36,10 +37,8 @@ fn row_for(number: Int, outcome: Outcome) -> Row {
 }
 
 fn name_of(outcome: Outcome) -> Text {
-  for design in reverse shelf.designs {
-    if design.profile == outcome.profile { return design.name }
-  }
-
+  namesakes = collection.namesakes(shelf.designs, outcome.profile, outcome.launch)
+  if namesakes.last() is some(newest) { return newest.name }
   "Unnamed, {outcome.mass.to_fixed(1)} g"
 }
 

@@ -13,6 +13,7 @@ import ./rules/collection { Collection, Design, is_same_name, max_name_length }
 
 live kept = storage.slot("collection", Collection {})
 pub live designs = classics.all + @kept.value.designs
+live on_the_lathe = collection.namesakes(@designs, bench.work, play.how)
 
 pub fn take_down(design: Design) {
   bench.mount(design.profile)
@@ -51,7 +52,7 @@ view Tile(design: Design) {
   <button
     class="plain tile"
     title={design.name}
-    aria-pressed={design.profile == bench.work}
+    aria-pressed={@on_the_lathe.has(design)}
     on.click={take_down(design)}
   >
     <canvas

@@ -30,4 +30,20 @@ pub fn Collection.remove(edit self, name: Str) {
   @designs.retain(it => it.name != name)
 }
 
+// The designs that a top may go by. One shape can be kept with several launches, and then it's the
+// launch that tells them apart.
+pub fn namesakes(designs: [Design], profile: Profile, launch: Launch) -> List<Design> {
+  claim every it in result { designs.has(it) and it.profile == profile }
+  claim if designs.any(it => it.profile == profile) { not result.is_empty() }
+
+  // A top that's just as it was kept goes by that name, and by none that has another launch.
+  claim every kept in designs {
+    if kept.profile == profile and kept.launch == launch {
+      result.has(kept) and every it in result { it.launch == launch }
+    }
+  }
+
+  designs.filter(it => it.profile == profile)
+}
+
 pub fn is_same_name(a: Str, b: Str) -> Bool { unicode.name_key(a) == unicode.name_key(b) }
