@@ -62,6 +62,11 @@ It's written in Stet, whose pages are experimental. It has only been tried in Ch
 - Proved: advice only says "pull" if there's a harder one than its spin had, "lean" if there's a smaller one, and "finer" or "blunt" if there's a finer tip. If a top was tapped and turned over, it mentions the tap.
 - Only tested: the rest of its words, that the caption shows it, and that the sliders reach 100% and 0°. Nothing checks that following it helps.
 
+**A spin is logged under the name of its own top.** If one shape is on the shelf with several launches, the launch tells them apart. Where that leaves several, they're all lit on the shelf, and the logbook names the newest.
+
+- Proved: the tops that match have the same shape, and also the same launch if any on the shelf has.
+- Only tested: that the logbook and the shelf show them.
+
 It's also proved that keeping a top on the shelf never replaces another, and that removing one leaves those with other names as they were. A proof says nothing about a call that panics. The page itself is only tested, and nobody has listened to its sound.
 
 ## Choices that the brief left open

@@ -43,7 +43,8 @@ pub fn namesakes(designs: [Design], profile: Profile, launch: Launch) -> List<De
     }
   }
 
-  designs.filter(it => it.profile == profile)
+  exact = designs.filter(it => it.profile == profile and it.launch == launch)
+  if exact.is_empty() { designs.filter(it => it.profile == profile) } else { exact }
 }
 
 pub fn is_same_name(a: Str, b: Str) -> Bool { unicode.name_key(a) == unicode.name_key(b) }
