@@ -33,3 +33,10 @@ test "a copied link has the very latest cut" {
   tab.click("Copy link")
   expect (tab.copied() else "").ends_with("/?top=2b-9b-14-3&pull=70&lean=10")
 }
+
+test "a link that picks up a full stop says that its launch couldn't be read" {
+  tab = open_workshop("/?top=2-9b-14-3&pull=40&lean=25.")
+  expect shown_code(tab) == "2-9b-14-3"
+  expect (tab.value(pull_slider), tab.value(lean_slider)) == ("40", "10")
+  expect tab.is_visible("That link's pull or lean can't be read, so this may be a different spin.")
+}
