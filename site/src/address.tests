@@ -40,3 +40,21 @@ test "a link that picks up a full stop says that its launch couldn't be read" {
   expect (tab.value(pull_slider), tab.value(lean_slider)) == ("40", "10")
   expect tab.is_visible("That link's pull or lean can't be read, so this may be a different spin.")
 }
+
+test "however a link is cut or added to, the page either shows just what it says or warns" {
+  set_time_limit(120s)
+  whole = "/?top=2-9b-14-3&pull=40&lean=25"
+  var links = List<Text>()
+  for size in "/?top=".size..=whole.size { links.push(whole.first_bytes(size)) }
+  for extra in [".", ")", "0"] {
+    for part in ["-3", "=40", "=25"] { links.push(whole.replace(part, part + extra)) }
+  }
+
+  tab = open_workshop()
+  for link in links {
+    tab.visit(link)
+    shown = "/?top={shown_code(tab)}&pull={tab.value(pull_slider)}&lean={tab.value(lean_slider)}"
+    expect (link, tab.count(css("[data-kind=warning]")))
+      == (link, if shown == link { 0 } else { 1 })
+  }
+}
