@@ -46,6 +46,7 @@ It's written in Stet, whose pages are experimental. It has only been tried in Ch
 
 - Proved: a profile reads back unchanged from the code that a link holds, and the outcome that's logged has its spin's own profile and launch.
 - Only tested: that the page passes those on, the pull and lean in a link, and saving the shelf. For one top that's turned by hand, each of the three is compared with the first spin by its whole chart, its caption and its row in the logbook.
+- Only tested: the page warns if a link's top can't be read, or its pull or lean is missing or wrong. It can't tell if a link has lost just its last digit.
 
 **A top that stands is never said to have toppled, and one that lies is never said to be standing.** A spin of under 2 seconds that didn't turn over, or try to, is named for how it ends: "Stopped standing" or "Toppled". A top is standing if it rests on its first band alone. For close calls, everything from the line where its second band begins has to be at least 0.05 mm clear of the dish. Its lean doesn't count, and nor does any rocking or scraping on the way.
 

@@ -30,11 +30,16 @@ fn read() {
   code = router.query("top") else return
   if profile.from_code(code) is some(work) {
     bench.start_with(work)
-    usual = Launch {}
-    play.set_up(Launch {
-      pull: pull_in_address() else usual.pull,
-      lean: lean_in_address() else usual.lean,
-    })
+    (pull, lean, usual) = (pull_in_address(), lean_in_address(), Launch {})
+    play.set_up(Launch { pull: pull else usual.pull, lean: lean else usual.lean })
+
+    // The page always writes both, so a link that lacks one may have lost some bands too.
+    if pull is none or lean is none {
+      toasts.show(
+        "That link's pull or lean can't be read, so this may be a different spin.",
+        kind: :warning,
+      )
+    }
   } else {
     toasts.show("That link's top can't be turned on this lathe, so here's another.", kind: :warning)
   }
