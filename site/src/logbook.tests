@@ -50,3 +50,10 @@ test "a spin that's cut short isn't written down" {
   wait(5s)
   expect column(tab, 2) == ["Unnamed, 0.2 g"] and not tab.is_visible(empty)
 }
+
+test "an unnamed top is logged with the weight that the lathe shows, however light it is" {
+  tab = open_workshop("/?top=1-1-1&pull=70&lean=10")
+  tab.click("Pull the string")
+  wait(5s)
+  expect tab.texts(css(".figures dd"))[0] == "0.018 g" and column(tab, 2) == ["Unnamed, 0.018 g"]
+}
