@@ -171,7 +171,7 @@ view Figure(label: Str, amount: F64, unit: Str) {
 }
 
 // Tops run from a fiftieth of a gram to over a kilogram, so small figures get more places.
-fn figure_text(amount: F64) -> Text {
+pub fn figure_text(amount: F64) -> Text {
   if amount < 1.0 { return amount.to_fixed(3) }
   if amount < 1000.0 { amount.to_fixed(1) } else { amount.round().to_int_clamped().with_commas() }
 }

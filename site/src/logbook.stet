@@ -3,6 +3,7 @@ import fields
 import icons { Icon }
 import extra/data_table
 import ./bench
+import ./lathe { figure_text }
 import ./play
 import ./rules/collection
 import ./rules/outcome { Outcome }
@@ -39,7 +40,7 @@ fn row_for(number: Int, outcome: Outcome) -> Row {
 fn name_of(outcome: Outcome) -> Text {
   namesakes = collection.namesakes(shelf.designs, outcome.profile, outcome.launch)
   if namesakes.last() is some(newest) { return newest.name }
-  "Unnamed, {outcome.mass.to_fixed(1)} g"
+  "Unnamed, {figure_text(outcome.mass)} g"
 }
 
 fn spin_again(number: Int) {

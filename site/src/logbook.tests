@@ -48,7 +48,7 @@ test "a spin that's cut short isn't written down" {
   expect tab.is_visible(empty)
   tab.click("Pull the string")
   wait(5s)
-  expect column(tab, 2) == ["Unnamed, 0.2 g"] and not tab.is_visible(empty)
+  expect column(tab, 2) == ["Unnamed, 0.182 g"] and not tab.is_visible(empty)
 }
 
 test "an unnamed top is logged with the weight that the lathe shows, however light it is" {
