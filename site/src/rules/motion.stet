@@ -160,6 +160,8 @@ fn hold_afresh(edit body: Body, top: Top, edit hold: Hold) {
 
 // Keeps the contact point from sinking in during the next tick, and returns the knock.
 fn hold_up(edit body: Body, top: Top, contact: Contact, may_bounce: Bool = true) -> F64 {
+  claim before Body.push(_, _, point, _) { identical(point, contact.point) }
+
   approach = -body.velocity_at(top, contact.point).dot(contact.normal)
   if approach * tick <= contact.gap { return 0.0 }
 
