@@ -8,6 +8,17 @@ Turn a spinning top on a little lathe, pull its string, and see whether it sleep
 
 It's written in Stet, whose pages are experimental. It has only been tried in Chromium.
 
+## Questions for the owner
+
+The spec leaves these open. Each says what the page does today.
+
+- **Should a wobble count as "Tried to turn over"?** It does if the spin holds a top above its standing height, past 35° of lean, for half a second. So a flat top that wobbles like a coin gets it, as `12-12-15-20b` does at 68% and 1°, though it never passes 39°. It could need a steeper lean.
+- **Should a top that ends upside down be "Toppled"?** It is after a short spin, as `8-8-6-4b` is at 5% and 26°. It could have a verdict of its own.
+- **When is a top at rest?** A spin ends after half a second of very little motion, so a fallen top may be stopped while it's still rolling slowly, as the Sleeper is at 5% and 25°. Waiting longer would delay every verdict. A fallen top whose lowest point is on its first band also reads "Running down", and not "Rattling to rest".
+- **Should unkept work be harder to lose?** Undo brings back a shape that a top from the shelf replaced, but not its pull and lean. A reload forgets what could be undone, and any change of the last 0.3 seconds.
+- **Should a damaged shelf be announced, or salvaged?** If one saved top can't be read, none of your own are shown, and the page doesn't say why. The page never saves such a top itself.
+- **Should the keyboard do all that a mouse can?** It only taps from the left, and the shelf only shows the whole of a long name under the pointer.
+
 ## Using it
 
 - **Turn.** Drag along the outline on the lathe, and click a band's swatch to swap wood and brass. The weight, the balance point and the resistance to turning follow as you cut.
@@ -31,7 +42,7 @@ It's written in Stet, whose pages are experimental. It has only been tried in Ch
 
 - Proved: the point that's found against the dish is on one of the top's own rings. No point of the surface is more than 0.01 mm lower, on any side, on a ring or between two. That's for any top, in any pose whose axis is 1 long and whose tip is in a box that holds the dome.
 - Proved: the contact that a spin keeps is always the one that's found for its pose. If a tick sank the top in, it's found there, and the two are lifted out together.
-- Proved: the dish and the dome only hold a top up at a contact that's found in that way, or at a settling top's next lowest point (below). How hard they push, and the braking that goes with it, are only tested.
+- Proved: the dish and the dome only hold a top up at a contact that's found in that way, or at a settling top's next lowest point (below). Which way and how hard they push, and the braking that goes with it, are only tested.
 - Only tested, at every tick of whole spins: the pose is one that the proof covers, and lifting leaves no part more than 0.001 mm lower than the contact. The dome's contact is only tested too, against a search of the surface, and so is passing over the dome while a top is far from it.
 - A fallen top lies on two points at once. So once it's nearly still, it's also held up at whichever part would be lowest a tick later, and the two share its weight. It's proved that this part's ring is the one that's found for that later pose. It's only tested that the point is on the top, and within 0.05 mm of the dish.
 
@@ -39,8 +50,8 @@ It's written in Stet, whose pages are experimental. It has only been tried in Ch
 
 - Checked by the compiler: weighing a top and spinning it can't read the clock, random numbers or anything else outside them.
 - Proved: a top has its own profile's outline. A spin starts from its launch, and keeps that top and launch. Between taps, only the ticks of the physics move it, so its moods, its trail and how the ticks are split into frames can't change where a given number of ticks takes it. That the frame rate makes no difference to its story, or to when it ends, is only tested.
-- Only tested: the physics itself. Weight, balance and inertia match textbook solids and a slow sum, a leaning top circles at a gyroscope's rate, and the band that touches sets the bounce and the friction. Generated tops don't sink into the dish, and come to rest.
-- Only tested: from launch to rest, nothing but a tap raises a top's energy by more than would lift it 0.02 mm. That allows for the error of working in ticks, which was at most 0.007 mm in 3,000 varied spins.
+- Only tested: the physics itself. Weight, balance and inertia match textbook solids and a slow sum, a leaning top circles at a gyroscope's rate, and the band that touches sets the bounce and the friction. A tap knocks a top away from the pointer. Generated tops don't sink into the dish, and come to rest.
+- Only tested: from launch to rest, nothing but a tap raises a top's energy by more than would lift it 0.02 mm. That allows for the error of working in ticks, which was at most 0.012 mm in 20,000 varied spins and a search for the worst.
 
 **A link, a top from the shelf and "launch again" give the very same spin,** apart from taps.
 
