@@ -10,6 +10,8 @@ fn keep_as(tab: BrowserTab, name: Str) {
 }
 
 fn own_tops(tab: BrowserTab) -> List<Text> { tab.texts(css("li:has(.remove) .tile")) }
+fn warnings(tab: BrowserTab) -> List<Text> { tab.texts(css(".shelf [role=alert]")) }
+fn saved_shelf(tab: BrowserTab) -> Text { tab.stored(:local, "collection") else panic("no shelf") }
 
 test "the tippe top comes off the shelf with its launch, and turns over" {
   set_time_limit(120s)
@@ -86,10 +88,43 @@ test "two tabs share one shelf" {
 test "a saved top that's been cut through by hand isn't let onto the shelf" {
   tab = open_workshop()
   keep_as(tab, "Plum")
-  saved = tab.stored(:local, "collection") else panic("nothing was saved")
-  tab.store(:local, "collection", saved.replace(`"radius":7`, `"radius":0`))
+  tab.store(:local, "collection", saved_shelf(tab).replace(`"radius":7`, `"radius":0`))
   tab.reload()
   expect own_tops(tab).is_empty() and shown_code(tab) == sleeper
+}
+
+test "one damaged top costs only itself, and the shelf says so" {
+  tab = open_workshop()
+  for name in ["Plum", "Pear", "Fig"] {
+    tab.click("Wider")
+    keep_as(tab, name)
+  }
+
+  damaged = saved_shelf(tab).replace(`"radius":23`, `"radius":0`)
+  tab.store(:local, "collection", damaged)
+  tab.reload()
+  expect own_tops(tab) == ["Plum", "Fig"] and saved_shelf(tab) == damaged
+  expect warnings(tab) == ["1 top can't be read. Keeping or removing a top will drop it."]
+  keep_as(tab, "New")
+  expect warnings(tab).is_empty()
+  tab.reload()
+  expect own_tops(tab) == ["Plum", "Fig", "New"] and warnings(tab).is_empty()
+}
+
+test "a shelf that can't be read at all is warned of, and left alone until a top is kept" {
+  tab = open_workshop()
+  expect warnings(tab).is_empty()
+  tab.store(:local, "collection", `{"designs":[`)
+  tab.reload()
+  expect tab.texts(css("li:not(:last-child) .tile")) == classics.all.map(it => it.name)
+  expect warnings(tab) == ["Your saved shelf can't be read. Keeping a top will start a new one."]
+  tab.click("Carrot")
+  wait(10s)
+  expect saved_shelf(tab) == `{"designs":[`
+  keep_as(tab, "Plum")
+  expect warnings(tab).is_empty()
+  tab.reload()
+  expect own_tops(tab) == ["Plum"] and warnings(tab).is_empty()
 }
 
 test "one shape that's kept with two launches goes by the name of the launch that's set" {
