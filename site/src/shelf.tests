@@ -1,5 +1,8 @@
+import json
 import test_tabs { BrowserTab, becomes_true, css, wait }
 import ./helpers { open_workshop, shown_code, sleeper, lean_slider, pull_slider }
+import ./rules/launch { Launch }
+import ./rules/profile { Profile }
 
 with test_tabs
 
@@ -109,6 +112,70 @@ test "one damaged top costs only itself, and the shelf says so" {
   expect warnings(tab).is_empty()
   tab.reload()
   expect own_tops(tab) == ["Plum", "Fig", "New"] and warnings(tab).is_empty()
+}
+
+// Each spoils one top's text, by putting the second part in place of the first.
+table Damage   | part: Str      | spoiled: Str {
+  wide_band    | `"radius":`    | `"radius":99`
+  odd_material | `"material":"` | `"material":"old `
+  no_bands     | `"bands":`     | `"bands":[],"was":`
+  hard_pull    | `"pull":`      | `"pull":99`
+  wordy_lean   | `"lean":`      | `"lean":"far","was":`
+  two_leans    | `"lean":`      | `"lean":1,"lean":`
+  no_launch    | `"launch":`    | `"lunch":`
+  null_name    | `"name":`      | `"name":null,"was":`
+}
+
+type Saved = whole(Profile, Launch) | damaged(Damage) | stray(Int?)
+type SavedTops = List<Saved> where it.size <= 5
+
+fn expect_on_the_shelf(tab: BrowserTab, wanted: [Design]) {
+  expect own_tops(tab) == wanted.map(it => it.name)
+  for design in wanted {
+    tab.click(design.name)
+    expect (shown_code(tab), tab.value(pull_slider), tab.value(lean_slider))
+      == (design.profile.code(), "{design.launch.pull}", "{design.launch.lean}")
+  }
+}
+
+test "whatever is damaged, every other top shows and outlasts a save, and the rest are counted" (
+  tops: SavedTops,
+  is_removing: Bool,
+) {
+  set_time_limit(300s)
+  var texts = List<Text>(), whole = List<Design>()
+  for i, top in tops {
+    texts.push(match top {
+      :whole(profile, launch) => {
+        whole.push(Design { name: "Top {i}", profile, launch })
+        json.encode(whole[whole.size - 1])
+      }
+      :damaged(damage) => json.encode(classics.sleeper).replace(damage.part, damage.spoiled)
+      :stray(number) => json.encode(number)
+    })
+  }
+
+  text = `{"designs":[` + texts.join(",") + "]}"
+  tab = open_workshop()
+  tab.store(:local, "collection", text)
+  tab.reload()
+  lost = tops.size - whole.size
+  expect warnings(tab).map(it => it.cut_text(" can't be read.").0 + "")
+    == if lost == 0 { [] } else { [lost.with_noun("top", "tops")] }
+  expect_on_the_shelf(tab, whole)
+  expect saved_shelf(tab) == text
+
+  if is_removing and not whole.is_empty() {
+    tab.click("Remove {whole.remove(0).name}")
+  } else {
+    tab.click("Sleeper")
+    keep_as(tab, "New")
+    whole.push(Design { ..classics.sleeper, name: "New" })
+  }
+
+  expect warnings(tab).is_empty()
+  tab.reload()
+  expect_on_the_shelf(tab, whole)
 }
 
 test "a shelf that can't be read at all is warned of, and left alone until a top is kept" {
