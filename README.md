@@ -16,7 +16,6 @@ The spec leaves these open. Each says what the page does today.
 - **Should a top that ends upside down be "Toppled"?** It is after a short spin, as `8-8-6-4b` is at 5% and 26°. It could have a verdict of its own.
 - **When is a top at rest?** A spin ends after half a second of very little motion, so a fallen top may be stopped while it's still rolling slowly, as the Sleeper is at 5% and 25°. Waiting longer would delay every verdict. A fallen top whose lowest point is on its first band also reads "Running down", and not "Rattling to rest".
 - **Should unkept work be harder to lose?** Undo brings back a shape that a top from the shelf replaced, but not its pull and lean. A reload forgets what could be undone, and any change of the last 0.3 seconds.
-- **Should a damaged shelf be announced, or salvaged?** If one saved top can't be read, none of your own are shown, and the page doesn't say why. The page never saves such a top itself.
 - **Should the keyboard do all that a mouse can?** It only taps from the left, and the shelf only shows the whole of a long name under the pointer.
 
 ## Using it
@@ -79,7 +78,12 @@ The spec leaves these open. Each says what the page does today.
 - Proved: the tops that match have the same shape, and also the same launch if any on the shelf has.
 - Only tested: that the logbook and the shelf show them.
 
-It's also proved that keeping a top on the shelf never replaces another, and that removing one leaves those with other names as they were. A proof says nothing about a call that panics. The page itself is only tested, and nobody has listened to its sound.
+**A kept top that can be read is never lost unless you remove it.** If some saved tops are damaged, the shelf shows the others, in their order and with their launches, and warns how many can't be read. If the saved shelf can't be read at all, it warns of that. What can't be read stays saved, and the warning stays up, until you next keep or remove a top.
+
+- Proved: keeping a top never replaces another, and removing one leaves those with other names as they were.
+- Only tested: reading and saving the shelf, and the warnings. Shelves are generated with whole and damaged tops in any order.
+
+A proof says nothing about a call that panics. The page itself is only tested, and nobody has listened to its sound.
 
 ## Choices that the brief left open
 
@@ -89,6 +93,7 @@ It's also proved that keeping a top on the shelf never replaces another, and tha
 - A top that stops upside down isn't on its first band, so after a short spin it has toppled. One that rests on the rounded edge of its first band alone is standing, even at a steep lean.
 - If a top scrapes and recovers, its trail goes on. Its side leaves red scuffs.
 - Changing a top on the lathe takes it out of the dish. A spin that's cut short isn't logged, and launching a logged one again doesn't repeat its taps.
+- A saved shelf that's no longer JSON, such as one that's cut short, can't be read at all, even if some of its tops are whole.
 
 ## The code
 

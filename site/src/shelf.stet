@@ -11,7 +11,7 @@ import ./play
 import ./rules/classics
 import ./rules/collection { Collection, Design, is_same_name, max_name_length }
 
-live kept = storage.slot("collection", Collection {})
+live kept = storage.slot("collection", Collection {}, from_text: collection.from_saved)
 pub live designs = classics.all + @kept.value.designs
 live on_the_lathe = collection.namesakes(@designs, bench.work, play.how)
 
@@ -24,6 +24,7 @@ pub view Shelf() {
   var is_naming = false
 
   <section class="shelf panel" aria-label="The shelf">
+    if damage_warning() is some(warning) { <p class="alert warning" role="alert">{warning}</p> }
     <ul>
       for design in classics.all { <li><Tile design={design}/></li> }
       for design in @kept.value.designs {
@@ -46,6 +47,18 @@ pub view Shelf() {
     </ul>
     if @is_naming { <Naming on.close={@is_naming = false}/> }
   </section>
+}
+
+fn damage_warning() -> Text? {
+  if @kept.is_unreadable {
+    return "Your saved shelf can't be read. Keeping a top will start a new one."
+  }
+
+  match @kept.value.unreadable {
+    0 => none
+    1 => "1 top can't be read. Keeping or removing a top will drop it."
+    else => "{@kept.value.unreadable} tops can't be read. Keeping or removing a top will drop them."
+  }
 }
 
 view Tile(design: Design) {

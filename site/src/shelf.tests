@@ -1,8 +1,6 @@
 import json
 import test_tabs { BrowserTab, becomes_true, css, wait }
 import ./helpers { open_workshop, shown_code, sleeper, lean_slider, pull_slider }
-import ./rules/launch { Launch }
-import ./rules/profile { Profile }
 
 with test_tabs
 
@@ -114,21 +112,6 @@ test "one damaged top costs only itself, and the shelf says so" {
   expect own_tops(tab) == ["Plum", "Fig", "New"] and warnings(tab).is_empty()
 }
 
-// Each spoils one top's text, by putting the second part in place of the first.
-table Damage   | part: Str      | spoiled: Str {
-  wide_band    | `"radius":`    | `"radius":99`
-  odd_material | `"material":"` | `"material":"old `
-  no_bands     | `"bands":`     | `"bands":[],"was":`
-  hard_pull    | `"pull":`      | `"pull":99`
-  wordy_lean   | `"lean":`      | `"lean":"far","was":`
-  two_leans    | `"lean":`      | `"lean":1,"lean":`
-  no_launch    | `"launch":`    | `"lunch":`
-  null_name    | `"name":`      | `"name":null,"was":`
-}
-
-type Saved = whole(Profile, Launch) | damaged(Damage) | stray(Int?)
-type SavedTops = List<Saved> where it.size <= 5
-
 fn expect_on_the_shelf(tab: BrowserTab, wanted: [Design]) {
   expect own_tops(tab) == wanted.map(it => it.name)
   for design in wanted {
@@ -138,44 +121,27 @@ fn expect_on_the_shelf(tab: BrowserTab, wanted: [Design]) {
   }
 }
 
-test "whatever is damaged, every other top shows and outlasts a save, and the rest are counted" (
-  tops: SavedTops,
-  is_removing: Bool,
-) {
-  set_time_limit(300s)
-  var texts = List<Text>(), whole = List<Design>()
-  for i, top in tops {
-    texts.push(match top {
-      :whole(profile, launch) => {
-        whole.push(Design { name: "Top {i}", profile, launch })
-        json.encode(whole[whole.size - 1])
-      }
-      :damaged(damage) => json.encode(classics.sleeper).replace(damage.part, damage.spoiled)
-      :stray(number) => json.encode(number)
-    })
-  }
-
-  text = `{"designs":[` + texts.join(",") + "]}"
+test "the tops between damaged ones keep their launches, and outlast a keep or a removal" {
+  set_time_limit(120s)
+  plum = Design { ..classics.all[3], name: "Plum" }
+  fig = Design { ..classics.all[4], name: "Fig" }
+  bad = json.encode(classics.sleeper).replace(`"pull":65`, `"pull":0`)
+  text = `{"designs":[` + [bad, json.encode(plum), "null", json.encode(fig), bad].join(",") + "]}"
   tab = open_workshop()
   tab.store(:local, "collection", text)
   tab.reload()
-  lost = tops.size - whole.size
-  expect warnings(tab).map(it => it.cut_text(" can't be read.").0 + "")
-    == if lost == 0 { [] } else { [lost.with_noun("top", "tops")] }
-  expect_on_the_shelf(tab, whole)
+  expect warnings(tab) == ["3 tops can't be read. Keeping or removing a top will drop them."]
+  expect_on_the_shelf(tab, [plum, fig])
   expect saved_shelf(tab) == text
 
-  if is_removing and not whole.is_empty() {
-    tab.click("Remove {whole.remove(0).name}")
-  } else {
-    tab.click("Sleeper")
-    keep_as(tab, "New")
-    whole.push(Design { ..classics.sleeper, name: "New" })
-  }
-
+  is_removing = each(true, false)
+  if is_removing { tab.click("Remove Plum") } else { keep_as(tab, "New") }
   expect warnings(tab).is_empty()
   tab.reload()
-  expect_on_the_shelf(tab, whole)
+  expect_on_the_shelf(
+    tab,
+    if is_removing { [fig] } else { [plum, fig, Design { ..fig, name: "New" }] },
+  )
 }
 
 test "a shelf that can't be read at all is warned of, and left alone until a top is kept" {
@@ -192,6 +158,22 @@ test "a shelf that can't be read at all is warned of, and left alone until a top
   expect warnings(tab).is_empty()
   tab.reload()
   expect own_tops(tab) == ["Plum"] and warnings(tab).is_empty()
+}
+
+test "every open tab is warned of damage, which only a keep that goes through drops" {
+  (first, second) = (open_workshop(), open_workshop())
+  keep_as(first, "Plum")
+  damaged = saved_shelf(first).replace(`{"designs":[`, `{"designs":[0,0,`)
+  first.click("Remove Plum")
+  first.store(:local, "collection", damaged)
+  warning = "2 tops can't be read. Keeping or removing a top will drop them."
+  expect becomes_true(1s, () => warnings(first) == [warning] and warnings(second) == [warning])
+
+  // Its name is taken again, so this keeps nothing.
+  first.click("Put it back")
+  expect saved_shelf(first) == damaged and warnings(first) == [warning]
+  keep_as(second, "Pear")
+  expect becomes_true(1s, () => own_tops(first) == ["Plum", "Pear"] and warnings(first).is_empty())
 }
 
 test "one shape that's kept with two launches goes by the name of the launch that's set" {

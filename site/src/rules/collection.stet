@@ -10,8 +10,25 @@ pub const max_name_length = 24
 pub data Design { key name: Text, profile: Profile, launch: Launch }
 pub Design is Json
 
-pub data Collection { designs: List<Design> = [] }
-pub Collection is Json
+// `unreadable` counts the saved tops that were left out of `designs`. The next save drops them.
+pub data Collection { designs: List<Design> = [], unreadable: Size = 0 }
+
+pub Collection is Json { skip unreadable }
+
+pub fn from_saved(text: Str) -> Collection? {
+  json.decode_saved<Collection>(text) catch _ { return salvage(text) }
+}
+
+// A saved collection whose tops haven't been read yet. The list has no default, so text that has
+// lost it isn't taken for an empty shelf.
+data Unread is Json { designs: List<json.RawJson> }
+
+// Reads each top by itself, so that a damaged one costs no other.
+fn salvage(text: Str) -> Collection? {
+  saved = try json.try_decode<Unread>(text)
+  designs = saved.designs.filter_map(it => json.try_decode<Design>(it.text()))
+  Collection { designs, unreadable: saved.designs.size - designs.size }
+}
 
 // Returns false, and keeps nothing, if the name is taken. A kept top is never written over.
 pub fn Collection.keep(edit self, design: Design) -> Bool {
@@ -20,6 +37,7 @@ pub fn Collection.keep(edit self, design: Design) -> Bool {
 
   if @designs.any(it => is_same_name(it.name, design.name)) { return false }
   @designs.push(design)
+  @unreadable = 0
   true
 }
 
@@ -28,6 +46,7 @@ pub fn Collection.remove(edit self, name: Str) {
   claim @designs == (old @designs).filter(it => it.name != name)
 
   @designs.retain(it => it.name != name)
+  @unreadable = 0
 }
 
 // The designs that a top may go by. One shape can be kept with several launches, and then it's the
