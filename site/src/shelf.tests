@@ -176,6 +176,17 @@ test "every open tab is warned of damage, which only a keep that goes through dr
   expect becomes_true(1s, () => own_tops(first) == ["Plum", "Pear"] and warnings(first).is_empty())
 }
 
+test "if damage gives two tops one name, removing one leaves the other" {
+  tab = open_workshop()
+  keep_as(tab, "Top 1")
+  tab.click("Carrot")
+  keep_as(tab, "Top 2")
+  tab.store(:local, "collection", saved_shelf(tab).replace("Top 2", "Top 1"))
+  tab.visit("/")
+  tab.click(css("li:has([aria-pressed=true]) .remove"))
+  expect_on_the_shelf(tab, [Design { ..classics.all[5], name: "Top 1" }])
+}
+
 test "one shape that's kept with two launches goes by the name of the launch that's set" {
   tab = open_workshop("/?top=1-2-3-4&pull=20&lean=5")
   keep_as(tab, "Gentle")
