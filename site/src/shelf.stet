@@ -80,7 +80,7 @@ view Tile(design: Design) {
 action remove(design: Design) {
   overlap if running
 
-  @kept.change(it => it.remove(design.name))
+  @kept.change(it => it.remove(design))
   if not await toasts.show_with_button("{design.name} is off the shelf.", "Put it back") { return }
   if not @kept.change(it => it.keep(design)) {
     take_down(design)

@@ -41,11 +41,11 @@ pub fn Collection.keep(edit self, design: Design) -> Bool {
   true
 }
 
-pub fn Collection.remove(edit self, name: Str) {
-  // Every other top stays, and in its place.
-  claim @designs == (old @designs).filter(it => it.name != name)
+pub fn Collection.remove(edit self, design: Design) {
+  // Every other top stays, and in its place, even one that damage has given the same name.
+  claim @designs == (old @designs).filter(it => it != design)
 
-  @designs.retain(it => it.name != name)
+  @designs.retain(it => it.name != design.name)
   @unreadable = 0
 }
 
