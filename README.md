@@ -80,7 +80,7 @@ The spec leaves these open. Each says what the page does today.
 
 **A kept top that can be read is never lost unless you remove it.** If some saved tops are damaged, the shelf shows the others, in their order and with their launches, and warns how many can't be read. If the saved shelf can't be read at all, it warns of that. What can't be read stays saved, and the warning stays up, until you next keep or remove a top.
 
-- Proved: keeping a top never replaces another, and removing one leaves those with other names as they were.
+- Proved: keeping a top never replaces another, and removing one leaves every top that differs from it in name, shape or launch.
 - Only tested: reading and saving the shelf, and the warnings. Shelves are generated with whole and damaged tops in any order.
 
 A proof says nothing about a call that panics. The page itself is only tested, and nobody has listened to its sound.

@@ -27,7 +27,7 @@ pub view Shelf() {
     if damage_warning() is some(warning) { <p class="alert warning" role="alert">{warning}</p> }
     <ul>
       for design in classics.all { <li><Tile design={design}/></li> }
-      for design in @kept.value.designs {
+      for design in @kept.value.designs key design {
         <li>
           <Tile design={design}/>
           <button

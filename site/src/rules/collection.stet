@@ -45,7 +45,7 @@ pub fn Collection.remove(edit self, design: Design) {
   // Every other top stays, and in its place, even one that damage has given the same name.
   claim @designs == (old @designs).filter(it => it != design)
 
-  @designs.retain(it => it.name != design.name)
+  @designs.retain(it => it != design)
   @unreadable = 0
 }
 
