@@ -1,5 +1,6 @@
-import test_tabs { BrowserTab, wait }
-import ./helpers { lean_slider, open_workshop, pull_slider, shown_code, sleeper }
+import random
+import test_tabs { BrowserTab, css, wait }
+import ./helpers { aim_chisel, lean_slider, open_workshop, pull_slider, shown_code, sleeper }
 
 with test_tabs
 
@@ -36,4 +37,83 @@ test "a top from the shelf that changes only the launch is a step" {
   expect shown(tab) == (sleeper, 65, 13) and tab.is_enabled("Undo")
   tab.click("Undo")
   expect shown(tab) == (sleeper, 91, 13)
+}
+
+type Move = take_sleeper | take_carrot | launch_again | cut | drag | pull | lean | undo | redo
+
+// What undoing or redoing a step brings back. A cut only brings back its shape.
+data Step { shown: Shown, is_cut: Bool }
+
+// The rules of Undo, with two plain lists.
+data Model { now: Shown, past: List<Step> = [], future: List<Step> = [] }
+
+fn Model.step_to(edit self, next: Shown, is_cut: Bool) {
+  if next == @now { return }
+  @past.push(Step { shown: @now, is_cut })
+  @future.clear()
+  @now = next
+}
+
+fn cross(edit now: Shown, edit from: List<Step>, edit to: List<Step>) {
+  step = from.pop() else return
+  to.push(Step { shown: now, is_cut: step.is_cut })
+  if step.is_cut { now.0 = step.shown.0 } else { now = step.shown }
+}
+
+// There are few pulls and leans, so that a top often changes only some of the three, or none.
+test "any run of cuts, sliders, shelf tops and launches is undone and redone by the rules" {
+  set_time_limit(180s)
+  var rng = random.new(each(1..=3))
+  logged: Shown = ("1-2-3-4", 70, 13)
+  tab = open_workshop("/?top=1-2-3-4&pull=70&lean=13")
+  tab.click("Pull the string")
+  wait(5s)
+  var model = Model { now: logged }
+  for _ in 0..100 {
+    move = rng.choice(Move.all[..] + [:undo, :undo, :redo, :redo]) else panic("there are moves")
+    match move {
+      :take_sleeper => {
+        tab.click("Sleeper")
+        model.step_to((sleeper, 65, 13), false)
+      }
+      :take_carrot => {
+        tab.click("Carrot")
+        model.step_to((carrot, 70, 10), false)
+      }
+      :launch_again => {
+        tab.click("Launch spin 1 again")
+        model.step_to(logged, false)
+      }
+      :cut | :drag => {
+        if move == :cut { tab.press_in(css("#lathe"), "enter") } else { drag_chisel(tab) }
+        model.step_to((shown_code(tab), model.now.1, model.now.2), true)
+      }
+      :pull => {
+        model.now.1 = [65, 70, 91][rng.below(3)]
+        tab.type(pull_slider, "{model.now.1}")
+      }
+      :lean => {
+        model.now.2 = [3, 10, 13][rng.below(3)]
+        tab.type(lean_slider, "{model.now.2}")
+      }
+      :undo => {
+        tab.press("ctrl+z")
+        cross(edit model.now, edit model.past, edit model.future)
+      }
+      :redo => {
+        tab.press("ctrl+shift+z")
+        cross(edit model.now, edit model.future, edit model.past)
+      }
+    }
+
+    expect (move, shown(tab), tab.is_disabled("Undo"), tab.is_disabled("Redo"))
+      == (move, model.now, model.past.is_empty(), model.future.is_empty())
+  }
+}
+
+fn drag_chisel(tab: BrowserTab) {
+  aim_chisel(tab, 2.0, 9.0)
+  tab.pointer_down()
+  aim_chisel(tab, 3.0, 12.0)
+  tab.pointer_up()
 }
