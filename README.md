@@ -15,7 +15,7 @@ The spec leaves these open. Each says what the page does today.
 - **Should a wobble count as "Tried to turn over"?** It does if the spin holds a top above its standing height, past 35° of lean, for half a second. So a flat top that wobbles like a coin gets it, as `12-12-15-20b` does at 68% and 1°, though it never passes 39°. It could need a steeper lean.
 - **Should a top that ends upside down be "Toppled"?** It is after a short spin, as `8-8-6-4b` is at 5% and 26°. It could have a verdict of its own.
 - **When is a top at rest?** A spin ends after half a second of very little motion, so a fallen top may be stopped while it's still rolling slowly, as the Sleeper is at 5% and 25°. Waiting longer would delay every verdict. A fallen top whose lowest point is on its first band also reads "Running down", and not "Rattling to rest".
-- **Should unkept work be harder to lose?** Undo brings back a shape that a top from the shelf replaced, but not its pull and lean. A reload forgets what could be undone, and any change of the last 0.3 seconds.
+- **Should unkept work be harder to lose?** A reload forgets what could be undone, and any change of the last 0.3 seconds.
 - **Should the keyboard do all that a mouse can?** It only taps from the left, and the shelf only shows the whole of a long name under the pointer.
 
 ## Using it
@@ -83,6 +83,11 @@ The spec leaves these open. Each says what the page does today.
 - Proved: keeping a top never replaces another, and removing one leaves every top that differs from it in name, shape or launch.
 - Only tested: reading and saving the shelf, and the warnings. Shelves are generated with whole and damaged tops in any order.
 
+**When another top replaces your work, Undo gives back that work and its launch.** Taking a top from the shelf, or launching one again from the logbook, is one step if it changes the shape, the pull or the lean. Undo brings back all three as they were just before it, and Redo as they were just before that Undo. Moving a slider is no step, and undoing or redoing a cut leaves the sliders alone.
+
+- Proved: undoing the latest step and then redoing it does just that, for a cut and for a top that replaced your work. That's after any earlier history, and wherever the sliders are moved in between.
+- Only tested: going back and forth by several steps, that what changes nothing is no step, and that the page records each step. Runs of random moves on the page are compared with two plain lists.
+
 A proof says nothing about a call that panics. The page itself is only tested, and nobody has listened to its sound.
 
 ## Choices that the brief left open
@@ -93,6 +98,7 @@ A proof says nothing about a call that panics. The page itself is only tested, a
 - A top that stops upside down isn't on its first band, so after a short spin it has toppled. One that rests on the rounded edge of its first band alone is standing, even at a steep lean.
 - If a top scrapes and recovers, its trail goes on. Its side leaves red scuffs.
 - Changing a top on the lathe takes it out of the dish. A spin that's cut short isn't logged, and launching a logged one again doesn't repeat its taps.
+- A step that's redone counts as taken afresh, so the next Undo brings back the pull and lean from just before the Redo. An Undo or a Redo that changes only those lets a spin go on, as a slider does.
 - A saved shelf that's no longer JSON, such as one that's cut short, can't be read at all, even if some of its tops are whole.
 
 ## The code

@@ -4,7 +4,6 @@ import browser
 import router
 import widgets/toasts
 import ./bench
-import ./play
 import ./rules/launch { Launch, Lean, Pull }
 import ./rules/profile
 
@@ -14,7 +13,7 @@ const pause = 300ms
 var has_read = false
 
 task follow_the_work {
-  restart on bench.work, play.how
+  restart on bench.work, bench.how
 
   if not @has_read {
     @has_read = true
@@ -29,9 +28,8 @@ task follow_the_work {
 fn read() {
   code = router.query("top") else return
   if profile.from_code(code) is some(work) {
-    bench.start_with(work)
     (pull, lean, usual) = (pull_in_address(), lean_in_address(), Launch {})
-    play.set_up(Launch { pull: pull else usual.pull, lean: lean else usual.lean })
+    bench.start_with(work, Launch { pull: pull else usual.pull, lean: lean else usual.lean })
 
     // The page always writes both, so a link that lacks one may have lost some bands too.
     if pull is none or lean is none {
@@ -49,7 +47,7 @@ fn pull_in_address() -> Pull? { Pull.of(try router.query("pull")?.to_int()) }
 fn lean_in_address() -> Lean? { Lean.of(try router.query("lean")?.to_int()) }
 
 fn write() {
-  router.replace("?top={bench.work.code()}&pull={play.how.pull}&lean={play.how.lean}")
+  router.replace("?top={bench.work.code()}&pull={bench.how.pull}&lean={bench.how.lean}")
 }
 
 pub action copy_link() {

@@ -1,6 +1,7 @@
-// The work on the lathe, and its history.
-import extra/undo
+// The work on the lathe, the launch that's set for it, and their history.
 import ./rules/classics
+import ./rules/history { History }
+import ./rules/launch { Launch, Lean, Pull }
 import ./rules/profile { Cut, Material, Profile, Radius }
 import ./rules/top { Top }
 
@@ -8,11 +9,12 @@ import ./rules/top { Top }
 data Stroke { pointer: Int, before: Profile, at: Cut }
 
 pub var work = classics.sleeper.profile
+pub var how = classics.sleeper.launch
 pub live top = Top(@work)
 
 var chosen: Size = 4
 var stroke: Stroke? = none
-var history = undo.History<Profile>.new()
+var history = History()
 
 // The band that the controls apply to. An undo may have removed the one that was chosen.
 pub live selected: Size = min(@chosen, @work.bands.size - 1)
@@ -21,6 +23,8 @@ pub live chisel = @stroke?.at
 pub live can_undo = @history.can_undo()
 pub live can_redo = @history.can_redo()
 
+pub fn set_pull(pull: Pull) { @how.pull = pull }
+pub fn set_lean(lean: Lean) { @how.lean = lean }
 pub fn select(band: Int) { @chosen = band.clamp(0, @work.bands.size - 1) }
 
 pub fn start_stroke(pointer: Int, cut: Cut) {
@@ -53,18 +57,26 @@ pub fn cancel_stroke(pointer: Int) {
 // Every other change does this first, so that the chisel is never left at a band that has gone.
 fn keep_stroke() {
   held = @stroke.take() else return
-  if held.before != @work { @history.record(held.before) }
+  @history.record_cut(held.before, @work, @how)
 }
 
 fn change(make_change: fn(edit Profile)) {
   keep_stroke()
-  @history.change(edit @work, make_change)
+  before = copy @work
+  make_change(edit @work)
+  @history.record_cut(before, @work, @how)
 }
 
 // Unlike `mount`, this leaves nothing to undo.
-pub fn start_with(first: Profile) { @work = first }
+pub fn start_with(first: Profile, its: Launch) {
+  @work = first
+  @how = its
+}
 
-pub fn mount(other: Profile) { change(it => it = copy other) }
+pub fn mount(other: Profile, its: Launch) {
+  keep_stroke()
+  @history.mount(edit @work, edit @how, other, its)
+}
 
 pub fn widen(by: Int) {
   radius = Radius.of(@band.radius + by) else return
@@ -93,10 +105,10 @@ pub fn remove_band() {
 
 pub fn step_back() {
   keep_stroke()
-  @history.undo(edit @work)
+  @history.undo(edit @work, edit @how)
 }
 
 pub fn step_forward() {
   keep_stroke()
-  @history.redo(edit @work)
+  @history.redo(edit @work, edit @how)
 }

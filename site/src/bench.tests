@@ -35,8 +35,9 @@ test "a top from the shelf that changes only the launch is a step" {
   expect tab.is_disabled("Undo")
   tab.click("Sleeper")
   expect shown(tab) == (sleeper, 65, 13) and tab.is_enabled("Undo")
+  tab.click("Pull the string")
   tab.click("Undo")
-  expect shown(tab) == (sleeper, 91, 13)
+  expect shown(tab) == (sleeper, 91, 13) and tab.is_enabled("Tap")
 }
 
 type Move = take_sleeper | take_carrot | launch_again | cut | drag | pull | lean | undo | redo

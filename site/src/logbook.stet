@@ -45,8 +45,7 @@ fn name_of(outcome: Outcome) -> Text {
 
 fn spin_again(number: Int) {
   outcome = play.outcomes[number - 1]
-  bench.mount(outcome.profile)
-  play.set_up(outcome.launch)
+  bench.mount(outcome.profile, outcome.launch)
   play.let_go()
   Window.scroll_into_view("dish")
 }

@@ -1,8 +1,7 @@
-// What's happening in the dish: the launch that's set up, the string in the hand, and the spin.
+// What's happening in the dish: the string in the hand, and the spin.
 import ./bench
 import ./paint/camera { Pixel }
-import ./rules/classics
-import ./rules/launch { Launch, Lean, Pull }
+import ./rules/launch { Pull }
 import ./rules/motion { ticks_per_second }
 import ./rules/outcome { Outcome }
 import ./rules/spin { Spin }
@@ -24,7 +23,6 @@ pub table Pace | label: Str | factor: F64 {
 
 data Tug { pointer: Int, from: Pixel, offset: Pixel = Pixel.zero() }
 
-pub var how = classics.sleeper.launch
 pub var pace = Pace.real
 
 // This is none while the top is held above the dish.
@@ -44,18 +42,11 @@ pub live dragged_pull: Pull? = {
 // A spin that's over stays in the dish until the string is really being pulled again.
 pub live is_held = @current is none or @dragged_pull is not none
 
-pub fn set_pull(pull: Pull) { @how.pull = pull }
-pub fn set_lean(lean: Lean) { @how.lean = lean }
 pub fn set_pace(to: Pace) { @pace = to }
-
-pub fn set_up(other: Launch) {
-  @how = other
-  pick_up()
-}
 
 pub fn let_go() {
   @tug = none
-  @current = Spin(bench.top, @how)
+  @current = Spin(bench.top, bench.how)
 }
 
 pub fn pick_up() { @current = none }
@@ -77,7 +68,7 @@ pub fn draw_string(pointer: Int, to: Pixel) {
 pub fn release_string(pointer: Int) {
   if @tug?.pointer != pointer { return }
   if @dragged_pull is some(pull) {
-    set_pull(pull)
+    bench.set_pull(pull)
     let_go()
   }
 

@@ -46,7 +46,7 @@ fn spin_another(tab: BrowserTab) {
 
 test "the page spins the top and the launch that it shows, and the least change tells" {
   set_time_limit(120s)
-  var spin = Spin(top.Top(profile.of(code)), Launch { pull: 73, lean: 17 })
+  var spin = Spin(top.Top(profile.of(code)), launch.Launch { pull: 73, lean: 17 })
   spin.advance(60 * ticks_per_second)
   tab = turn_by_hand()
   first = pull_and_watch(tab)

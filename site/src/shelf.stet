@@ -13,11 +13,11 @@ import ./rules/collection { Collection, Design, is_same_name, max_name_length }
 
 live kept = storage.slot("collection", Collection {}, from_text: collection.from_saved)
 pub live designs = classics.all + @kept.value.designs
-live on_the_lathe = collection.namesakes(@designs, bench.work, play.how)
+live on_the_lathe = collection.namesakes(@designs, bench.work, bench.how)
 
 pub fn take_down(design: Design) {
-  bench.mount(design.profile)
-  play.set_up(design.launch)
+  bench.mount(design.profile, design.launch)
+  play.pick_up()
 }
 
 pub view Shelf() {
@@ -95,7 +95,7 @@ view Naming(on.close) {
 
   fn keep() {
     if @name.is_empty() or @is_taken { return }
-    design = Design { name: @name, profile: bench.work, launch: play.how }
+    design = Design { name: @name, profile: bench.work, launch: bench.how }
     if @kept.change(it => it.keep(design)) { on.close() }
   }
 

@@ -27,7 +27,7 @@ pub view Stage() {
 
 view Picture() {
   var width = 0
-  live showing = (play.current?.ticks, play.is_held, play.string_offset, play.how.lean, bench.work)
+  live showing = (play.current?.ticks, play.is_held, play.string_offset, bench.how.lean, bench.work)
 
   task repaint {
     restart on @showing, viewpoint.eye, viewpoint.shown, @width
@@ -54,7 +54,7 @@ fn paint(canvas: HTMLCanvasElement) {
   match play.current {
     some(spin) if viewpoint.shown == :trail => scene.paint_tracing(pen, viewpoint.eye, spin)
     some(spin) if not play.is_held => scene.paint_spin(pen, viewpoint.eye, spin, play.pace.factor)
-    else => scene.paint_held(pen, viewpoint.eye, bench.top, play.how, play.string_offset)
+    else => scene.paint_held(pen, viewpoint.eye, bench.top, bench.how, play.string_offset)
   }
 }
 
@@ -109,7 +109,7 @@ view Commentary(story: Story) {
 }
 
 fn starting_rpm() -> F64 {
-  how = launch.Launch { ..play.how, pull: play.dragged_pull else play.how.pull }
+  how = launch.Launch { ..bench.how, pull: play.dragged_pull else bench.how.pull }
   story.turns_per_minute(how.spin_rate(bench.top))
 }
 
@@ -142,7 +142,7 @@ view Ways() {
 }
 
 view Controls() {
-  live pull = play.dragged_pull else play.how.pull
+  live pull = play.dragged_pull else bench.how.pull
 
   <div class="controls">
     <label>
@@ -153,18 +153,18 @@ view Controls() {
         min="5"
         max="100"
         value={@pull}
-        on.input={play.set_pull(value)}
+        on.input={bench.set_pull(value)}
       />
     </label>
     <label>
-      <span>"Lean " <b>"{play.how.lean}°"</b></span>
+      <span>"Lean " <b>"{bench.how.lean}°"</b></span>
       <input
         type="range"
         aria-label="Lean, in degrees"
         min="0"
         max="30"
-        value={play.how.lean}
-        on.input={play.set_lean(value)}
+        value={bench.how.lean}
+        on.input={bench.set_lean(value)}
       />
     </label>
     <div class="buttons">
