@@ -70,6 +70,20 @@ test "a top that sleeps through most of a brief spin has slept" {
   expect verdict_on("2b-5b-3-1-1", 100, 1) == "Slept upright"
 }
 
+test "a top that only wobbles like a coin has circled, though its chart says turning over" {
+  spin = played_out(profile.of("12-12-15-20b"), Launch { pull: 68, lean: 1 })
+  expect [Mood.wandering, :circling, :turning_over].map(it => spin.story.seconds_in(it))
+    == [1.75, 2.35, 1.2]
+  expect spin.outcome().verdict.label == "Circled"
+  expect verdict_on("19-19-21-21-20-21-20-21-19b-20-20-21-19-20", 65, 0) == "Circled"
+}
+
+test "a top that climbs past 45° has tried to turn over" {
+  // These reach 49° and 115°.
+  expect verdict_on("6-7-3b", 87, 0) == "Tried to turn over"
+  expect verdict_on("8-9-5-3-3b-3", 60, 7) == "Tried to turn over"
+}
+
 test "no top that stands is said to have toppled, and none that lies is said to stand" (
   shape: Profile,
   how: Launch,
