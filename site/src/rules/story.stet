@@ -59,6 +59,12 @@ pub fn Story.chapters(self) -> List<Chapter> {
 pub fn Story.verdict(self, is_standing: Bool) -> Verdict {
   claim result != if is_standing { Verdict.toppled } else { :stood }
 
+  // A wobble is no try at turning over. A top that climbed and passed 45° always gets the credit.
+  claim (result == :tried)
+    == (@seconds_in(:on_its_head) < 0.5
+      and @seconds_in(:turning_over) >= 0.5
+      and any reading in @readings { reading.lean > 45.0 })
+
   // A top isn't named for wandering or circling if it did less of each than of sleeping.
   claim if result is :wandered | :circled {
     @seconds_in(:wandering) > @seconds_in(:asleep) or @seconds_in(:circling) > @seconds_in(:asleep)

@@ -1,10 +1,11 @@
-// A story with so many readings of each mood, at twenty to the second.
-fn story_of(parts: [(Mood, Size)]) -> Story {
-  Story {
-    readings: parts.flat_map(((mood, count)) => {
-      List.filled(count, Reading { mood, lean: 0.0, turns_per_minute: 0.0 })
-    }),
-  }
+// A story with so many readings of each mood, at twenty to the second. Only its last one leans.
+fn story_of(parts: [(Mood, Size)], steepest: F64 = 90.0) -> Story {
+  var readings = parts.flat_map(((mood, count)) => {
+    List.filled(count, Reading { mood, lean: 0.0, turns_per_minute: 0.0 })
+  })
+
+  if not readings.is_empty() { readings[readings.size - 1].lean = steepest }
+  Story { readings }
 }
 
 test "time on its side doesn't count as spinning" {
@@ -33,6 +34,21 @@ test "a short spin that ends standing has stood, unless it did something rarer" 
   expect story_of([(:circling, 39), (:scraping, 20), (:running_down, 200)]).verdict(true) == :stood
   expect story_of([(:circling, 40)]).verdict(true) == :circled
   expect story_of([(:turning_over, 10)]).verdict(true) == :tried
+}
+
+// These are the moods that vie for a verdict, for up to three and a half seconds each.
+type Count = Size where it <= 70
+
+test "in a spin that never passes 45°, turning over counts just as circling does" (
+  asleep: Count,
+  wandering: Count,
+  circling: Count,
+  wobbling: Count,
+  is_standing: Bool,
+) {
+  others: List<(Mood, Size)> = [(:asleep, asleep), (:wandering, wandering), (:circling, circling)]
+  expect story_of(others + [(:turning_over, wobbling)], steepest: 45.0).verdict(is_standing)
+    == story_of(others + [(:circling, wobbling)]).verdict(is_standing)
 }
 
 test "the recent mood ignores a flicker, and the distant past" {
