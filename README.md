@@ -12,7 +12,6 @@ It's written in Stet, whose pages are experimental. It has only been tried in Ch
 
 The spec leaves these open. Each says what the page does today.
 
-- **Should a wobble count as "Tried to turn over"?** It does if the spin holds a top above its standing height, past 35° of lean, for half a second. So a flat top that wobbles like a coin gets it, as `12-12-15-20b` does at 68% and 1°, though it never passes 39°. It could need a steeper lean.
 - **Should a top that ends upside down be "Toppled"?** It is after a short spin, as `8-8-6-4b` is at 5% and 26°. It could have a verdict of its own.
 - **When is a top at rest?** A spin ends after half a second of very little motion, so a fallen top may be stopped while it's still rolling slowly, as the Sleeper is at 5% and 25°. Waiting longer would delay every verdict. A fallen top whose lowest point is on its first band also reads "Running down", and not "Rattling to rest".
 - **Should unkept work be harder to lose?** A reload forgets what could be undone, and any change of the last 0.3 seconds.
@@ -63,9 +62,14 @@ The spec leaves these open. Each says what the page does today.
 - Proved: a top that was found to be standing isn't called "Toppled", and no other is called "Stopped standing". That finding changes no other verdict.
 - Only tested: finding whether it's standing. The verdicts of generated spins are compared with a search over the top's surface.
 
+**A wobble is never called "Tried to turn over".** That verdict needs half a second of "Turning over", less than that "On its head", and a lean of more than 45° somewhere on the spin's chart. In a spin that never passes 45°, time spent "Turning over" counts as circling, and the other rules choose the verdict. The live caption and the chart still read "Turning over".
+
+- Proved: a spin gets that verdict exactly when its chart has those three things.
+- Only tested: that a wobble is worth just as much as circling.
+
 **A top that mostly slept is never said to have wandered or circled.** Unless it turned over, or tried to, a spin of 2 seconds or more "Slept upright" if it slept for 3 seconds, or did nothing else for longer.
 
-- Proved: a top is only called "Wandered" or "Circled" if it did one of those for longer than it slept.
+- Proved: a top is only called "Wandered" or "Circled" if it did one of those for longer than it slept. A wobble counts as circling there, but only in a spin that never passes 45°.
 - Only tested: reading those moods from its motion, and the rest of the choice of a verdict.
 
 **The advice never asks for a pull, a lean or a finer tip that can't be had.** It leaves out a harder pull after one of 100%, less lean after one of 0°, and a finer tip for one of 1 mm. It's about the launch that the spin had, wherever the sliders go afterwards.

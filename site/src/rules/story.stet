@@ -4,6 +4,9 @@ import ./mood { Mood }
 
 pub const readings_per_second = 20
 
+// A top that never leans by more degrees than this only wobbles, even if it reads "Turning over".
+const wobbling_lean = 45.0
+
 // The lean is in degrees from upright.
 pub data Reading { mood: Mood, lean: F64, turns_per_minute: F64 }
 
@@ -38,6 +41,11 @@ pub fn Story.seconds_spun(self) -> F64 { @seconds_while(mood => mood.is_spinning
 
 pub fn Story.seconds_in(self, wanted: Mood) -> F64 { @seconds_while(mood => mood == wanted) }
 
+// Circling and turning over are counted together, since a sum of seconds could round a tie away.
+fn Story.seconds_with_wobble(self) -> F64 {
+  @seconds_while(mood => mood is :circling | :turning_over)
+}
+
 // A run of readings that have the same mood.
 pub data Chapter { mood: Mood, start: Size, size: Size }
 
@@ -65,19 +73,24 @@ pub fn Story.verdict(self, is_standing: Bool) -> Verdict {
       and @seconds_in(:turning_over) >= 0.5
       and any reading in @readings { reading.lean > 45.0 })
 
-  // A top isn't named for wandering or circling if it did less of each than of sleeping.
+  // A top isn't named for wandering or circling if it did less of each than of sleeping. Only
+  // a wobble adds to its circling.
   claim if result is :wandered | :circled {
-    @seconds_in(:wandering) > @seconds_in(:asleep) or @seconds_in(:circling) > @seconds_in(:asleep)
+    @seconds_in(:wandering) > @seconds_in(:asleep)
+      or @seconds_in(:circling) > @seconds_in(:asleep)
+      or (@seconds_with_wobble() > @seconds_in(:asleep)
+        and every reading in @readings { not (reading.lean > 45.0) })
   }
 
+  is_wobble = not @readings.any(reading => reading.lean > wobbling_lean)
   if @seconds_in(:on_its_head) >= 0.5 { return :turned_over }
-  if @seconds_in(:turning_over) >= 0.5 { return :tried }
+  if @seconds_in(:turning_over) >= 0.5 and not is_wobble { return :tried }
   if @seconds_spun() < 2.0 {
     return if is_standing { :stood } else { :toppled }
   }
 
-  asleep = @seconds_in(:asleep)
-  (wandering, circling) = (@seconds_in(:wandering), @seconds_in(:circling))
+  (asleep, wandering) = (@seconds_in(:asleep), @seconds_in(:wandering))
+  circling = if is_wobble { @seconds_with_wobble() } else { @seconds_in(:circling) }
   if asleep >= 3.0 or asleep >= max(wandering, circling) { return :slept }
   if 2.0 * wandering >= circling { :wandered } else { :circled }
 }

@@ -36,6 +36,23 @@ test "a short spin that ends standing has stood, unless it did something rarer" 
   expect story_of([(:turning_over, 10)]).verdict(true) == :tried
 }
 
+test "past 45°, turning over is a try if it lasts half a second, and is never circling" {
+  expect story_of([(:turning_over, 10), (:circling, 50)], steepest: 45.01).verdict(false) == :tried
+  brief: List<(Mood, Size)> = [(:turning_over, 9), (:asleep, 30), (:circling, 25)]
+  expect story_of(brief, steepest: 45.01).verdict(false) == :slept
+  expect story_of(brief, steepest: 45.0).verdict(false) == :circled
+}
+
+test "a wobble that brings circling level with a sleep doesn't outlast it" {
+  for circling in 0..=48 {
+    story = story_of(
+      [(:asleep, 48), (:circling, circling), (:turning_over, 48 - circling)],
+      steepest: 40.0,
+    )
+    expect story.verdict(false) == :slept
+  }
+}
+
 // These are the moods that vie for a verdict, for up to three and a half seconds each.
 type Count = Size where it <= 70
 
