@@ -59,6 +59,12 @@ test "a short spin that ends with any other band on the dish has toppled" {
   expect verdict_on("8-6-10-10-7b", 12, 27) == "Toppled"
 }
 
+test "a top that rests on its first band alone has toppled if it leans by more than 45°" {
+  // These stop at 73° and 42°.
+  expect verdict_on("4b-2-1-1b", 84, 6) == "Toppled"
+  expect verdict_on("4-6-3-3", 14, 30) == "Stopped standing"
+}
+
 test "a longer spin that ends standing is still named for what it did" {
   expect verdict_on("Tippe top", 70, 30) == "Circled"
 }
