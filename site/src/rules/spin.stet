@@ -103,6 +103,9 @@ pub fn Spin.outcome(self) -> Outcome {
   // This is what the logbook launches again, and what the advice is about.
   claim result.profile == @top.profile and result.launch == @launch and result.taps == @taps.size
 
+  // A top that lies down is never said to stand, whichever part of it is on the dish.
+  claim if result.verdict == :stood { mood.lean_of(@body) <= 45.0 }
+
   Outcome {
     profile: @top.profile,
     mass: @top.mass,

@@ -99,9 +99,30 @@ test "no top that stands is said to have toppled, and none that lies is said to 
   var spin = Spin(Top(shape), how)
   if tap_heading is some(heading) { spin.tap(F64(heading) / 40.0) }
   spin.advance(3 * minute)
-  said = spin.outcome().verdict.label
-  expect said != "Toppled" or clearance_by_search(spin, 3.0) < 0.052
-  expect said != "Stopped standing" or clearance_by_search(spin, 3.0) >= 0.05
+  expect_named_for_its_rest(spin)
+}
+
+// Its first band is wide and heavy, so it often rests on that alone, at any lean.
+test "nor is a top with a heavy foot" {
+  set_time_limit(120s)
+  for foot in 3..=6 {
+    for rest in ["2-1-1", "2-1-1b", "3-2-2", "4-2-1b", "5-3-3", "6-3-3"] {
+      for how in [
+        Launch { pull: 5, lean: 30 },
+        Launch { pull: 14, lean: 30 },
+        Launch { pull: 84, lean: 6 },
+      ] {
+        expect_named_for_its_rest(played_out(profile.of("{foot}b-{rest}"), how))
+      }
+    }
+  }
+}
+
+fn expect_named_for_its_rest(spin: Spin) {
+  (said, axis) = (spin.outcome().verdict.label, spin.body.axis())
+  is_within_45 = axis.z >= axis.xy().length()
+  expect said != "Toppled" or clearance_by_search(spin, 3.0) < 0.052 or not is_within_45
+  expect said != "Stopped standing" or (clearance_by_search(spin, 3.0) >= 0.05 and is_within_45)
 }
 
 test "the tippe top needs both its brass and its spin" {
