@@ -57,10 +57,10 @@ The spec leaves these open. Each says what the page does today.
 - Only tested: that the page passes those on, the pull and lean in a link, and saving the shelf. For one top that's turned by hand, each of the three is compared with the first spin by its whole chart, its caption and its row in the logbook.
 - Only tested: the page warns if a link's top can't be read, or its pull or lean is missing or wrong. It can't tell if a link has lost just its last digit.
 
-**A top that stands is never said to have toppled, and one that lies is never said to be standing.** A spin of under 2 seconds that didn't turn over, or try to, is named for how it ends: "Stopped standing" or "Toppled". A top is standing if it rests on its first band alone. For close calls, everything from the line where its second band begins has to be at least 0.05 mm clear of the dish. Its lean doesn't count, and nor does any rocking or scraping on the way.
+**A top that stands is never said to have toppled, and one that lies is never said to be standing.** A spin of under 2 seconds that didn't turn over, or try to, is named for how it ends: "Stopped standing" or "Toppled". A top is standing if it rests on its first band alone, at a lean of 45° or less. For close calls, everything from the line where its second band begins has to be at least 0.05 mm clear of the dish. Any rocking or scraping on the way doesn't count.
 
-- Proved: a top that was found to be standing isn't called "Toppled", and no other is called "Stopped standing". That finding changes no other verdict.
-- Only tested: finding whether it's standing. The verdicts of generated spins are compared with a search over the top's surface.
+- Proved: a top that was found to be on its first band alone, at 45° or less, isn't called "Toppled", and no other is called "Stopped standing". That finding changes no other verdict.
+- Only tested: measuring its lean, and finding what it rests on. The verdicts of generated spins are compared with a search over the top's surface.
 
 **A wobble is never called "Tried to turn over".** That verdict needs half a second of "Turning over", less than that "On its head", and a lean of more than 45° somewhere on the spin's chart. In a spin that never passes 45°, time spent "Turning over" counts as circling, and the other rules choose the verdict. The live caption and the chart still read "Turning over".
 
@@ -99,7 +99,7 @@ A proof says nothing about a call that panics. The page itself is only tested, a
 - A glass dome covers the dish, since a top that lands on its side at speed rolls off like a wheel.
 - The friction and the drag are plausible, but weren't measured from real tops.
 - A top with a blunt enough tip may stop while it's still standing, and never scrape.
-- A top that stops upside down isn't on its first band, so after a short spin it has toppled. One that rests on the rounded edge of its first band alone is standing, even at a steep lean.
+- A top that stops upside down isn't on its first band, so after a short spin it has toppled. One that rests on the rounded edge of its first band alone is standing, up to 45°.
 - If a top scrapes and recovers, its trail goes on. Its side leaves red scuffs.
 - Changing a top on the lathe takes it out of the dish. A spin that's cut short isn't logged, and launching a logged one again doesn't repeat its taps.
 - A step that's redone counts as taken afresh, so the next Undo brings back the pull and lean from just before the Redo. An Undo or a Redo that changes only those lets a spin go on, as a slider does.

@@ -25,6 +25,9 @@ const resting_energy = 0.003
 // Anything that's nearer than this to the dish is on it, so a lower hop doesn't break the trail.
 const touching_gap = 0.05
 
+// A top that rests at more degrees of lean than this is lying down.
+const standing_lean = 45.0
+
 pub data Tap { tick: Int, point: Vector }
 
 pub type Spin {
@@ -104,7 +107,8 @@ pub fn Spin.outcome(self) -> Outcome {
   claim result.profile == @top.profile and result.launch == @launch and result.taps == @taps.size
 
   // A top that lies down is never said to stand, whichever part of it is on the dish.
-  claim if result.verdict == :stood { mood.lean_of(@body) <= 45.0 }
+  claim if result.verdict == :stood { mood.lean_of(@body) <= 45.0 and @is_on_first_band() }
+  claim if mood.lean_of(@body) <= 45.0 and @is_on_first_band() { result.verdict != :toppled }
 
   Outcome {
     profile: @top.profile,
@@ -144,10 +148,12 @@ fn Spin.leave_mark(edit self) {
 
 fn Spin.is_touching(self) -> Bool { @contact.gap < touching_gap }
 
+fn Spin.is_standing(self) -> Bool { @is_on_first_band() and mood.lean_of(@body) <= standing_lean }
+
 // Only the first band is on the dish. The contact point can't tell that, since a top that lies on
 // its tip and its side has just one of the two as its contact. This goes by a ring's height and not
 // its band, so that the ring where the second band begins has to be clear too.
-fn Spin.is_standing(self) -> Bool {
+fn Spin.is_on_first_band(self) -> Bool {
   @top.outline.rings.all(ring => {
     ring.height < band_height
       or dish.floor.gap_to(ring, @top, @body.position, @body.axis()) >= touching_gap
