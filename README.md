@@ -62,6 +62,11 @@ The spec leaves these open. Each says what the page does today.
 - Proved: a top that was found to be on its first band alone, at 45° or less, isn't called "Toppled", and no other is called "Stopped standing". That finding changes no other verdict.
 - Only tested: measuring its lean, and finding what it rests on. The verdicts of generated spins are compared with a search over the top's surface.
 
+**A top is only "On its head" past 155° of lean. It's only "Asleep" while it leans under 3° and travels at under 20 mm a second.** Its mood is read twenty times a second, for the chart and the verdict. The live caption shows the commonest mood of the last half second, so it can lag a little.
+
+- Proved: neither mood is given outside those limits, and a top that's found to be spinning has that mood whenever it's within them.
+- Only tested: measuring the lean, finding that a top is spinning, the other moods, and that the chart's readings are the top's own. Each limit of each mood is tried from both sides.
+
 **A wobble is never called "Tried to turn over".** That verdict needs half a second of "Turning over", less than that "On its head", and a lean of more than 45° somewhere on the spin's chart. In a spin that never passes 45°, time spent "Turning over" counts as circling, and the other rules choose the verdict. The live caption and the chart still read "Turning over".
 
 - Proved: a spin gets that verdict exactly when its chart has those three things.
@@ -70,7 +75,7 @@ The spec leaves these open. Each says what the page does today.
 **A top that mostly slept is never said to have wandered or circled.** Unless it turned over, or tried to, a spin of 2 seconds or more "Slept upright" if it slept for 3 seconds, or did nothing else for longer.
 
 - Proved: a top is only called "Wandered" or "Circled" if it did one of those for longer than it slept. A wobble counts as circling there, but only in a spin that never passes 45°.
-- Only tested: reading those moods from its motion, and the rest of the choice of a verdict.
+- Only tested: the rest of the choice of a verdict.
 
 **The advice never asks for a pull, a lean or a finer tip that can't be had.** It leaves out a harder pull after one of 100%, less lean after one of 0°, and a finer tip for one of 1 mm. It's about the launch that the spin had, wherever the sliders go afterwards.
 

@@ -36,6 +36,16 @@ pub fn is_scraping(body: Body, top: Top, contact: Contact) -> Bool {
 }
 
 pub fn of(body: Body, top: Top, contact: Contact, has_just_scraped: Bool) -> Mood {
+  // The limits are written out here, so that a slip in a constant is refused.
+  claim if result == :on_its_head { lean_of(body) > 155.0 }
+  claim if result == :asleep { lean_of(body) < 3.0 and body.velocity.length() < 20.0 }
+
+  // A top that's spinning and hasn't scraped needs nothing more for either.
+  claim if result.is_spinning and lean_of(body) > 155.0 { result == :on_its_head }
+  claim if result.is_spinning and lean_of(body) < 3.0 and body.velocity.length() < 20.0 {
+    result == :asleep
+  }
+
   (lean, speed, spin) = (lean_of(body), body.velocity.length(), body.rotation(top).length())
   if has_just_scraped {
     return if spin > least_climbing_spin { :scraping } else { :rattling }

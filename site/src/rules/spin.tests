@@ -145,6 +145,35 @@ test "friction isn't said to have lifted a top that taps knocked onto its heavy 
   expect outcome.advice() == "Friction or a tap stood it on its head."
 }
 
+test "a tippe top that stops short of its head has only tried to turn over" {
+  spin = played_out(classic("Tippe top").top.profile, Launch { pull: 35, lean: 10 })
+  expect spin.outcome().verdict.label == "Tried to turn over"
+  expect spin.story.seconds_in(:on_its_head) == 0.0
+}
+
+test "an upright top that roams the dish hasn't slept" {
+  outcome = played_out(classic("Rambler").top.profile, Launch { pull: 100, lean: 3 }).outcome()
+  expect (outcome.verdict.label, outcome.seconds) == ("Wandered", 18.1)
+}
+
+test "each reading on a classic's chart is true of the top at that moment" {
+  set_time_limit(120s)
+  var seen = Set<Mood>()
+  for design in classics.all {
+    follow(classic(design.name), [], (spin, _) => {
+      if spin.ticks % ticks_per_reading != 0 { return }
+      (reading, axis) = (spin.story.readings[spin.ticks / ticks_per_reading], spin.body.axis())
+      lean = axis.xy().length().atan2(axis.z).to_degrees()
+      expect reading.lean.is_near(lean, 1e-5)
+      expect reading.mood != :on_its_head or lean > 155.0
+      expect reading.mood != :asleep or (lean < 3.0 and spin.body.velocity.length() < 20.0)
+      seen.add(reading.mood)
+    })
+  }
+
+  expect seen.has(:asleep) and seen.has(:on_its_head)
+}
+
 test "a tap wakes a sleeping top" {
   var spin = classic("Sleeper")
   spin.advance(14 * ticks_per_second)
