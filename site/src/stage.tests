@@ -111,6 +111,17 @@ test "the caption and the logbook tell a top that stands from one that lies" {
   expect other.texts(css(".logbook tbody td:nth-child(3)")) == ["Toppled"]
 }
 
+test "the page says that a wobbling top circled, and that one on its side toppled" {
+  set_time_limit(120s)
+  tab = open_workshop("/?top=12-12-15-20b&pull=68&lean=1")
+  expect last_words(tab)[0] == "Circled"
+  expect tab.texts(css(".logbook tbody td:nth-child(3)")) == ["Circled"]
+  expect tab.texts(css("figcaption span")).has("Turning over 1.2 s")
+  tab.visit("/?top=4b-2-1-1b&pull=84&lean=6")
+  expect last_words(tab)[0] == "Toppled"
+  expect tab.texts(css(".logbook tbody td:nth-child(3)")) == ["Toppled"]
+}
+
 test "the advice leaves out a harder pull at 100%, and less lean at 0°" {
   set_time_limit(120s)
   for (top, pull, lean, verdict, advice) in [
