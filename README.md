@@ -8,15 +8,6 @@ Turn a spinning top on a little lathe, pull its string, and see whether it sleep
 
 It's written in Stet, whose pages are experimental. It has only been tried in Chromium.
 
-## Questions for the owner
-
-The spec leaves these open. Each says what the page does today.
-
-- **Should a top that ends upside down be "Toppled"?** It is after a short spin, as `8-8-6-4b` is at 5% and 26°. It could have a verdict of its own.
-- **When is a top at rest?** A spin ends after half a second of very little motion, so a fallen top may be stopped while it's still rolling slowly, as the Sleeper is at 5% and 25°. Waiting longer would delay every verdict. A fallen top whose lowest point is on its first band also reads "Running down", and not "Rattling to rest".
-- **Should unkept work be harder to lose?** A reload forgets what could be undone, and any change of the last 0.3 seconds.
-- **Should the keyboard do all that a mouse can?** It only taps from the left, and the shelf only shows the whole of a long name under the pointer.
-
 ## Using it
 
 - **Turn.** Drag along the outline on the lathe, and click a band's swatch to swap wood and brass. The weight, the balance point and the resistance to turning follow as you cut.
@@ -104,10 +95,13 @@ A proof says nothing about a call that panics. The page itself is only tested, a
 - A glass dome covers the dish, since a top that lands on its side at speed rolls off like a wheel.
 - The friction and the drag are plausible, but weren't measured from real tops.
 - A top with a blunt enough tip may stop while it's still standing, and never scrape.
-- A top that stops upside down isn't on its first band, so after a short spin it has toppled. One that rests on the rounded edge of its first band alone is standing, up to 45°.
+- A short spin that ends upside down is "Toppled", since the top isn't on its first band. A top that rests on the rounded edge of its first band alone is standing, up to 45°.
+- A spin ends after half a second of very little motion, so a fallen top may be stopped while it's still rolling slowly. If its lowest point is on its first band, it may read "Running down", and not "Rattling to rest".
 - If a top scrapes and recovers, its trail goes on. Its side leaves red scuffs.
 - Changing a top on the lathe takes it out of the dish. A spin that's cut short isn't logged, and launching a logged one again doesn't repeat its taps.
 - A step that's redone counts as taken afresh, so the next Undo brings back the pull and lean from just before the Redo. An Undo or a Redo that changes only those lets a spin go on, as a slider does.
+- A reload forgets Undo, and the last 0.3 seconds of changes.
+- The keyboard taps from the left, and a long name on the shelf shows whole only under the pointer.
 - A saved shelf that's no longer JSON, such as one that's cut short, can't be read at all, even if some of its tops are whole.
 
 ## The code
