@@ -58,7 +58,7 @@ It's written in Stet, whose pages are experimental. It has only been tried in Ch
 - Proved: neither mood is given outside those limits, and a top that's found to be spinning has that mood whenever it's within them.
 - Only tested: measuring the lean, finding that a top is spinning, the other moods, and that the chart's readings are the top's own. Each limit of each mood is tried from both sides.
 
-**A wobble is never called "Tried to turn over".** That verdict needs half a second of "Turning over", less than that "On its head", and a lean of more than 45° somewhere on the spin's chart. In a spin that never passes 45°, time spent "Turning over" counts as circling, and the other rules choose the verdict. The live caption and the chart still read "Turning over".
+**A wobble is never called "Tried to turn over".** That verdict needs half a second of "Turning over", under half a second "On its head", and a lean of more than 45° somewhere on the spin's chart. In a spin that never passes 45°, time spent "Turning over" counts as circling, and the other rules choose the verdict. The live caption and the chart still read "Turning over".
 
 - Proved: a spin gets that verdict exactly when its chart has those three things.
 - Only tested: that a wobble is worth just as much as circling.
@@ -106,6 +106,6 @@ A proof says nothing about a call that panics. The page itself is only tested, a
 
 ## The code
 
-site/src/rules/ has the shape and the physics, with no vars or views. Its surface.stet is all proof: it says what "on the top" and "lowest" mean. site/src/paint/ draws on the canvases. bench.stet and play.stet hold the state, and the other files in site/src/ are the parts of the page.
+site/src/rules/ has the shape, the physics, and the rules of the shelf and of Undo, with no vars or views. Its surface.stet is all proof: it says what "on the top" and "lowest" mean. site/src/paint/ draws on the canvases. bench.stet and play.stet hold the state, and the other files in site/src/ are the parts of the page.
 
 It uses Stet's look, icons, dialog, toasts, shortcuts, extra/data_table, extra/undo and extra/space. It leaves out extra/gestures, which is for panning and zooming, since a drag here is a cut or a pull and a tap has to land as the pointer goes down. It leaves out widgets/tabs too, since the three views move one camera and aren't separate panels.

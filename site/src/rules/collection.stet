@@ -15,6 +15,8 @@ pub data Collection { designs: List<Design> = [], unreadable: Size = 0 }
 
 pub Collection is Json { skip unreadable }
 
+// Returns none if the text can't be read at all. A whole shelf is read as the saved type that it
+// is, so that changes to that type are still checked against saved/.
 pub fn from_saved(text: Str) -> Collection? {
   json.decode_saved<Collection>(text) catch _ { return salvage(text) }
 }
