@@ -13,6 +13,7 @@ It's written in Stet, whose pages are experimental. It has only been tried in Ch
 - **Turn.** Drag along the outline on the lathe, and click a band's swatch to swap wood and brass. The weight, the balance point and the resistance to turning follow as you cut.
 - **Spin.** Drag the string's ring and let go, or set the pull and the lean and press *Pull the string*. Press beside a spinning top to tap it.
 - **Watch.** Go in close, look down on the trail, or slow time to an eighth. The chart shows spin and lean, and the logbook lists this visit's finished spins.
+- **Map.** *Try every launch* finds what the top on the lathe does at 70 launches: pulls of 10% to 100% in tens, and leans of 0° to 30° in fives. Choose a square to watch that launch.
 - **Keep.** The shelf has six classic tops and a blank, and keeps your own in this browser. Try the tippe top. The page's address holds the top and its launch, so a link gives a friend the same spin.
 
 *Help* has a few tips and the keys.
@@ -68,6 +69,24 @@ It's written in Stet, whose pages are experimental. It has only been tried in Ch
 - Proved: a top is only called "Wandered" or "Circled" if it did one of those for longer than it slept. A wobble counts as circling there, but only in a spin that never passes 45°.
 - Only tested: the rest of the choice of a verdict.
 
+**The map never lies.** Launching a square without taps gives exactly its verdict and its time, for the top that's on the lathe. Choosing one sets the pull and the lean, and is logged like any spin. The square that matches the sliders is marked.
+
+**Mapping changes nothing else.** It makes no sound, logs nothing, is no Undo step, and leaves the sliders and the dish alone. It takes no notice of the dish's pace. *Stop* keeps the squares so far, and starting again does the rest.
+
+**A map belongs to its shape,** materials included. Any change of shape stops the mapping, and shows the new shape's own map. A shape gets its squares back whichever way it returns to the lathe, until a reload.
+
+**A finished map is summed up.** Each verdict on it has its number of squares and its longest spin. Ties go by the unrounded time, then to the gentler pull, then to less lean. Each count is compared with the last finished map that was shown for another shape, and that includes verdicts that have fallen to none.
+
+**Advice that names a launch is true: that launch does what it says, and is better.** After a spin without taps, the advice names the nearest square of a finished map that does better. If none does, it says so, and suggests only a change of shape. Distance is the difference in percent of pull, plus twice the difference in degrees of lean, from the launch that the spin had. Ties go to the gentler pull, then to less lean.
+
+| After | These do better |
+|-|-|
+| "Toppled" or "Stopped standing" | any verdict but those two |
+| "Wandered" or "Circled" | "Slept upright" or "Turned over" |
+| "Tried to turn over" | "Turned over" |
+
+After a tap, after "Slept upright" or "Turned over", or without a finished map, the advice is the general kind, below.
+
 **The advice never asks for a pull, a lean or a finer tip that can't be had.** It leaves out a harder pull after one of 100%, less lean after one of 0°, and a finer tip for one of 1 mm. It's about the launch that the spin had, wherever the sliders go afterwards.
 
 - Proved: advice only says "pull" if there's a harder one than its spin had, "lean" if there's a smaller one, and "finer" or "blunt" if there's a finer tip. If a top was tapped and turned over, it mentions the tap.
@@ -83,10 +102,12 @@ It's written in Stet, whose pages are experimental. It has only been tried in Ch
 - Proved: keeping a top never replaces another, and removing one leaves every top that differs from it in name, shape or launch.
 - Only tested: reading and saving the shelf, and the warnings. Shelves are generated with whole and damaged tops in any order.
 
-**When another top replaces your work, Undo gives back that work and its launch.** Taking a top from the shelf, or launching one again from the logbook, is one step if it changes the shape, the pull or the lean. Undo brings back all three as they were just before it, and Redo as they were just before that Undo. Moving a slider is no step, and undoing or redoing a cut leaves the sliders alone.
+**When another top replaces your work, Undo gives back that work and its launch.** Taking a top from the shelf, launching one again from the logbook, or launching a square of the map, is one step if it changes the shape, the pull or the lean. Undo brings back all three as they were just before it, and Redo as they were just before that Undo. Moving a slider is no step, and undoing or redoing a cut leaves the sliders alone.
 
 - Proved: undoing the latest step and then redoing it does just that, for a cut and for a top that replaced your work. That's after any earlier history, and wherever the sliders are moved in between.
 - Only tested: going back and forth by several steps, that what changes nothing is no step, and that the page records each step. Runs of random moves on the page are compared with two plain lists.
+
+**The Close view fits the whole top in,** however tall it is.
 
 A proof says nothing about a call that panics. The page itself is only tested, and nobody has listened to its sound.
 
