@@ -67,22 +67,98 @@ pub fn Spin.advance(edit self, ticks: Int) -> ignorable F64 uses nothing {
   // Only the physics moves it. Its moods, its trail and the length of a frame have no say.
   claim identical(@body, moved(old @body, @top, @ticks - old @ticks))
 
+  // Nor do the frames change its story, or when it ends.
+  claim identical(self, after(old self, ticks))
+
   var hardest = 0.0
   for done in 0..ticks {
-    invariant @ticks == old @ticks + done
+    invariant @ticks == old @ticks + done and identical(self, after(old self, done))
 
     // Each pass is one tick of motion, which watching leaves alone.
     invariant identical(@body, moved(old @body, @top, done))
 
-    if @is_over() { break }
-    touch = motion.step(edit @body, @top)
-    hardest = max(hardest, touch.knock)
-    @contact = touch.contact
-    @ticks += 1
-    @watch()
+    if @is_over() {
+      proof stays_over(old self, done, ticks)
+      break
+    }
+
+    hardest = max(hardest, @tick())
   }
 
   hardest
+}
+
+fn Spin.tick(edit self) -> F64 {
+  touch = motion.step(edit @body, @top)
+  @contact = touch.contact
+  @ticks += 1
+  @watch()
+  touch.knock
+}
+
+// What this many ticks without a tap make of a spin. One that's over stays as it is.
+pub spec fn after(spin: Spin, ticks: Int) -> Spin {
+  if ticks <= 0 { return spin }
+  earlier = after(spin, ticks - 1)
+
+  // This is `is_over`, in numbers that can't overflow.
+  if earlier.ticks - earlier.last_moved >= resting_ticks { earlier } else { ticked(earlier) }
+}
+
+fn ticked(spin: Spin) -> Spin {
+  var next = spin
+  _ = next.tick()
+  next
+}
+
+pub proof fn two_frames_are_as_one(spin: Spin, first: Size, second: Size) {
+  claim identical(after(after(spin, first), second), after(spin, first + second))
+
+  if second > 0 { two_frames_are_as_one(spin, first, second - 1) }
+}
+
+// However long a spin is left after its end, it ends in the same way.
+proof fn stays_over(spin: Spin, ticks: Int, later: Int) {
+  require ticks >= 0
+  claim if later >= ticks and after(spin, ticks).is_over() {
+    identical(after(spin, later), after(spin, ticks))
+  }
+
+  decreases max(later - ticks, 0)
+
+  if later > ticks { stays_over(spin, ticks, later - 1) }
+}
+
+// Any spin of this top and launch that's left to its end, without taps, has this outcome.
+pub spec fn always_gives(top: Top, how: Launch, outcome: Outcome) -> Bool {
+  every ticks: Size {
+    if after(Spin(top, how), ticks).is_over() {
+      identical(after(Spin(top, how), ticks).outcome(), outcome)
+    }
+  }
+}
+
+// Plays a whole spin at once, with nobody watching.
+pub fn foretell(top: Top, how: Launch) -> Outcome uses nothing {
+  claim always_gives(top, how, result)
+  claim result.profile == top.profile and result.launch == how and result.taps == 0
+
+  var spin = Spin(top, how)
+  while not spin.is_over() {
+    invariant spin.ticks >= 0 and identical(spin, after(Spin(top, how), spin.ticks))
+    invariant identical(spin.top, top) and spin.launch == how and spin.taps.is_empty()
+
+    spin.advance(1)
+  }
+
+  prove every ticks: Size {
+    if after(Spin(top, how), ticks).is_over() { identical(after(Spin(top, how), ticks), spin) }
+  } by {
+    stays_over(Spin(top, how), ticks, spin.ticks)
+    stays_over(Spin(top, how), spin.ticks, ticks)
+  }
+
+  spin.outcome()
 }
 
 // Where this many ticks of motion take a body.

@@ -322,3 +322,14 @@ test "so it is for each classic, as it sleeps, turns over, scrapes and rattles" 
     follow(classic(design.name), [], (spin, _) => expect_lowest_contact(spin))
   }
 }
+
+test "a spin that's foretold ends just as one that's watched, in frames of any length" (
+  shape: Profile,
+  how: Launch,
+  frame: u16,
+) {
+  set_time_limit(300s)
+  var watched = Spin(Top(shape), how)
+  while not watched.is_over() { watched.advance(Int(frame) + 1) }
+  expect foretell(Top(shape), how) == watched.outcome()
+}
