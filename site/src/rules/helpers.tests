@@ -2,6 +2,8 @@ import math { tau }
 import vectors { vec3 }
 import ./body { Body }
 import ./dish { Contact, Vector, up }
+import ./launch_map { Atlas, LaunchMap, Trial }
+import ./profile { Profile }
 import ./spin { Spin }
 import ./top { Top }
 
@@ -53,4 +55,10 @@ pub fn clearance_by_search(spin: Spin, from_height: F64) -> F64 {
 pub fn distance_from_ring(contact: Contact, body: Body, top: Top) -> F64 {
   local = body.turn.inverse().rotate(contact.point - body.position)
   (local.xy().length() - contact.ring.radius).hypot(local.z + top.balance - contact.ring.height)
+}
+
+pub fn finished_map(shape: Profile) -> LaunchMap {
+  var atlas = Atlas()
+  for how in launch_map.launches { atlas.add(Trial(shape, how)) }
+  atlas.map_of(shape)
 }
