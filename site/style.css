@@ -11,7 +11,7 @@ body { background: radial-gradient(120% 700px at 60% 0, #2b211a, #14100d) no-rep
 
 .workshop {
   display: grid;
-  grid-template: "title title" auto "lathe stage" auto "shelf stage" 1fr "logbook logbook" auto / minmax(400px, 460px) minmax(0, 1fr);
+  grid-template: "title title" auto "lathe stage" auto "shelf stage" 1fr "map map" auto "logbook logbook" auto / minmax(400px, 460px) minmax(0, 1fr);
   align-items: start;
   gap: 14px;
   max-width: 1360px;
@@ -29,6 +29,7 @@ body { background: radial-gradient(120% 700px at 60% 0, #2b211a, #14100d) no-rep
 .lathe { grid-area: lathe; }
 .stage { grid-area: stage; }
 .shelf { grid-area: shelf; align-self: stretch; }
+.map { grid-area: map; }
 .logbook { grid-area: logbook; min-width: 0; }
 .logbook h2 { margin: 6px 0 8px; font: 500 1.3rem var(--font-heading); color: #f3dca4; }
 
@@ -37,7 +38,7 @@ body { background: radial-gradient(120% 700px at 60% 0, #2b211a, #14100d) no-rep
 
 @media (max-width: 920px) {
   .workshop {
-    grid-template: "title" "stage" "shelf" "lathe" "logbook" / minmax(0, 1fr);
+    grid-template: "title" "stage" "shelf" "lathe" "map" "logbook" / minmax(0, 1fr);
     max-width: 720px;
     padding: 10px 10px 24px;
   }

@@ -6,6 +6,7 @@ import ./address
 import ./commands { Help }
 import ./lathe { Lathe }
 import ./logbook { Logbook }
+import ./map_panel { MapPanel }
 import ./shelf { Shelf }
 import ./sound
 import ./stage { Stage }
@@ -20,6 +21,7 @@ view Page() {
     <Lathe/>
     <Stage/>
     <Shelf/>
+    <MapPanel/>
     <Logbook/>
     <Help/>
     <toasts.ToastList/>

@@ -1,4 +1,4 @@
-import test_tabs { BrowserTab, TestColor, css, open_tab }
+import test_tabs { BrowserTab, TestColor, becomes_true, css, open_tab }
 
 pub const sleeper = "3b-6-10-15-21b-22b-15-7-3-2-2-2-3-4"
 pub const pull_slider = "Pull, in percent"
@@ -38,4 +38,17 @@ pub fn aim_chisel(tab: BrowserTab, band: F64, radius: F64) {
 pub fn lathe_color(tab: BrowserTab, band: F64, radius: F64) -> TestColor {
   (x, y) = lathe_spot(tab, band, radius)
   tab.color_at(css("#lathe"), x, y)
+}
+
+pub fn finish_map(tab: BrowserTab) {
+  tab.click("Try every launch")
+  expect becomes_true(2s, () => tab.texts(css(".count")) == ["70 of 70 done"])
+}
+
+// What each square of the map says, row by row. One that's empty says nothing.
+pub fn squares(tab: BrowserTab) -> List<Text> { tab.texts(css(".square")) }
+
+// The cells of the logbook, from the top's name to the taps, newest spin first.
+pub fn logged(tab: BrowserTab) -> List<Text> {
+  tab.texts(css(".logbook tbody td:nth-child(n+2):nth-child(-n+7)"))
 }

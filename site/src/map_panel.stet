@@ -1,0 +1,95 @@
+// The map on the page: its squares, its key, and the button that fills it in.
+import icons { Icon }
+import ./mapping
+import ./rules/launch { Launch }
+import ./rules/launch_map { launches, leans, pulls }
+import ./rules/outcome { Outcome }
+import ./rules/story { Verdict }
+import ./verdict_mark { VerdictMark }
+
+pub view MapPanel() {
+  <section class="map panel" aria-label="The map of launches">
+    <header>
+      <h2>"Map of launches"</h2>
+      <p>"What this top does, and for how many seconds, by pull across and lean down."</p>
+      <Filling/>
+    </header>
+    <div class="sheet">
+      <Squares/>
+      <Key/>
+    </div>
+  </section>
+}
+
+// One button both starts and stops, and it's never disabled outright, so it keeps the focus.
+view Filling() {
+  live done = mapping.map.squares.size
+  live is_finished = mapping.map.is_finished()
+
+  <div class="filling">
+    <div class="count">
+      <span role="status" aria-live={if mapping.fill.running { "off" } else { "polite" }}>
+        "{@done} of {launches.size} done"
+      </span>
+      <progress aria-hidden="true" max={launches.size} value={@done}></progress>
+    </div>
+    <button
+      aria-disabled={@is_finished}
+      on.click={if mapping.fill.running { mapping.fill.stop() } else { mapping.fill() }}
+    >
+      if mapping.fill.running {
+        <Icon name={icons.square}/>"Stop"
+      } else {
+        <Icon name={icons.grid_3x3}/>"Try every launch"
+      }
+    </button>
+  </div>
+}
+
+view Squares() {
+  <table aria-label="Launches, by pull across and lean down">
+    <thead>
+      <tr>
+        <td></td>
+        for pull in pulls { <th scope="col">"{pull}%"</th> }
+      </tr>
+    </thead>
+    <tbody>
+      for lean in leans {
+        <tr>
+          <th scope="row">"{lean}°"</th>
+          for pull in pulls {
+            how = Launch { pull, lean }
+            <td><Square how={how} found={mapping.map.at(how)}/></td>
+          }
+        </tr>
+      }
+    </tbody>
+  </table>
+}
+
+view Square(how: Launch, found: Outcome?) {
+  words = match found {
+    some(square) => "{square.verdict.label}, {square.seconds.to_fixed(1)} s"
+    none => "not tried yet"
+  }
+
+  <button
+    class="plain square"
+    aria-label="{how.pull}% and {how.lean}°: {words}"
+    aria-disabled={found is none}
+    style.--tint={found.map(it => verdict_mark.color_of(it.verdict))}
+  >
+    if found is some(square) {
+      <VerdictMark verdict={square.verdict}/>
+      <b>{square.seconds.to_fixed(1)}<span class="unit">" s"</span></b>
+      <small>{square.verdict.label}</small>
+    }
+  </button>
+}
+
+view Key() {
+  <ul class="key" aria-label="Key">
+    for verdict in Verdict.all { <li><VerdictMark verdict={verdict}/>{verdict.label}</li> }
+  </ul>
+}

@@ -1,0 +1,43 @@
+// The maps of this visit, and the work of filling one in. Its spins are played in workers, far from
+// the dish and its clock.
+import worker
+import widgets/toasts
+import ./bench
+import ./rules/launch_map { Atlas, Trial }
+
+// This many launches are tried at once, which leaves most devices a core for the page.
+const lanes = 3
+
+var atlas = Atlas()
+
+pub live map = @atlas.map_of(bench.work)
+
+pub action fill() {
+  skip if running
+
+  (shape, untried) = (copy bench.work, @map.untried())
+  _ = await all_of(List.filled_by(lanes, lane => lane), lane => {
+    for i in lane..untried.size by lanes {
+      how = untried[i]
+      record(await worker.run(() => Trial(shape, how)))
+    }
+  })
+}
+
+fn record(found: Trial?) {
+  if found is some(trial) {
+    @atlas.add(trial)
+  } else {
+    toasts.show(
+      "The map couldn't be started. Check your connection, and try again.",
+      kind: :warning,
+    )
+    fill.stop()
+  }
+}
+
+task follow_the_lathe {
+  restart on bench.work
+
+  fill.stop()
+}
