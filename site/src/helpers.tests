@@ -52,3 +52,16 @@ pub fn squares(tab: BrowserTab) -> List<Text> { tab.texts(css(".square")) }
 pub fn logged(tab: BrowserTab) -> List<Text> {
   tab.texts(css(".logbook tbody td:nth-child(n+2):nth-child(-n+7)"))
 }
+
+pub fn square(pull: Int, lean: Int) -> Text { css(".square[aria-label^='{pull}% and {lean}°:']") }
+
+// The label of the square that's marked, or nothing.
+pub fn marked(tab: BrowserTab) -> Text {
+  target = css(".square[aria-current=true]")
+  if tab.count(target) == 0 { "" } else { tab.name_of(target) }
+}
+
+pub fn watch_it_stop(tab: BrowserTab) {
+  expect tab.is_enabled("Tap")
+  expect becomes_true(60s, () => tab.is_disabled("Tap"))
+}

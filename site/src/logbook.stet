@@ -2,7 +2,6 @@
 import fields
 import icons { Icon }
 import extra/data_table
-import ./bench
 import ./lathe { figure_text }
 import ./play
 import ./rules/collection
@@ -43,13 +42,6 @@ fn name_of(outcome: Outcome) -> Text {
   "Unnamed, {figure_text(outcome.mass)} g"
 }
 
-fn spin_again(number: Int) {
-  outcome = play.outcomes[number - 1]
-  bench.mount(outcome.profile, outcome.launch)
-  play.let_go()
-  Window.scroll_into_view("dish")
-}
-
 pub view Logbook() {
   live table = data_table.table(@rows, row => "{row.number}", columns, is_paged: false)
 
@@ -70,7 +62,7 @@ pub view Logbook() {
             class="ghost icon small"
             aria-label="Launch spin {row.number} again"
             title="Launch it again"
-            on.click={spin_again(row.number)}
+            on.click={play.launch_as(play.outcomes[row.number - 1])}
           >
             <Icon name={icons.rotate_cw}/>
           </button>

@@ -27,14 +27,19 @@ thead td { width: 2.1rem; }
   min-width: 0;
   height: 54px;
   padding: 0;
+  border: 2px solid transparent;
   border-radius: 6px;
   background: color-mix(in srgb, var(--tint) 26%, #14100d);
   color: #fff8e8;
   line-height: 1.1;
+  cursor: pointer;
+  outline-offset: 1px;
   transition: background 0.25s;
 }
 
-.square[aria-disabled="true"] { background: #ffe6b409; opacity: 1; }
+.square:hover { background: color-mix(in srgb, var(--tint) 38%, #14100d); }
+.square[aria-disabled="true"] { background: #ffe6b409; opacity: 1; cursor: default; }
+.square[aria-current="true"] { border-color: #fff8e8; }
 .square :global(svg) { margin: 0; }
 .square b { font-size: 0.85rem; font-weight: 500; white-space: nowrap; font-variant-numeric: tabular-nums; }
 .square small { flex: 1 0 100%; color: #e4dbcb; font-size: 0.68rem; text-align: center; white-space: normal; }

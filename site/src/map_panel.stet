@@ -1,6 +1,8 @@
 // The map on the page: its squares, its key, and the button that fills it in.
 import icons { Icon }
+import extra/data_table/cells { Cell }
 import ./mapping
+import ./play
 import ./rules/launch { Launch }
 import ./rules/launch_map { launches, leans, pulls }
 import ./rules/outcome { Outcome }
@@ -46,8 +48,20 @@ view Filling() {
   </div>
 }
 
+// The map is one stop for Tab, and the arrow keys move within it.
 view Squares() {
-  <table aria-label="Launches, by pull across and lean down">
+  var cursor = Cell { line: 0, column: 0 }
+
+  fn press(event: KeyEvent) {
+    if event.alt { return }
+    move = cells.move_for(event.key, event.ctrl or event.meta, false) else return
+    event.prevent_default()
+    last = Cell { line: leans.size - 1, column: pulls.size - 1 }
+    @cursor = @cursor.after(move, last, leans.size)
+    Window.focus("square-{@cursor.line}-{@cursor.column}")
+  }
+
+  <table role="grid" aria-label="Launches, by pull across and lean down" on.keydown={press(event)}>
     <thead>
       <tr>
         <td></td>
@@ -55,12 +69,20 @@ view Squares() {
       </tr>
     </thead>
     <tbody>
-      for lean in leans {
+      for line, lean in leans key line {
         <tr>
           <th scope="row">"{lean}°"</th>
-          for pull in pulls {
-            how = Launch { pull, lean }
-            <td><Square how={how} found={mapping.map.at(how)}/></td>
+          for column, pull in pulls key column {
+            (how, cell) = (Launch { pull, lean }, Cell { line, column })
+            <td>
+              <Square
+                how={how}
+                found={mapping.map.at(how)}
+                id="square-{line}-{column}"
+                tabindex={if cell == @cursor { 0 } else { -1 }}
+                on.focus={@cursor = cell}
+              />
+            </td>
           }
         </tr>
       }
@@ -68,7 +90,7 @@ view Squares() {
   </table>
 }
 
-view Square(how: Launch, found: Outcome?) {
+view Square(how: Launch, found: Outcome?, ...button) {
   words = match found {
     some(square) => "{square.verdict.label}, {square.seconds.to_fixed(1)} s"
     none => "not tried yet"
@@ -79,6 +101,9 @@ view Square(how: Launch, found: Outcome?) {
     aria-label="{how.pull}% and {how.lean}°: {words}"
     aria-disabled={found is none}
     style.--tint={found.map(it => verdict_mark.color_of(it.verdict))}
+    aria-current={how == play.sliders}
+    on.click={if found is some(square) { play.launch_as(square) }}
+    ...
   >
     if found is some(square) {
       <VerdictMark verdict={square.verdict}/>

@@ -1,6 +1,6 @@
 import test_tabs { BrowserTab, becomes_true, css, wait }
 import ./helpers {
-  aim_chisel, finish_map, lean_slider, logged, open_workshop, pull_slider, squares,
+  aim_chisel, finish_map, lean_slider, logged, marked, open_workshop, pull_slider, squares,
 }
 import ./rules/profile
 import ./rules/spin { Spin }
@@ -68,7 +68,7 @@ test "a map that's stopped and finished while the Sleeper spins disturbs nothing
   expect becomes_true(20s, () => tab.is_disabled("Tap"))
   expect logged(tab) == ["Sleeper", "Slept upright", "28.2 s", "65%", "13°", "0"]
   expect (tab.value(pull_slider), tab.value(lean_slider)) == ("65", "13")
-  expect tab.is_disabled("Undo")
+  expect tab.is_disabled("Undo") and marked(tab).is_empty()
 }
 
 test "a map stays with its shape and materials, until a reload" {

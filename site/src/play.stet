@@ -1,7 +1,7 @@
 // What's happening in the dish: the string in the hand, and the spin.
 import ./bench
 import ./paint/camera { Pixel }
-import ./rules/launch { Pull }
+import ./rules/launch { Launch, Pull }
 import ./rules/motion { ticks_per_second }
 import ./rules/outcome { Outcome }
 import ./rules/spin { Spin }
@@ -39,6 +39,9 @@ pub live dragged_pull: Pull? = {
   if percent < least_dragged_pull { none } else { Pull.of(percent) }
 }
 
+// What the sliders show, which follows the string while it's dragged.
+pub live sliders = Launch { ..bench.how, pull: @dragged_pull else bench.how.pull }
+
 // A spin that's over stays in the dish until the string is really being pulled again.
 pub live is_held = @current is none or @dragged_pull is not none
 
@@ -47,6 +50,13 @@ pub fn set_pace(to: Pace) { @pace = to }
 pub fn let_go() {
   @tug = none
   @current = Spin(bench.top, bench.how)
+}
+
+// Launches a spin from the logbook or a square of the map, where it can be seen.
+pub fn launch_as(outcome: Outcome) {
+  bench.mount(outcome.profile, outcome.launch)
+  let_go()
+  Window.scroll_into_view("dish")
 }
 
 pub fn pick_up() { @current = none }

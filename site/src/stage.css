@@ -25,7 +25,7 @@ canvas.moving { cursor: pointer; }
   .caption, .hint, .ways { position: static; translate: none; background: none; }
   .caption { order: -1; justify-self: stretch; max-width: none; height: 5.4rem; padding: 8px 14px 0; font-size: 0.85rem; }
   .caption h2 { font-size: 1.35rem; }
-  canvas { mask-image: linear-gradient(transparent, #000 8%); }
+  canvas { mask-image: linear-gradient(transparent, #000 8%); scroll-margin-top: 9rem; }
   .ways { order: 1; margin: 6px 0 10px; }
   .buttons { flex: 1 1 100%; }
   .buttons button { flex: 1 1 auto; }

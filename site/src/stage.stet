@@ -108,10 +108,7 @@ view Commentary(story: Story) {
   </p>
 }
 
-fn starting_rpm() -> F64 {
-  how = launch.Launch { ..bench.how, pull: play.dragged_pull else bench.how.pull }
-  story.turns_per_minute(how.spin_rate(bench.top))
-}
+fn starting_rpm() -> F64 { story.turns_per_minute(play.sliders.spin_rate(bench.top)) }
 
 fn rpm_text(rate: F64) -> Text {
   "{((rate / 10.0).round().to_int_clamped(0, 100_000) * 10).with_commas()} rpm"
@@ -142,7 +139,7 @@ view Ways() {
 }
 
 view Controls() {
-  live pull = play.dragged_pull else bench.how.pull
+  live pull = play.sliders.pull
 
   <div class="controls">
     <label>
