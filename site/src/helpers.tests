@@ -65,3 +65,6 @@ pub fn watch_it_stop(tab: BrowserTab) {
   expect tab.is_enabled("Tap")
   expect becomes_true(60s, () => tab.is_disabled("Tap"))
 }
+
+// Each line of a finished map's summary, without its longest spin.
+pub fn tallies(tab: BrowserTab) -> List<Text> { tab.texts(css(".tally")) }

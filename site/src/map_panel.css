@@ -9,7 +9,7 @@ header p { flex: 1 1 16rem; margin: 0; color: var(--muted-foreground); font-size
 .count { display: grid; flex: 1; gap: 4px; min-width: 7.5rem; color: var(--muted-foreground); font-size: 0.8rem; font-variant-numeric: tabular-nums; }
 progress { width: 100%; height: 4px; }
 
-.sheet { display: grid; grid-template-columns: minmax(0, 1fr) 19rem; align-items: start; gap: 10px 18px; padding: 6px 14px 12px 6px; }
+.sheet { display: grid; grid-template-columns: minmax(0, 1fr) 21rem; align-items: start; gap: 10px 18px; padding: 6px 14px 12px 6px; }
 
 table { display: table; width: 100%; margin: 0; table-layout: fixed; border-collapse: separate; border-spacing: 3px; }
 tr, th, td { height: auto; padding: 0; border: 0; background: none; }
@@ -44,12 +44,8 @@ thead td { width: 2.1rem; }
 .square b { font-size: 0.85rem; font-weight: 500; white-space: nowrap; font-variant-numeric: tabular-nums; }
 .square small { flex: 1 0 100%; color: #e4dbcb; font-size: 0.68rem; text-align: center; white-space: normal; }
 
-.key { display: grid; gap: 10px; margin: 28px 0 0; padding: 0; list-style: none; font-size: 0.9rem; }
-.key li { display: flex; align-items: center; gap: 8px; margin: 0; }
-
 @container (max-width: 1040px) {
   .sheet { grid-template-columns: minmax(0, 1fr); }
-  .key { display: flex; flex-wrap: wrap; gap: 6px 16px; margin: 0 0 0 8px; }
 }
 
 /* A small square has no room for its verdict's name, so the key explains its picture. */

@@ -1,12 +1,12 @@
 // The map on the page: its squares, its key, and the button that fills it in.
 import icons { Icon }
 import extra/data_table/cells { Cell }
+import ./map_key { MapKey }
 import ./mapping
 import ./play
 import ./rules/launch { Launch }
 import ./rules/launch_map { launches, leans, pulls }
 import ./rules/outcome { Outcome }
-import ./rules/story { Verdict }
 import ./verdict_mark { VerdictMark }
 
 pub view MapPanel() {
@@ -18,7 +18,7 @@ pub view MapPanel() {
     </header>
     <div class="sheet">
       <Squares/>
-      <Key/>
+      <MapKey/>
     </div>
   </section>
 }
@@ -111,10 +111,4 @@ view Square(how: Launch, found: Outcome?, ...button) {
       <small>{square.verdict.label}</small>
     }
   </button>
-}
-
-view Key() {
-  <ul class="key" aria-label="Key">
-    for verdict in Verdict.all { <li><VerdictMark verdict={verdict}/>{verdict.label}</li> }
-  </ul>
 }

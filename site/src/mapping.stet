@@ -4,13 +4,21 @@ import worker
 import widgets/toasts
 import ./bench
 import ./rules/launch_map { Atlas, Trial }
+import ./rules/summary { Seen, Tally }
 
 // This many launches are tried at once, which leaves most devices a core for the page.
 const lanes = 3
 
 var atlas = Atlas()
+var seen = Seen()
 
 pub live map = @atlas.map_of(bench.work)
+
+// This is none until the map is finished.
+pub live tallies: List<Tally>? = {
+  earlier = @seen.other_than(@map.shape)
+  if @map.is_finished() { summary.of(@map.squares, earlier?.squares) } else { none }
+}
 
 pub action fill() {
   skip if running
@@ -34,6 +42,12 @@ fn record(found: Trial?) {
     )
     fill.stop()
   }
+}
+
+task note_what_is_shown {
+  restart on @map
+
+  @seen.note(@map)
 }
 
 task follow_the_lathe {

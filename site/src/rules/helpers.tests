@@ -2,9 +2,12 @@ import math { tau }
 import vectors { vec3 }
 import ./body { Body }
 import ./dish { Contact, Vector, up }
+import ./launch { Launch, Lean, Pull }
 import ./launch_map { Atlas, LaunchMap, Trial }
+import ./outcome { Outcome }
 import ./profile { Profile }
 import ./spin { Spin }
+import ./story { Verdict }
 import ./top { Top }
 
 // The height, in millimeters, that all of the top's energy would lift it to. A body's
@@ -61,4 +64,10 @@ pub fn finished_map(shape: Profile) -> LaunchMap {
   var atlas = Atlas()
   for how in launch_map.launches { atlas.add(Trial(shape, how)) }
   atlas.map_of(shape)
+}
+
+// A square that's made up, for the rules that only read a map.
+pub fn made_up(verdict: Verdict, pull: Pull, lean: Lean, seconds: F64 = 1.0) -> Outcome {
+  launch = Launch { pull, lean }
+  Outcome { profile: profile.of("2-9-1"), mass: 1.0, launch, taps: 0, seconds, verdict }
 }
