@@ -3,6 +3,7 @@ li { display: flex; align-items: center; gap: 8px; margin: 0; }
 li > :global(svg) { flex: none; }
 
 .key { display: grid; gap: 10px; margin-top: 30px; }
+.blank { align-self: center; margin: 0; padding: 0 1.5rem; color: var(--muted-foreground); text-align: center; }
 
 h3 { display: flex; justify-content: space-between; margin: 0; padding: 6px 0; color: var(--muted-foreground); font: 0.75rem var(--font-sans); letter-spacing: 0; }
 .summary li { padding: 5px 0; border-top: 1px solid var(--border); }

@@ -18,9 +18,14 @@ pub view MapKey() {
         <p>"Compared with the last finished map of another shape."</p>
       }
     </div>
+  } else if mapping.map.squares.is_empty() {
+    <p class="blank">"This shape has no map yet. Trying every launch takes a few seconds."</p>
   } else {
     <ul class="key" aria-label="Key">
-      for verdict in Verdict.all { <li><VerdictMark verdict={verdict}/>{verdict.label}</li> }
+      for verdict in Verdict.all {
+        if not mapping.map.squares.any(it => it.verdict == verdict) { continue }
+        <li><VerdictMark verdict={verdict}/>{verdict.label}</li>
+      }
     </ul>
   }
 }
@@ -47,7 +52,7 @@ fn change_text(change: Int) -> Text {
 }
 
 view Longest(square: Outcome) {
-  words = "{square.seconds.to_fixed(1)} s at {square.launch.pull}% and {square.launch.lean}°"
+  words = "{square.seconds.to_fixed(1)} s at {square.launch.text()}"
 
   <button
     class="ghost small"

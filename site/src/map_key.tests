@@ -6,10 +6,15 @@ with test_tabs
 test "a finished map is summed up, and a longest spin is launched like a square" {
   set_time_limit(120s)
   tab = open_workshop()
-  for button in ["4×", "Tippe top", "Try every launch"] { tab.click(button) }
-  wait(100ms)
-  expect tallies(tab).is_empty()
-    and tab.texts(css(".key li")) == Verdict.all.map(it => "{it.label}")
+  for button in ["4×", "Tippe top"] { tab.click(button) }
+  blank = "This shape has no map yet. Trying every launch takes a few seconds."
+  expect tab.is_visible(blank)
+
+  // Until it's finished, there's only a key to the squares so far.
+  tab.click("Try every launch")
+  wait(45ms)
+  expect tab.texts(css(".key li")) == ["Turned over", "Tried to turn over", "Circled"]
+  expect tallies(tab).is_empty() and not tab.is_visible(blank)
   wait(1s)
   expect tallies(tab)
     == ["Turned over 19", "Tried to turn over 18", "Wandered 3", "Circled 26", "Stopped standing 4"]
