@@ -98,7 +98,7 @@ view Square(how: Launch, found: Outcome?, ...button) {
 
   <button
     class="plain square"
-    aria-label="{how.pull}% and {how.lean}°: {words}"
+    aria-label="{how.text()}: {words}"
     aria-disabled={found is none}
     style.--tint={found.map(it => verdict_mark.color_of(it.verdict))}
     aria-current={how == play.sliders}

@@ -9,6 +9,7 @@ canvas.moving { cursor: pointer; }
 .caption { top: 8px; left: 8px; max-width: min(24rem, 52%); padding: 6px 10px; }
 .caption h2 { margin: 0; font: 500 1.6rem var(--font-heading); letter-spacing: 0; color: #f3dca4; }
 .caption p { margin: 2px 0 0; color: #d9cfbd; font-variant-numeric: tabular-nums; }
+.offer { margin: 6px 0 4px; pointer-events: auto; }
 .hint { bottom: 6px; left: 50%; translate: -50%; margin: 0; padding: 1px 10px; white-space: nowrap; color: #c4b9a5; font-size: 0.85rem; text-align: center; }
 
 .ways { position: absolute; top: 12px; right: 12px; display: flex; gap: 8px; }
@@ -23,8 +24,9 @@ canvas.moving { cursor: pointer; }
 @container (max-width: 640px) {
   .picture { display: grid; justify-items: center; }
   .caption, .hint, .ways { position: static; translate: none; background: none; }
-  .caption { order: -1; justify-self: stretch; max-width: none; height: 5.4rem; padding: 8px 14px 0; font-size: 0.85rem; }
+  .caption { order: -1; justify-self: stretch; max-width: none; min-height: 5.4rem; padding: 8px 14px 0; font-size: 0.85rem; }
   .caption h2 { font-size: 1.35rem; }
+  .offer { position: absolute; top: 7px; right: 10px; margin: 0; }
   canvas { mask-image: linear-gradient(transparent, #000 8%); scroll-margin-top: 9rem; }
   .ways { order: 1; margin: 6px 0 10px; }
   .buttons { flex: 1 1 100%; }

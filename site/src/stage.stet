@@ -4,11 +4,14 @@ import icons { Icon }
 import vectors { vec2 }
 import ./bench
 import ./chart { Chart }
+import ./mapping
 import ./paint/camera { Pixel }
 import ./paint/scene
 import ./paint/sheet
 import ./play { Pace }
+import ./rules/advice
 import ./rules/launch
+import ./rules/outcome { Outcome }
 import ./rules/story { Story }
 import ./viewpoint { View }
 
@@ -82,7 +85,11 @@ fn hint() -> Str {
 }
 
 view Caption() {
-  <div class="caption">
+  live ended: Outcome? = if play.is_held or play.is_moving { none } else { play.current?.outcome() }
+  live counsel = @ended.map(outcome => advice.of(outcome, mapping.map))
+
+  // This takes the focus when the offer is taken, and its button goes.
+  <div class="caption" tabindex="-1">
     if play.is_held {
       <h2>"Wound and ready"</h2>
       <p>"This pull gives {rpm_text(starting_rpm())}."</p>
@@ -90,12 +97,20 @@ view Caption() {
       <Commentary story={spin.story}/>
     }
     <div role="status">
-      if not play.is_held and not play.is_moving and play.current is some(spin) {
-        outcome = spin.outcome()
+      if @ended is some(outcome) and @counsel is some(counsel) {
         <h2>{outcome.verdict.label}</h2>
-        <p>"It spun for {outcome.seconds.to_fixed(1)} s. {outcome.advice()}"</p>
+        <p>"It spun for {outcome.seconds.to_fixed(1)} s. {counsel.words(outcome)}"</p>
       }
     </div>
+    if @counsel is some(:better_launch(square)) {
+      <button
+        class="small offer"
+        aria-label="Launch it at {square.launch.text()}"
+        on.click={play.launch_as(square)}
+      >
+        <Icon name={icons.play}/>"Launch it"
+      </button>
+    }
   </div>
 }
 

@@ -1,6 +1,7 @@
 import math { pi }
 import test_tabs { BrowserTab, becomes_true, css, wait }
 import ./helpers { aim_chisel, open_workshop, lean_slider, pull_slider }
+import ./helpers { finish_map, logged, shown_code, square, squares, tallies, watch_it_stop }
 import ./rules/classics
 import ./rules/spin { Spin }
 import ./rules/top { Top }
@@ -8,6 +9,10 @@ import ./rules/top { Top }
 with test_tabs
 
 fn caption(tab: BrowserTab) -> List<Text> { tab.texts(css(".caption h2, .caption p")) }
+
+fn advice_shown(tab: BrowserTab) -> Text {
+  caption(tab)[1].cut_text(" s. ").1 else panic("no advice")
+}
 
 // Points at the dish, in the picture's own pixels.
 fn aim(tab: BrowserTab, x: F64, y: F64) {
@@ -277,4 +282,90 @@ test "a fallen top is drawn where it lies, and the chart's key adds up its moods
   tab.click("Close")
   wait(3s)
   expect is_wood_at(tab, 400.0, 270.0)
+}
+
+test "a caption that's up changes when the map finishes, and its offer turns the top over" {
+  set_time_limit(180s)
+  tab = open_workshop()
+  tab.click("Tippe top")
+  finish_map(tab)
+  tippe_map = squares(tab)
+  tab.click("Narrower")
+  expect shown_code(tab) == "8-13b-16-18-18-20-19b-20-19-18-16-14-5-4-5"
+  expect squares(tab).all(it => it.is_empty())
+  guess = last_words(tab)
+  expect guess[0] == "Tried to turn over"
+  expect advice_shown(tab) == "A harder pull or a rounder belly might get it there."
+  tab.click("Try every launch")
+  wait(200ms)
+  expect tab.is_visible("Stop") and caption(tab) == guess and tab.count(css(".offer")) == 0
+  wait(1s)
+  expect tallies(tab)[..2] == ["Turned over 3, 16 fewer", "Tried to turn over 34, 16 more"]
+  promised = advice_shown(tab)
+  tab.press_in("Launch it at 70% and 15°", "enter")
+  expect tab.is_focused(css(".caption"))
+  watch_it_stop(tab)
+  row = logged(tab)
+  expect (row[1], row[3], row[4]) == ("Turned over", "70%", "15°")
+  expect promised == "At 70% and 15° it turns over, and spins for {row[2]}."
+  expect advice_shown(tab) == "Friction lifted its heavy end, and stood it on its head."
+  expect tab.count(css(".offer")) == 0
+
+  for _ in 0..2 { tab.click("Undo") }
+  expect squares(tab) == tippe_map and tallies(tab)[0] == "Turned over 19, 16 more"
+}
+
+test "the launch that's named is the nearest to the spin's own, wherever the sliders go" {
+  set_time_limit(180s)
+  tab = open_workshop()
+  tab.click("4×")
+  finish_map(tab)
+  tab.click(square(60, 30))
+  watch_it_stop(tab)
+  words: List<Text> = [
+    "Toppled",
+    "It spun for 0.1 s. At 50% and 30° it wanders, and spins for 13.5 s.",
+  ]
+  expect caption(tab) == words
+  tab.type(pull_slider, "100")
+  tab.type(lean_slider, "0")
+  expect caption(tab) == words and tab.is_visible("Launch it at 50% and 30°")
+  tab.click(square(70, 30))
+  watch_it_stop(tab)
+  expect advice_shown(tab) == "At 70% and 25° it sleeps upright, and spins for 27.9 s."
+
+  // On a phone, the offer is clear of the words.
+  tab.resize(390, 800)
+  offer = tab.bounding_box(css(".offer"))
+  expect not offer.overlaps(tab.bounding_box(css(".caption p"))) and offer.x + offer.width < 390.0
+  tab.tap(css(".offer"))
+  expect (tab.value(pull_slider), tab.value(lean_slider)) == ("70", "25") and tab.is_enabled("Tap")
+}
+
+test "the Carrot is told that no launch does better, and isn't asked for one" {
+  set_time_limit(120s)
+  tab = open_workshop()
+  tab.click("Carrot")
+  finish_map(tab)
+  expect last_words(tab)[0] == "Toppled" and tab.count(css(".offer")) == 0
+  expect advice_shown(tab) == "No launch on the map does better. Try a wide band of brass low down."
+}
+
+test "a launch between the squares is advised too, but a tapped one gets the general advice" {
+  set_time_limit(180s)
+  tab = open_workshop()
+  tab.click("Acorn")
+  finish_map(tab)
+  map = squares(tab)
+  expect last_words(tab)[0] == "Circled" and tab.is_visible("Launch it at 80% and 5°")
+  for button in ["Pull the string", "Tap"] { tab.click(button) }
+  watch_it_stop(tab)
+
+  acorn = classics.all[3]
+  var spin = Spin(Top(acorn.profile), acorn.launch)
+  spin.tap(0.0)
+  spin.advance(60 * 4000)
+  expect spin.outcome().verdict is not (:slept | :turned_over)
+  expect advice_shown(tab) == spin.outcome().advice() and tab.count(css(".offer")) == 0
+  expect squares(tab) == map
 }

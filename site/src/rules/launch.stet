@@ -24,6 +24,8 @@ const hand_inertia = 20_000.0
 const finger_mass = 25.0
 const finger_speed = 1000.0
 
+pub fn Launch.text(self) -> Text { "{@pull}% and {@lean}°" }
+
 pub fn Launch.spin_rate(self, top: Top) -> F64 {
   free_spin * F64(@pull) / 100.0 * (hand_inertia / (hand_inertia + top.spin_inertia)).sqrt()
 }

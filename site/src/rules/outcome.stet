@@ -12,7 +12,7 @@ pub data Outcome {
   verdict: Verdict,
 }
 
-// Why the top did that, or what to try next.
+// Why the top did that, or what to try next, as far as can be told without a map.
 pub fn Outcome.advice(self) -> Str {
   claim not result.is_empty()
 
