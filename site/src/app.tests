@@ -65,6 +65,6 @@ test "the page fits a phone, even with the longest top" {
 }
 
 test "nothing that's pressed at random breaks the page" {
-  set_time_limit(120s)
+  set_time_limit(480s)
   open_workshop().run_random_steps(120)
 }

@@ -15,7 +15,7 @@ h3 { display: flex; justify-content: space-between; margin: 0; padding: 6px 0; c
 .amount b { color: #f3dca4; font: 1.1rem var(--font-heading); }
 
 /* This is the width at which the map takes the whole panel, and these go below it. */
-@container (max-width: 1040px) {
+@container (max-width: 1180px) {
   .key { display: flex; flex-wrap: wrap; gap: 6px 16px; margin: 0 10px 0 14px; }
   .summary { margin: 0 10px 0 14px; }
 }

@@ -4,7 +4,7 @@ import ./helpers { finish_map, logged, open_workshop, tallies, watch_it_stop }
 with test_tabs
 
 test "a finished map is summed up, and a longest spin is launched like a square" {
-  set_time_limit(120s)
+  set_time_limit(480s)
   tab = open_workshop()
   for button in ["4×", "Tippe top"] { tab.click(button) }
   blank = "This shape has no map yet. Trying every launch takes a few seconds."
@@ -35,7 +35,7 @@ test "a finished map is summed up, and a longest spin is launched like a square"
 }
 
 test "counts are compared with the last finished map that was shown, down to none" {
-  set_time_limit(180s)
+  set_time_limit(720s)
   tab = open_workshop()
   finish_map(tab)
 

@@ -44,12 +44,12 @@ thead td { width: 2.1rem; }
 .square b { font-size: 0.85rem; font-weight: 500; white-space: nowrap; font-variant-numeric: tabular-nums; }
 .square small { flex: 1 0 100%; color: #e4dbcb; font-size: 0.68rem; text-align: center; white-space: normal; }
 
-@container (max-width: 1040px) {
+@container (max-width: 1180px) {
   .sheet { grid-template-columns: minmax(0, 1fr); }
 }
 
 /* A small square has no room for its verdict's name, so the key explains its picture. */
-@container (max-width: 690px) {
+@container (max-width: 820px) {
   .filling { flex: 1 1 100%; margin-top: 6px; }
   .sheet { padding: 4px 4px 12px 0; }
   table { border-spacing: 2px; }

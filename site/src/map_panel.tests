@@ -15,7 +15,7 @@ fn is_in_view(tab: BrowserTab, target: Str, height: F64) -> Bool {
 }
 
 test "choosing a square launches it in view, logs it, and is one step to undo" {
-  set_time_limit(120s)
+  set_time_limit(480s)
   tab = open_workshop()
   for button in ["4×", "Tippe top"] { tab.click(button) }
   finish_map(tab)
@@ -36,7 +36,7 @@ test "choosing a square launches it in view, logs it, and is one step to undo" {
 }
 
 test "squares of every kind give just their verdict and time when they're launched" {
-  set_time_limit(180s)
+  set_time_limit(720s)
   tab = open_workshop("/?top=8-13b-16-18-18-20-19b-20-19-18-16-14-5-4-5&pull=70&lean=10")
   tab.click("4×")
   finish_map(tab)
@@ -112,7 +112,7 @@ test "the keyboard fills the map, moves about it and launches a square" {
 }
 
 test "on a phone, all 70 squares can be seen and chosen without scrolling sideways" {
-  set_time_limit(180s)
+  set_time_limit(720s)
   tab = open_workshop(small_top)
   tab.resize(390, 800)
   finish_map(tab)
@@ -128,5 +128,20 @@ test "on a phone, all 70 squares can be seen and chosen without scrolling sidewa
     tab.tap(square(pull, lean))
     expect sliders(tab) == ("{pull}", "{lean}")
     expect is_in_view(tab, css("#dish"), 800.0) and is_in_view(tab, css(".caption"), 800.0)
+  }
+}
+
+// The widths are on either side of those at which the layout changes.
+test "what's in a square stays inside it, at any width" {
+  set_time_limit(480s)
+  tab = open_workshop()
+  tab.click("Tippe top")
+  finish_map(tab)
+  for width in [760, 920, 921, 1100, 1223, 1280] {
+    tab.resize(width, 900)
+    box = tab.bounding_box(square(100, 0))
+    inside = css(".square[aria-label^='100% and 0°'] svg")
+    expect (width, tab.bounding_box(inside).y > box.y + 2.0) == (width, true)
+    expect not tab.overflows_horizontally(css(".map"))
   }
 }

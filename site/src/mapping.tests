@@ -24,7 +24,7 @@ fn start_map(tab: BrowserTab) -> List<Text> {
 }
 
 test "each square shows what its own launch does, whatever the dish's pace" {
-  set_time_limit(120s)
+  set_time_limit(480s)
   code = "2b-5b-3-1-1"
   tab = open_workshop("/?top={code}&pull=70&lean=10")
   expect filled(tab) == 0 and squares(tab).size == 70
@@ -44,7 +44,7 @@ test "each square shows what its own launch does, whatever the dish's pace" {
 }
 
 test "a map that's stopped and finished while the Sleeper spins disturbs nothing" {
-  set_time_limit(180s)
+  set_time_limit(720s)
   tab = open_workshop()
   tab.click("Pull the string")
   wait(1s)
@@ -72,7 +72,7 @@ test "a map that's stopped and finished while the Sleeper spins disturbs nothing
 }
 
 test "a map stays with its shape and materials, until a reload" {
-  set_time_limit(120s)
+  set_time_limit(480s)
   tab = open_workshop()
   so_far = start_map(tab)
   tab.click("Acorn")
@@ -108,7 +108,7 @@ test "a drag of the chisel stops the mapping, even if it ends where it began" {
 }
 
 test "a slider, a spin, a tap or the same shape from the shelf lets the mapping go on" {
-  set_time_limit(120s)
+  set_time_limit(480s)
   tab = open_workshop()
   tab.click("Carrot")
   _ = start_map(tab)

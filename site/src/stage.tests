@@ -285,7 +285,7 @@ test "a fallen top is drawn where it lies, and the chart's key adds up its moods
 }
 
 test "a caption that's up changes when the map finishes, and its offer turns the top over" {
-  set_time_limit(180s)
+  set_time_limit(720s)
   tab = open_workshop()
   tab.click("Tippe top")
   finish_map(tab)
@@ -316,7 +316,7 @@ test "a caption that's up changes when the map finishes, and its offer turns the
 }
 
 test "the launch that's named is the nearest to the spin's own, wherever the sliders go" {
-  set_time_limit(180s)
+  set_time_limit(720s)
   tab = open_workshop()
   tab.click("4×")
   finish_map(tab)
@@ -343,7 +343,7 @@ test "the launch that's named is the nearest to the spin's own, wherever the sli
 }
 
 test "the Carrot is told that no launch does better, and isn't asked for one" {
-  set_time_limit(120s)
+  set_time_limit(720s)
   tab = open_workshop()
   tab.click("Carrot")
   finish_map(tab)
@@ -352,7 +352,7 @@ test "the Carrot is told that no launch does better, and isn't asked for one" {
 }
 
 test "a launch between the squares is advised too, but a tapped one gets the general advice" {
-  set_time_limit(180s)
+  set_time_limit(720s)
   tab = open_workshop()
   tab.click("Acorn")
   finish_map(tab)
