@@ -17,7 +17,7 @@ pub fn paint(canvas: HTMLCanvasElement, profile: Profile) {
   pen = canvas.get_context("2d") else return
   top = Top(profile)
   middle = top.outline.length() / 2.0
-  reach = top.outline.rings.map(ring => ring.radius.hypot(ring.height - middle)).max() else middle
+  reach = top.outline.reach_from(middle)
   turn = Quat.from_rotation_vector(vec3(0.0, 0.25, 0.0))
   position = turn.rotate(up) * (top.balance - middle)
   body = Body { position, velocity: Vector.zero(), turn, momentum: Vector.zero() }

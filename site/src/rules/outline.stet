@@ -40,6 +40,11 @@ pub fn Outline.new(profile: Profile) -> Outline {
 
 pub fn Outline.length(self) -> F64 { @rings[@rings.size - 1].height }
 
+// How far its farthest part is from the point on its axis at this height.
+pub fn Outline.reach_from(self, height: F64) -> F64 {
+  @rings.map(ring => ring.radius.hypot(ring.height - height)).max() else panic("a top has rings")
+}
+
 // The rings that are worth drawing. One is left out if it's nearer than `spacing` to the last one
 // that was kept, unless it ends a band.
 pub fn Outline.spaced_rings(self, spacing: F64) -> List<Ring> {

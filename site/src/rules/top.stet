@@ -35,8 +35,7 @@ pub fn Top.new(profile: Profile) -> Top uses nothing {
   spread = discs.sum(disc => disc.mass * (disc.height - balance).powi(2))
   tumble_inertia = spin_inertia / 2.0 + spread
   windage = windage_of(outline.rings)
-  distances = outline.rings.map(ring => ring.radius.hypot(ring.height - balance))
-  extent = distances.max() else panic("a top has rings")
+  extent = outline.reach_from(balance)
   Top { profile, outline, mass, balance, spin_inertia, tumble_inertia, windage, extent }
 }
 
