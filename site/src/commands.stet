@@ -11,7 +11,7 @@ const commands: List<Command<Deed>> = [
   Command { id: :spin, label: "Pull the string", keys: "s" },
   Command { id: :tap, label: "Tap the top", keys: "t" },
   Command { id: :pick_up, label: "Pick it up", keys: "p" },
-  Command { id: :undo, label: "Undo a cut", keys: "mod+z" },
+  Command { id: :undo, label: "Undo a cut, or a choice from the shelf, map or logbook", keys: "mod+z" },
   Command { id: :redo, label: "Redo it", keys: "mod+shift+z" },
   Command { id: :sound, label: "Turn the sound on or off", keys: "m" },
   Command { id: :help, label: "Show this help", keys: "?" },
@@ -57,8 +57,14 @@ pub view Help() {
         <b>"To turn it over,"</b>
         " make a ball whose balance point is below its middle, with a short stem to land on. Watch it at ⅛× speed."
       </li>
+      <li>
+        <b>"To find its launch,"</b>
+        " press “Try every launch”. The map shows what this shape does at 70 pulls and leans, without taps. Choose a square to watch it. A finished map guides the advice, and is compared with the last shape's, so you can see whether a cut helped. Each shape keeps its map until you reload."
+      </li>
     </ul>
-    <p>"On the lathe, the arrow keys choose and cut a band, and Enter swaps its material."</p>
+    <p>
+      "On the lathe, the arrow keys choose and cut a band, and Enter swaps its material. On the map, they choose a square, and Enter launches it."
+    </p>
     <shortcuts.Sheet commands={commands}/>
     <footer>
       <button class="primary" on.click={@is_helping = false}>"Back to the lathe"</button>
