@@ -52,6 +52,7 @@ thead td { width: 2.1rem; }
 @container (max-width: 820px) {
   .filling { flex: 1 1 100%; margin-top: 6px; }
   .sheet { padding: 4px 4px 12px 0; }
+  .count { min-width: 0; }
   table { border-spacing: 2px; }
   th { font-size: 0.65rem; }
   thead td { width: 1.5rem; }

@@ -26,7 +26,8 @@ canvas.moving { cursor: pointer; }
   .caption, .hint, .ways { position: static; translate: none; background: none; }
   .caption { order: -1; justify-self: stretch; max-width: none; min-height: 5.4rem; padding: 8px 14px 0; font-size: 0.85rem; }
   .caption h2 { font-size: 1.35rem; }
-  .offer { position: absolute; top: 7px; right: 10px; margin: 0; }
+  .caption:has(.offer) h2 { margin-bottom: 8px; }
+  .offer { position: absolute; top: 5px; right: 10px; margin: 0; }
   canvas { mask-image: linear-gradient(transparent, #000 8%); scroll-margin-top: 9rem; }
   .ways { order: 1; margin: 6px 0 10px; }
   .buttons { flex: 1 1 100%; }

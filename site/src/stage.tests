@@ -333,13 +333,6 @@ test "the launch that's named is the nearest to the spin's own, wherever the sli
   tab.click(square(70, 30))
   watch_it_stop(tab)
   expect advice_shown(tab) == "At 70% and 25° it sleeps upright, and spins for 27.9 s."
-
-  // On a phone, the offer is clear of the words.
-  tab.resize(390, 800)
-  offer = tab.bounding_box(css(".offer"))
-  expect not offer.overlaps(tab.bounding_box(css(".caption p"))) and offer.x + offer.width < 390.0
-  tab.tap(css(".offer"))
-  expect (tab.value(pull_slider), tab.value(lean_slider)) == ("70", "25") and tab.is_enabled("Tap")
 }
 
 test "the Carrot is told that no launch does better, and isn't asked for one" {
@@ -368,4 +361,21 @@ test "a launch between the squares is advised too, but a tapped one gets the gen
   expect spin.outcome().verdict is not (:slept | :turned_over)
   expect advice_shown(tab) == spin.outcome().advice() and tab.count(css(".offer")) == 0
   expect squares(tab) == map
+}
+
+// A touch screen gets taller buttons than a narrow window does.
+test "on a phone, the offer is clear of the caption's words, and can be tapped" {
+  set_time_limit(480s)
+  tab = test_tabs.open_blank_tab()
+  tab.add_touch_screen()
+  tab.visit("/?top=2b-5b-3-1-1&pull=10&lean=30")
+  tab.set_frame_rate(4)
+  tab.resize(each(340, 390), 800)
+  finish_map(tab)
+  expect last_words(tab)[0] == "Toppled" and not tab.overflows_horizontally(css(".map"))
+  expect not tab.bounding_box(css(".offer")).overlaps(tab.bounding_box(css(".caption p")))
+  offered = tab.name_of(css(".offer"))
+  tab.tap(css(".offer"))
+  expect offered == "Launch it at {tab.value(pull_slider)}% and {tab.value(lean_slider)}°"
+  expect tab.is_enabled("Tap")
 }
