@@ -34,6 +34,7 @@ body { background: radial-gradient(120% 700px at 60% 0, #2b211a, #14100d) no-rep
 .logbook h2 { margin: 6px 0 8px; font: 500 1.3rem var(--font-heading); color: #f3dca4; }
 
 .help { width: min(34rem, 100% - 2rem); }
+.help h2 { outline: none; }
 .help li + li { margin-top: 6px; }
 
 @media (max-width: 920px) {

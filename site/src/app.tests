@@ -21,6 +21,13 @@ test "the keys do what the help says" {
   expect not tab.is_visible("A turner's notes")
 }
 
+test "on a phone, the help opens at its top" {
+  tab = open_workshop()
+  tab.resize(390, 700)
+  tab.click("Help")
+  expect tab.bounding_box(css(".help h2")).y > 0.0
+}
+
 test "a key that's held down taps only once" {
   tab = open_workshop("/?top=1-2-3-4")
   tab.press("s")

@@ -41,7 +41,8 @@ pub fn press(event: KeyEvent) {
 pub view Help() {
   if not @is_helping { return }
   <dialog.Dialog class="help" aria-label="A turner's notes" on.close={@is_helping = false}>
-    <h2>"A turner's notes"</h2>
+    // Otherwise the button at the foot gets the focus, and a short screen opens scrolled to there.
+    <h2 tabindex="-1" autofocus>"A turner's notes"</h2>
     <p>
       "Nothing here is scripted. Each top is a rigid body, and what it does comes from its shape, its materials and your launch."
     </p>
