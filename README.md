@@ -39,7 +39,7 @@ It's written in Stet, whose pages are experimental. It has only been tried in Ch
 **All that a top does comes from its profile, materials and launch,** and from your taps. The names for what it's doing are read from its motion, and don't affect it.
 
 - Checked by the compiler: weighing a top and spinning it can't read the clock, random numbers or anything else outside them.
-- Proved: a top has its own profile's outline. A spin starts from its launch, and keeps that top and launch. Between taps, only the ticks of the physics move it, so its moods, its trail and how the ticks are split into frames can't change where a given number of ticks takes it. That the frame rate makes no difference to its story, or to when it ends, is only tested.
+- Proved: a top has its own profile's outline. A spin starts from its launch, and keeps that top and launch. Between taps, only the ticks of the physics move it, so its moods, its trail and how the ticks are split into frames can't change where a given number of ticks takes it. Nor can the frames change its story, or the tick at which it ends.
 - Only tested: the physics itself. Weight, balance and inertia match textbook solids and a slow sum, a leaning top circles at a gyroscope's rate, and the band that touches sets the bounce and the friction. A tap knocks a top away from the pointer. Generated tops don't sink into the dish, and come to rest.
 - Only tested: from launch to rest, nothing but a tap raises a top's energy by more than would lift it 0.02 mm. That allows for the error of working in ticks, which was at most 0.012 mm in 20,000 varied spins and a search for the worst.
 
@@ -71,11 +71,24 @@ It's written in Stet, whose pages are experimental. It has only been tried in Ch
 
 **The map never lies.** Launching a square without taps gives exactly its verdict and its time, for the top that's on the lathe. Choosing one sets the pull and the lean, and is logged like any spin. The square that matches the sliders is marked.
 
+- Proved: every square on a shape's map is of that shape, and no launch is on it twice. Any spin of that shape and launch that's left to its end without taps has just that outcome, however its ticks are split into frames.
+- Only tested: that the page shows each square in its place, and launches the one that's chosen. That every spin does end is only tested too.
+
 **Mapping changes nothing else.** It makes no sound, logs nothing, is no Undo step, and leaves the sliders and the dish alone. It takes no notice of the dish's pace. *Stop* keeps the squares so far, and starting again does the rest.
+
+- Checked by the compiler: trying a launch can't reach the page, its sound or its clock.
+- Only tested: the rest, with a map that's stopped and finished while a top spins.
+- Measured by hand: on four cores, the slowest map of 880 varied shapes took 3 seconds. A spin kept to 60 frames a second while the Sleeper's filled.
 
 **A map belongs to its shape,** materials included. Any change of shape stops the mapping, and shows the new shape's own map. A shape gets its squares back whichever way it returns to the lathe, until a reload.
 
+- Proved: a new square is added to its own shape's map, and changes no other square and no other map.
+- Only tested: that the page stops, and shows the map of the shape that's on the lathe.
+
 **A finished map is summed up.** Each verdict on it has its number of squares and its longest spin. Ties go by the unrounded time, then to the gentler pull, then to less lean. Each count is compared with the last finished map that was shown for another shape, and that includes verdicts that have fallen to none.
+
+- Proved: given the two maps, which verdicts are listed, and each one's count, difference and longest spin. Once a finished map is noted as shown, it's the one that every other shape is compared with, and a shape is never compared with itself.
+- Only tested: that a map is finished at its 70th square, that the page notes each map it shows, and the summary's words.
 
 **Advice that names a launch is true: that launch does what it says, and is better.** After a spin without taps, the advice names the nearest square of a finished map that does better. If none does, it says so, and suggests only a change of shape. Distance is the difference in percent of pull, plus twice the difference in degrees of lean, from the launch that the spin had. Ties go to the gentler pull, then to less lean.
 
@@ -87,10 +100,13 @@ It's written in Stet, whose pages are experimental. It has only been tried in Ch
 
 After a tap, after "Slept upright" or "Turned over", or without a finished map, the advice is the general kind, below.
 
+- Proved: a square that's named is of the top that was spun, is true as above, does better, and is the nearest such by those rules. A change of shape is all that's suggested only if no square does better, and then its words have no "pull" or "lean", and no "finer" for a tip of 1 mm. The advice is general in just the cases above.
+- Only tested: the words for a named launch, that the caption shows them, and that *Launch it* launches that square.
+
 **The advice never asks for a pull, a lean or a finer tip that can't be had.** It leaves out a harder pull after one of 100%, less lean after one of 0°, and a finer tip for one of 1 mm. It's about the launch that the spin had, wherever the sliders go afterwards.
 
-- Proved: advice only says "pull" if there's a harder one than its spin had, "lean" if there's a smaller one, and "finer" or "blunt" if there's a finer tip. If a top was tapped and turned over, it mentions the tap.
-- Only tested: the rest of its words, that the caption shows it, and that the sliders reach 100% and 0°. Nothing checks that following it helps.
+- Proved: the general advice only says "pull" if there's a harder one than its spin had, "lean" if there's a smaller one, and "finer" or "blunt" if there's a finer tip. If a top was tapped and turned over, it mentions the tap.
+- Only tested: the rest of its words, that the caption shows it, and that the sliders reach 100% and 0°. Nothing checks that following the general advice, or changing the shape, helps.
 
 **A spin is logged under the name of its own top.** If one shape is on the shelf with several launches, the launch tells them apart. Where that leaves several, they're all lit on the shelf, and the logbook names the newest.
 
@@ -107,7 +123,9 @@ After a tap, after "Slept upright" or "Turned over", or without a finished map, 
 - Proved: undoing the latest step and then redoing it does just that, for a cut and for a top that replaced your work. That's after any earlier history, and wherever the sliders are moved in between.
 - Only tested: going back and forth by several steps, that what changes nothing is no step, and that the page records each step. Runs of random moves on the page are compared with two plain lists.
 
-**The Close view fits the whole top in,** however tall it is.
+**The Close view fits the whole top in,** however tall it is. The camera glides, so a top that darts off can outrun it for a moment.
+
+- Only tested: generated tops at any tilt, once the camera has caught up, and one tall top on the page.
 
 A proof says nothing about a call that panics. The page itself is only tested, and nobody has listened to its sound.
 
@@ -122,11 +140,15 @@ A proof says nothing about a call that panics. The page itself is only tested, a
 - Changing a top on the lathe takes it out of the dish. A spin that's cut short isn't logged, and launching a logged one again doesn't repeat its taps.
 - A step that's redone counts as taken afresh, so the next Undo brings back the pull and lean from just before the Redo. An Undo or a Redo that changes only those lets a spin go on, as a slider does.
 - A reload forgets Undo, and the last 0.3 seconds of changes.
+- Launching a square scrolls the dish into view. An empty square can be marked, but not launched.
+- A count that hasn't changed reads "the same". A finished map counts as shown whenever its shape is on the lathe, even in the middle of a drag of the chisel.
+- On a narrow screen a square has its verdict's picture and its time, and the key below the map has the names.
+- The map is worked out by a script that's loaded when it's first needed. If that can't be loaded, the page warns, and you can try again. That was only tried by hand.
 - The keyboard taps from the left, and a long name on the shelf shows whole only under the pointer.
 - A saved shelf that's no longer JSON, such as one that's cut short, can't be read at all, even if some of its tops are whole.
 
 ## The code
 
-site/src/rules/ has the shape, the physics, and the rules of the shelf and of Undo, with no vars or views. Its surface.stet is all proof: it says what "on the top" and "lowest" mean. site/src/paint/ draws on the canvases. bench.stet and play.stet hold the state, and the other files in site/src/ are the parts of the page.
+site/src/rules/ has the shape, the physics, and the rules of the shelf, Undo, the map and the advice, with no vars or views. Its surface.stet is all proof: it says what "on the top" and "lowest" mean. site/src/paint/ draws on the canvases. bench.stet, play.stet and mapping.stet hold the state, and the other files in site/src/ are the parts of the page.
 
-It uses Stet's look, icons, dialog, toasts, shortcuts, extra/data_table, extra/undo and extra/space. It leaves out extra/gestures, which is for panning and zooming, since a drag here is a cut or a pull and a tap has to land as the pointer goes down. It leaves out widgets/tabs too, since the three views move one camera and aren't separate panels.
+It uses Stet's look, icons, dialog, toasts, shortcuts, extra/data_table, extra/undo, extra/space and workers. It leaves out extra/gestures, which is for panning and zooming, since a drag here is a cut or a pull and a tap has to land as the pointer goes down. It leaves out widgets/tabs too, since the three views move one camera and aren't separate panels. The map takes its keys from extra/data_table/cells, but isn't drawn by extra/data_table, whose columns are at least 48 pixels wide, so ten wouldn't fit a phone. Its summary is a list that also serves as its key, and has nothing to sort. A square needs no tooltip, since all that it has to say is on it or in that key.

@@ -1,5 +1,5 @@
 // Tops from the Lathe. The physics is in rules/ and the painting in paint/. The state is in
-// bench.stet and play.stet, and the other files here are the parts of the page.
+// bench.stet, play.stet and mapping.stet, and the other files here are the parts of the page.
 import icons { Icon }
 import widgets/toasts
 import ./address

@@ -11,7 +11,11 @@ const commands: List<Command<Deed>> = [
   Command { id: :spin, label: "Pull the string", keys: "s" },
   Command { id: :tap, label: "Tap the top", keys: "t" },
   Command { id: :pick_up, label: "Pick it up", keys: "p" },
-  Command { id: :undo, label: "Undo a cut, or a choice from the shelf, map or logbook", keys: "mod+z" },
+  Command {
+    id: :undo,
+    label: "Undo a cut, or a choice from the shelf, map or logbook",
+    keys: "mod+z",
+  },
   Command { id: :redo, label: "Redo it", keys: "mod+shift+z" },
   Command { id: :sound, label: "Turn the sound on or off", keys: "m" },
   Command { id: :help, label: "Show this help", keys: "?" },

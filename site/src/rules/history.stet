@@ -1,5 +1,5 @@
 // What Undo and Redo bring back. For a cut that's the shape, and the sliders stay where they are.
-// For a top that was mounted, from the shelf or the logbook, it's the launch as well.
+// For a top that was mounted, from the shelf, the logbook or the map, it's the launch as well.
 import extra/undo
 import ./launch { Launch }
 import ./profile { Profile }
