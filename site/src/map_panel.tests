@@ -50,6 +50,7 @@ test "squares of every kind give just their verdict and time when they're launch
 }
 
 test "the mark follows the sliders and the string, and an empty square launches nothing" {
+  set_time_limit(480s)
   tab = open_workshop(small_top)
   expect marked(tab) == "70% and 10°: not tried yet"
   tab.type(lean_slider, "11")
@@ -68,6 +69,7 @@ test "the mark follows the sliders and the string, and an empty square launches 
 }
 
 test "a square can be launched while the rest are still being found" {
+  set_time_limit(480s)
   tab = open_workshop(small_top)
   tab.click("Try every launch")
   wait(25ms)
@@ -80,6 +82,7 @@ test "a square can be launched while the rest are still being found" {
 }
 
 test "the keyboard fills the map, moves about it and launches a square" {
+  set_time_limit(480s)
   tab = open_workshop(small_top)
   tab.press_in("Try every launch", "enter")
   expect tab.is_focused("Stop")

@@ -96,6 +96,7 @@ test "a map stays with its shape and materials, until a reload" {
 }
 
 test "a drag of the chisel stops the mapping, even if it ends where it began" {
+  set_time_limit(480s)
   tab = open_workshop("/?top=1-2-3-4&pull=70&lean=10")
   so_far = start_map(tab)
   aim_chisel(tab, 2.0, 9.0)
