@@ -135,8 +135,11 @@ proof fn none_points_farther_away(from: Vector, spoke: Vector) {
     spec toward = from / from.length()
     prove (toward + spoke).dot(toward + spoke) >= 0.0
     prove -toward.dot(spoke) <= 1.0 + 1e-11
+
+    // What holds for its direction holds for the whole of it.
     prove (toward.dot(spoke) * from.length() - from.dot(spoke)).abs() <= 1e-8
   } else {
+    // This is too short to have a direction, and too short to matter.
     prove is_within(from, 2e-6)
   }
 }
