@@ -11,9 +11,9 @@ It's written in Stet, whose pages are experimental. It has only been tried in Ch
 ## Using it
 
 - **Turn.** Drag along the outline on the lathe, and click a band's swatch to swap wood and brass. The weight, the balance point and the resistance to turning follow as you cut.
-- **Spin.** Drag the string's ring and let go, or set the pull and the lean and press *Pull the string*. Press beside a spinning top to tap it.
+- **Spin.** Drag the string's ring and let go, or set the pull and the lean and press *Pull the string*. *Drop* chooses whether the top starts up the slope or near the middle. Press beside a spinning top to tap it.
 - **Watch.** Go in close, look down on the trail, or slow time to an eighth. The chart shows spin and lean, and the logbook lists this visit's finished spins.
-- **Map.** *Try every launch* finds what the top on the lathe does at 70 launches: pulls of 10% to 100% in tens, and leans of 0° to 30° in fives. Choose a square to watch that launch.
+- **Map.** *Try every launch* finds what the top on the lathe does at 70 launches from the slope: pulls of 10% to 100% in tens, and leans of 0° to 30° in fives. Choose a square to watch that launch.
 - **Keep.** The shelf has six classic tops and a blank, and keeps your own in this browser. Try the tippe top. The page's address holds the top and its launch, so a link gives a friend the same spin.
 
 *Help* has a few tips and the keys.
@@ -43,7 +43,9 @@ It's written in Stet, whose pages are experimental. It has only been tried in Ch
 - Only tested: the physics itself. Weight, balance and inertia match textbook solids and a slow sum, a leaning top circles at a gyroscope's rate, and the band that touches sets the bounce and the friction. A tap knocks a top away from the pointer. Generated tops don't sink into the dish, and come to rest.
 - Only tested: from launch to rest, nothing but a tap raises a top's energy by more than would lift it 0.02 mm. That allows for the error of working in ticks, which was at most 0.012 mm in 20,000 varied spins and a search for the worst.
 
-**A link, a top from the shelf and "launch again" give the very same spin,** apart from taps.
+**The drop only changes where a top starts.** A launch is a pull, a lean and a drop. "Slope" is 34 mm from the middle, and "Middle" is 5 mm from it on the same side. A top that wouldn't fit under the dome there is held over dead center. From either place it starts clear of the dish and the dome, and comes to rest. The choice stays through pulls and cuts, and doesn't disturb a spin that's under way.
+
+**A link, a top from the shelf and "launch again" give the very same spin,** apart from taps. So each of them sets the drop too. The classics are dropped from the slope, and so is a link or a kept top that names no drop.
 
 - Proved: a profile reads back unchanged from the code that a link holds, and the outcome that's logged has its spin's own profile and launch.
 - Only tested: that the page passes those on, the pull and lean in a link, and saving the shelf. For one top that's turned by hand, each of the three is compared with the first spin by its whole chart, its caption and its row in the logbook.
@@ -69,7 +71,7 @@ It's written in Stet, whose pages are experimental. It has only been tried in Ch
 - Proved: a top is only called "Wandered" or "Circled" if it did one of those for longer than it slept. A wobble counts as circling there, but only in a spin that never passes 45°.
 - Only tested: the rest of the choice of a verdict.
 
-**The map never lies.** Launching a square without taps gives exactly its verdict and its time, for the top that's on the lathe. Choosing one sets the pull and the lean, and is logged like any spin. The square that matches the sliders is marked.
+**The map never lies.** Launching a square without taps gives exactly its verdict and its time, for the top that's on the lathe. Every square is dropped from the slope, whichever drop is chosen. Choosing one sets the pull, the lean and "Slope", and is logged like any spin. The square that matches the sliders is marked, unless "Middle" is chosen.
 
 - Proved: every square on a shape's map is of that shape, and no launch is on it twice. Any spin of that shape and launch that's left to its end without taps has just that outcome, however its ticks are split into frames.
 - Only tested: that the page shows each square in its place, and launches the one that's chosen. That every spin does end is only tested too.
@@ -90,7 +92,7 @@ It's written in Stet, whose pages are experimental. It has only been tried in Ch
 - Proved: given the two maps, which verdicts are listed, and each one's count, difference and longest spin. Once a finished map is noted as shown, it's the one that every other shape is compared with, and a shape is never compared with itself.
 - Only tested: that a map is finished at its 70th square, that the page notes each map it shows, and the summary's words.
 
-**Advice that names a launch is true: that launch does what it says, and is better.** After a spin without taps, the advice names the nearest square of a finished map that does better. If none does, it says so, and suggests only a change of shape. Distance is the difference in percent of pull, plus twice the difference in degrees of lean, from the launch that the spin had. Ties go to the gentler pull, then to less lean.
+**Advice that names a launch is true: that launch does what it says, and is better.** After a spin without taps, the advice names the nearest square of a finished map that does better. If none does, it says so, and suggests only a change of shape. Distance is the difference in percent of pull, plus twice the difference in degrees of lean, from the launch that the spin had. Ties go to the gentler pull, then to less lean. After a spin from the middle, the advice says that its square is from the slope.
 
 | After | These do better |
 |-|-|
@@ -118,7 +120,7 @@ After a tap, after "Slept upright" or "Turned over", or without a finished map, 
 - Proved: keeping a top never replaces another, and removing one leaves every top that differs from it in name, shape or launch.
 - Only tested: reading and saving the shelf, and the warnings. Shelves are generated with whole and damaged tops in any order.
 
-**When another top replaces your work, Undo gives back that work and its launch.** Taking a top from the shelf, launching one again from the logbook, or launching a square of the map, is one step if it changes the shape, the pull or the lean. Undo brings back all three as they were just before it, and Redo as they were just before that Undo. Moving a slider is no step, and undoing or redoing a cut leaves the sliders alone.
+**When another top replaces your work, Undo gives back that work and its launch.** Taking a top from the shelf, launching one again from the logbook, or launching a square of the map, is one step if it changes the shape, the pull, the lean or the drop. Undo brings back all four as they were just before it, and Redo as they were just before that Undo. Moving a slider or choosing a drop is no step, and undoing or redoing a cut leaves the launch alone.
 
 - Proved: undoing the latest step and then redoing it does just that, for a cut and for a top that replaced your work. That's after any earlier history, and wherever the sliders are moved in between.
 - Only tested: going back and forth by several steps, that what changes nothing is no step, and that the page records each step. Runs of random moves on the page are compared with two plain lists.
@@ -131,6 +133,8 @@ A proof says nothing about a call that panics. The page itself is only tested, a
 
 ## Choices that the brief left open
 
+- The 34 mm and the 5 mm are where the balance point is while it's 40 mm up. The top is then moved square to the dish until it's 5 mm clear, which shifts it sideways: the Sleeper starts 35.9 or 5.2 mm out, and odd shapes about 30 to 40 or 4 to 8 mm. The slope has always been placed so, and the ticket's cases for the middle need the same.
+- A shape has one map, which is of the slope. There's no map from the middle.
 - A glass dome covers the dish, since a top that lands on its side at speed rolls off like a wheel.
 - The friction and the drag are plausible, but weren't measured from real tops.
 - A top with a blunt enough tip may stop while it's still standing, and never scrape.
@@ -138,7 +142,7 @@ A proof says nothing about a call that panics. The page itself is only tested, a
 - A spin ends after half a second of very little motion, so a fallen top may be stopped while it's still rolling slowly. If its lowest point is on its first band, it may read "Running down", and not "Rattling to rest".
 - If a top scrapes and recovers, its trail goes on. Its side leaves red scuffs.
 - Changing a top on the lathe takes it out of the dish. A spin that's cut short isn't logged, and launching a logged one again doesn't repeat its taps.
-- A step that's redone counts as taken afresh, so the next Undo brings back the pull and lean from just before the Redo. An Undo or a Redo that changes only those lets a spin go on, as a slider does.
+- A step that's redone counts as taken afresh, so the next Undo brings back the launch from just before the Redo. An Undo or a Redo that changes only the launch lets a spin go on, as a slider does.
 - A reload forgets Undo, and the last 0.3 seconds of changes.
 - Launching a square scrolls the dish into view. An empty square can be marked, but not launched.
 - A count that hasn't changed reads "the same". A finished map counts as shown whenever its shape is on the lathe, even in the middle of a drag of the chisel.
