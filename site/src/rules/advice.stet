@@ -60,7 +60,7 @@ fn nearest_better(spun: Outcome, squares: [Outcome]) -> Outcome? {
   }
 
   squares.filter(it => improves_on(spun.verdict, it.verdict)).min_by(it => {
-    Launch { pull, lean } = it.launch
+    Launch { pull, lean, drop: _ } = it.launch
     ((pull - spun.launch.pull).abs() + 2 * (lean - spun.launch.lean).abs(), pull, lean)
   })
 }

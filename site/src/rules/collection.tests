@@ -1,20 +1,21 @@
 import ./profile
 
-// This is as the page has always saved it.
+// This is as the page saved it before there was a choice of drop.
 const plum = `{"name":"Plum","profile":{"bands":[{"radius":1,"material":"brass"},`
   + `{"radius":9,"material":"wood"},{"radius":3,"material":"wood"}]},"launch":{"pull":20,"lean":5}}`
 
 const shelf = `{"designs":[` + plum + "]}"
 
-test "a shelf that's already saved opens, and is saved again just as it was" {
+test "a shelf that's already saved opens on the slope, and gains only that when it's saved again" {
   design = Design {
     name: "Plum",
     profile: profile.of("1b-9-3"),
-    launch: Launch { pull: 20, lean: 5 },
+    launch: Launch { pull: 20, lean: 5, drop: :slope },
   }
 
   expect from_saved(shelf) == Collection { designs: [design] }
-  expect json.encode(Collection { designs: [design], unreadable: 2 }) == shelf
+  expect json.encode(Collection { designs: [design], unreadable: 2 })
+    == shelf.replace(`"lean":5`, `"lean":5,"drop":"slope"`)
 }
 
 // Each spoils one top's text, by putting the second part in place of the first.
@@ -25,6 +26,7 @@ table Damage   | part: Str      | spoiled: Str {
   hard_pull    | `"pull":`      | `"pull":99`
   wordy_lean   | `"lean":`      | `"lean":"far","was":`
   two_leans    | `"lean":`      | `"lean":1,"lean":`
+  odd_drop     | `"lean":`      | `"drop":"rim","lean":`
   no_launch    | `"launch":`    | `"lunch":`
   null_name    | `"name":`      | `"name":null,"was":`
 }

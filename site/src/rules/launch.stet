@@ -9,10 +9,18 @@ import ./top { Top }
 // How much of the string is pulled, in percent, and how far the top leans, in degrees.
 pub type Pull = Int where 5 <= it <= 100
 pub type Lean = Int where 0 <= it <= 30
-pub data Launch { pull: Pull = 70, lean: Lean = 10 }
+
+// Where the top is let go, in millimeters from the middle. At dead center, any top would balance.
+pub table Drop | label: Str | distance: F64 {
+  slope        | "Slope"    | 34.0
+  middle       | "Middle"   | 5.0
+}
+
+pub Drop is Json
+
+pub data Launch { pull: Pull = 70, lean: Lean = 10, drop: Drop = :slope }
 pub Launch is Json
 
-const drop_point = vec3(-34.0, 0.0, 0.0)
 const drop_height = 5.0
 
 // A full pull would spin a weightless top at this many radians a second. A real one has to share
@@ -31,9 +39,9 @@ pub fn Launch.spin_rate(self, top: Top) -> F64 {
 }
 
 // The top as it's held just above the dish, before the string is pulled. A tall one that leans far
-// wouldn't fit under the dome there, so it's held over the middle instead.
+// wouldn't fit under the dome there, so it's held over dead center instead.
 pub fn Launch.held(self, top: Top) -> Body {
-  usual = @held_over(top, drop_point)
+  usual = @held_over(top, vec3(-@drop.distance, 0.0, 0.0))
   if dish.dome.contact(top, usual.position, usual.axis()).gap > 0.0 { return usual }
   @held_over(top, Vector.zero())
 }
@@ -49,6 +57,13 @@ fn Launch.held_over(self, top: Top, point: Vector) -> Body {
 pub fn Launch.released(self, top: Top) -> Body {
   held = @held(top)
   Body { ..held, momentum: held.axis() * (top.spin_inertia * @spin_rate(top)) }
+}
+
+// A top leans the same way and gets the same spin, wherever it's dropped.
+pub proof fn the_drop_only_changes_the_place(top: Top, how: Launch, drop: Drop) {
+  spec body = how.released(top)
+  spec other = Launch { ..how, drop }.released(top)
+  claim identical(body, Body { ..other, position: body.position })
 }
 
 // Where a tap lands: on whichever end of the top is uppermost.

@@ -110,13 +110,14 @@ test "a top starts clear of the dish and the dome" (shape: Profile, how: Launch)
   expect starts_clear(shape, how)
 }
 
-test "so does the largest, at any lean" {
+test "so does the largest, at any lean and from either place" {
+  drop = each(launch.Drop.slope, launch.Drop.middle)
   for code in [
     "28b" + "-1".repeat(18) + "-28",
     "1b-20b" + "-1".repeat(17) + "-28",
     "28" + "-28".repeat(19),
   ] {
-    for lean in 0..=30 { expect starts_clear(profile.of(code), Launch { lean }) }
+    for lean in 0..=30 { expect starts_clear(profile.of(code), Launch { lean, drop }) }
   }
 }
 

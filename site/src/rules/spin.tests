@@ -37,6 +37,53 @@ test "each classic does what it's known for" {
   }
 }
 
+// These were recorded before there was a choice of drop: the last tick, and where the top lay.
+test "from the slope, each classic ends just when and where it always has" {
+  set_time_limit(120s)
+  for (name, ticks, x, y) in [
+    ("Sleeper", 117_496, -6.386378396556501, 1.9369128246294571),
+    ("Rambler", 64_359, -6.748058857598478, 5.679533539128715),
+    ("Tippe top", 49_899, -24.603915629688274, 32.972691394187606),
+    ("Acorn", 62_684, 38.79686055942541, 5.257310322717229),
+    ("Flywheel", 122_890, -3.9335878326913045, -14.42819203793963),
+    ("Carrot", 9247, -40.68648310429279, -26.10881722773187),
+    ("Blank", 20_247, -3.714101286906812, 0.16313439679176944),
+  ] {
+    var spin = classic(name)
+    spin.advance(minute)
+    expect (name, spin.ticks, spin.body.position.x, spin.body.position.y) == (name, ticks, x, y)
+  }
+}
+
+test "a top may do something else from the middle" {
+  set_time_limit(120s)
+  for (name, how, from_slope, from_middle) in [
+    ("Rambler", Launch { pull: 75, lean: 12 }, "Wandered 14.7", "Slept upright 15.8"),
+    ("Tippe top", Launch { pull: 90, lean: 25 }, "Circled 3.9", "Turned over 7.4"),
+    ("Tippe top", Launch { pull: 70, lean: 0 }, "Turned over 9.4", "Circled 16.8"),
+    ("Sleeper", Launch { pull: 80, lean: 30 }, "Toppled 0.1", "Slept upright 29.1"),
+    ("Carrot", Launch { pull: 70, lean: 0 }, "Toppled 0.3", "Toppled 0.5"),
+  ] {
+    told = launch.Drop.all.map(drop => {
+      outcome = played_out(classic(name).top.profile, Launch { ..how, drop }).outcome()
+      "{outcome.verdict.label} {outcome.seconds.to_fixed(1)}"
+    })
+
+    expect (name, told) == (name, [from_slope, from_middle])
+  }
+}
+
+test "a top that doesn't fit under the dome on the slope is still dropped near the middle" {
+  shape = profile.of("28b" + "-1".repeat(18) + "-28")
+  for (drop, out) in [(launch.Drop.slope, 1.12), (launch.Drop.middle, 6.35)] {
+    how = Launch { pull: 70, lean: 30, drop }
+
+    // Lowering it square to the dish takes it a little past dead center, or past 5 mm.
+    expect how.held(Top(shape)).position.x.is_near(-out, 0.01)
+    expect played_out(shape, how).outcome().verdict == :stood
+  }
+}
+
 test "a short spin that ends on the first band alone has stopped standing" {
   expect verdict_on("20-20-20-20-20-20-20-20-3-3-3-3-3-3", 70, 10) == "Stopped standing"
   expect verdict_on("Blank", 100, 20) == "Stopped standing"
@@ -216,11 +263,13 @@ test "a spin goes the same way however its time is cut into frames" (
   expect whole == pieces
 }
 
-test "every top comes to rest in the dish" (shape: Profile, how: Launch) {
+test "every top comes to rest in the dish, from either place" (shape: Profile, how: Launch) {
   set_time_limit(300s)
-  spin = played_out(shape, how)
-  expect spin.is_over()
-  expect spin.body.position.xy().length() < dish.rim_radius and spin.contact.gap < 0.05
+  for drop in launch.Drop.all {
+    spin = played_out(shape, Launch { ..how, drop })
+    expect spin.is_over()
+    expect spin.body.position.xy().length() < dish.rim_radius and spin.contact.gap < 0.05
+  }
 }
 
 test "a thin rod that lies on both of its ends stops rattling" {
