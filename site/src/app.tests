@@ -16,6 +16,7 @@ test "the keys do what the help says" {
   expect shown_code(tab) != sleeper
   tab.press("?")
   expect tab.is_visible("A turner's notes") and tab.has_text(css(".help"), "Try every launch")
+  expect tab.has_text(css(".help"), "set “Drop” to “Middle”")
   expect tab.is_visible("Undo a cut, or a choice from the shelf, map or logbook")
   tab.click("Back to the lathe")
   expect not tab.is_visible("A turner's notes")

@@ -1,7 +1,7 @@
 // The work on the lathe, the launch that's set for it, and their history.
 import ./rules/classics
 import ./rules/history { History }
-import ./rules/launch { Launch, Lean, Pull }
+import ./rules/launch { Drop, Launch, Lean, Pull }
 import ./rules/profile { Cut, Material, Profile, Radius }
 import ./rules/top { Top }
 
@@ -25,6 +25,7 @@ pub live can_redo = @history.can_redo()
 
 pub fn set_pull(pull: Pull) { @how.pull = pull }
 pub fn set_lean(lean: Lean) { @how.lean = lean }
+pub fn set_drop(drop: Drop) { @how.drop = drop }
 pub fn select(band: Int) { @chosen = band.clamp(0, @work.bands.size - 1) }
 
 pub fn start_stroke(pointer: Int, cut: Cut) {

@@ -63,6 +63,10 @@ pub view Help() {
         " make a ball whose balance point is below its middle, with a short stem to land on. Watch it at ⅛× speed."
       </li>
       <li>
+        <b>"To see whether it only runs down the slope,"</b>
+        " set “Drop” to “Middle”, which lets it go near the bottom of the dish."
+      </li>
+      <li>
         <b>"To find its launch,"</b>
         " press “Try every launch”. The map shows what this shape does at 70 pulls and leans, without taps. Choose a square to watch it. A finished map guides the advice, and is compared with the last shape's, so you can see whether a cut helped. Each shape keeps its map until you reload."
       </li>

@@ -23,6 +23,8 @@ pub fn shown_code(tab: BrowserTab) -> Text {
   parts.join("-")
 }
 
+pub fn chosen_drop(tab: BrowserTab) -> Text { tab.name_of(css(".drop [aria-pressed=true]")) }
+
 // Where on the lathe's canvas a band is at this radius. Bands count from 1, as the page's do.
 pub fn lathe_spot(tab: BrowserTab, band: F64, radius: F64) -> (F64, F64) {
   zoom = tab.bounding_box(css("#lathe")).width / 480.0

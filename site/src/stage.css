@@ -15,10 +15,12 @@ canvas.moving { cursor: pointer; }
 .ways { position: absolute; top: 12px; right: 12px; display: flex; gap: 8px; }
 
 .controls { display: flex; flex-wrap: wrap; align-items: center; gap: 10px 20px; padding: 10px 14px; border-top: 1px solid var(--border); }
-.controls label { flex: 1 1 110px; gap: 0; color: var(--muted-foreground); font-size: 0.85rem; }
+.controls label, .drop { display: grid; grid-template-rows: auto 1fr; align-self: stretch; align-items: center; gap: 0; color: var(--muted-foreground); font-size: 0.85rem; line-height: 1.5; }
+.controls label { flex: 99 1 110px; }
 .controls input { width: 100%; min-width: 0; }
 .controls b { color: var(--foreground); font-variant-numeric: tabular-nums; }
-.buttons { display: flex; flex-wrap: wrap; gap: 8px; }
+.buttons { display: flex; flex: 1 1 auto; flex-wrap: wrap; gap: 8px; }
+.buttons button { flex: 1 1 auto; }
 
 /* A small picture has no corners to spare, so the words and the buttons go above and below it. */
 @container (max-width: 640px) {
@@ -31,5 +33,11 @@ canvas.moving { cursor: pointer; }
   canvas { mask-image: linear-gradient(transparent, #000 8%); scroll-margin-top: 9rem; }
   .ways { order: 1; margin: 6px 0 10px; }
   .buttons { flex: 1 1 100%; }
-  .buttons button { flex: 1 1 auto; }
+}
+
+/* The drop has no room beside the sliders, so it takes a row of its own. */
+@container (max-width: 480px) {
+  .drop { flex: 1 1 100%; grid-template: auto / auto 1fr; gap: 12px; }
+  .drop .segmented { width: 100%; }
+  .drop button { flex: 1; }
 }

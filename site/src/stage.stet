@@ -10,7 +10,7 @@ import ./paint/scene
 import ./paint/sheet
 import ./play { Pace }
 import ./rules/advice
-import ./rules/launch
+import ./rules/launch { Drop }
 import ./rules/outcome { Outcome }
 import ./rules/story { Story }
 import ./viewpoint { View }
@@ -30,7 +30,7 @@ pub view Stage() {
 
 view Picture() {
   var width = 0
-  live showing = (play.current?.ticks, play.is_held, play.string_offset, bench.how.lean, bench.work)
+  live showing = (play.current?.ticks, play.is_held, play.string_offset, bench.how, bench.work)
 
   task repaint {
     restart on @showing, viewpoint.eye, viewpoint.shown, @width
@@ -179,6 +179,7 @@ view Controls() {
         on.input={bench.set_lean(value)}
       />
     </label>
+    <DropChoice/>
     <div class="buttons">
       <button class="primary" on.click={play.let_go()}>
         <Icon name={icons.tornado}/>"Pull the string"
@@ -189,6 +190,21 @@ view Controls() {
       <button disabled={play.current is none} on.click={play.pick_up()}>
         <Icon name={icons.hand_grab}/>"Pick up"
       </button>
+    </div>
+  </div>
+}
+
+// The chosen one has a tick in its ring, so it can be told without color.
+view DropChoice() {
+  <div class="drop">
+    <span aria-hidden="true">"Drop"</span>
+    <div class="segmented" role="group" aria-label="Drop">
+      for choice in Drop.all {
+        is_chosen = choice == bench.how.drop
+        <button class="small" aria-pressed={is_chosen} on.click={bench.set_drop(choice)}>
+          <Icon name={if is_chosen { icons.circle_check } else { icons.circle }}/>{choice.label}
+        </button>
+      }
     </div>
   </div>
 }

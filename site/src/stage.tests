@@ -1,6 +1,6 @@
 import math { pi }
 import test_tabs { BrowserTab, becomes_true, css, wait }
-import ./helpers { aim_chisel, open_workshop, lean_slider, pull_slider }
+import ./helpers { aim_chisel, chosen_drop, open_workshop, lean_slider, pull_slider }
 import ./helpers { finish_map, logged, shown_code, square, squares, tallies, watch_it_stop }
 import ./rules/classics
 import ./rules/spin { Spin }
@@ -378,4 +378,115 @@ test "on a phone, the offer is clear of the caption's words, and can be tapped" 
   tab.tap(css(".offer"))
   expect offered == "Launch it at {tab.value(pull_slider)}% and {tab.value(lean_slider)}°"
   expect tab.is_enabled("Tap")
+}
+
+// The verdict and the time of the spin that's under way, once it's over.
+fn ending(tab: BrowserTab) -> Text {
+  watch_it_stop(tab)
+  logged(tab)[1..3].join(", ")
+}
+
+test "the page opens on the slope, and the middle stays chosen from pull to pull" {
+  set_time_limit(240s)
+  tab = open_workshop()
+  expect chosen_drop(tab) == "Slope"
+  for button in ["4×", "Pull the string"] { tab.click(button) }
+  expect ending(tab) == "Slept upright, 28.2 s"
+  for button in ["Rambler", "Pull the string"] { tab.click(button) }
+  expect ending(tab) == "Wandered, 14.7 s"
+  tab.click("Middle")
+  for _ in 0..2 {
+    tab.click("Pull the string")
+    expect ending(tab) == "Slept upright, 15.8 s"
+  }
+
+  // This is the Rambler's own pull of 75%.
+  drag_string(tab, 210.0)
+  tab.pointer_up()
+  expect ending(tab) == "Slept upright, 15.8 s" and chosen_drop(tab) == "Middle"
+}
+
+test "a drop that's chosen during a spin is for the next one, which the key can pull" {
+  set_time_limit(120s)
+  tab = open_workshop()
+  for button in ["4×", "Rambler", "Pull the string"] { tab.click(button) }
+  wait(1s)
+  tab.click("Middle")
+  expect ending(tab) == "Wandered, 14.7 s"
+  tab.press("s")
+  expect ending(tab) == "Slept upright, 15.8 s"
+}
+
+// Whether the Sleeper's belly and its string's ring are each drawn where this drop holds them.
+fn is_drawn_at(tab: BrowserTab, drop: Drop) -> (Bool, Bool) {
+  top = Top(classics.sleeper.profile)
+  body = launch.Launch { lean: 30, drop }.held(top)
+  (belly, neck) = (
+    viewpoint.whole_dish.project(body.position + body.axis() * 9.0),
+    viewpoint.whole_dish.project(body.position + body.axis() * (37.5 - top.balance)),
+  )
+
+  (is_wood_at(tab, belly.x, belly.y), brightest_near(tab, neck.x + 157.0, neck.y - 26.0) > 200)
+}
+
+test "the held top and its string move to the chosen place, and nothing else changes" {
+  set_time_limit(120s)
+  tab = open_workshop()
+  tab.type(pull_slider, "80")
+  tab.type(lean_slider, "30")
+  for chosen in [Drop.slope, Drop.middle, Drop.slope, Drop.middle] {
+    tab.click(chosen.label)
+    wait(300ms)
+    for drop in Drop.all {
+      expect is_drawn_at(tab, drop) == (drop == chosen, drop == chosen)
+    }
+
+    expect caption(tab) == ["Wound and ready", "This pull gives 2,150 rpm."]
+    expect tab.is_disabled("Undo")
+  }
+
+  for button in ["4×", "Pull the string"] { tab.click(button) }
+  expect ending(tab) == "Slept upright, 29.1 s"
+}
+
+test "the Carrot topples from the middle too, and a cut leaves the middle chosen" {
+  tab = open_workshop()
+  tab.click("Carrot")
+  tab.type(lean_slider, "0")
+  for button in ["Middle", "Pull the string"] { tab.click(button) }
+  expect ending(tab) == "Toppled, 0.5 s"
+  tab.click("Wider")
+  expect chosen_drop(tab) == "Middle" and caption(tab)[0] == "Wound and ready"
+}
+
+// The widths are on either side of those at which the controls change rows.
+test "the drop can be seen and chosen at any width, by touch or by keys" {
+  set_time_limit(120s)
+  tab = test_tabs.open_blank_tab()
+  tab.add_touch_screen()
+  tab.visit("/")
+  for width in [320, 390, 502, 503, 740, 921, 1280, 1440] {
+    tab.resize(width, 800)
+    for box in ["html", ".stage", ".drop"] {
+      expect (width, box, tab.overflows_horizontally(css(box))) == (width, box, false)
+    }
+
+    tab.focus(lean_slider)
+    for key in ["tab", "tab", "space"] { tab.press(key) }
+    expect chosen_drop(tab) == "Middle"
+    for key in ["shift+tab", "enter"] { tab.press(key) }
+    expect chosen_drop(tab) == "Slope"
+    for label in ["Middle", "Slope"] {
+      tab.tap(label)
+      expect chosen_drop(tab) == label
+    }
+  }
+}
+
+test "the chosen drop has a picture of its own, so it can be told without color" {
+  tab = open_workshop()
+  (chosen, other) = (css(".drop [aria-pressed=true] path"), css(".drop [aria-pressed=false] path"))
+  (tick, ring) = (tab.attribute(chosen, "d"), tab.attribute(other, "d"))
+  tab.click("Middle")
+  expect tick != ring and (tab.attribute(chosen, "d"), tab.attribute(other, "d")) == (tick, ring)
 }
