@@ -4,7 +4,7 @@ import browser
 import router
 import widgets/toasts
 import ./bench
-import ./rules/launch { Launch, Lean, Pull }
+import ./rules/launch { Drop, Launch, Lean, Pull }
 import ./rules/profile
 
 // Browsers limit how often an address may change, so it waits for the hand to pause.
@@ -28,13 +28,22 @@ task follow_the_work {
 fn read() {
   code = router.query("top") else return
   if profile.from_code(code) is some(work) {
-    (pull, lean, usual) = (pull_in_address(), lean_in_address(), Launch {})
-    bench.start_with(work, Launch { pull: pull else usual.pull, lean: lean else usual.lean })
+    (pull, lean, drop, usual) = (pull_in_address(), lean_in_address(), drop_in_address(), Launch {})
+    bench.start_with(work, Launch {
+      pull: pull else usual.pull,
+      lean: lean else usual.lean,
+      drop: drop else usual.drop,
+    })
 
     // The page always writes both, so a link that lacks one may have lost some bands too.
     if pull is none or lean is none {
       toasts.show(
         "That link's pull or lean can't be read, so this may be a different spin.",
+        kind: :warning,
+      )
+    } else if drop is none {
+      toasts.show(
+        "That link's drop can't be read, so this may be a different spin.",
         kind: :warning,
       )
     }
@@ -45,9 +54,17 @@ fn read() {
 
 fn pull_in_address() -> Pull? { Pull.of(try router.query("pull")?.to_int()) }
 fn lean_in_address() -> Lean? { Lean.of(try router.query("lean")?.to_int()) }
+fn drop_in_address() -> Drop? { Drop.from_name(router.query("drop") else return Drop.slope) }
 
+// A link from the slope names no drop. So the drop goes before the pull, where a link that's cut
+// short can't lose it without a warning.
 fn write() {
-  router.replace("?top={bench.work.code()}&pull={bench.how.pull}&lean={bench.how.lean}")
+  (code, how) = (bench.work.code(), bench.how)
+  if how.drop == :slope {
+    router.replace("?top={code}&pull={how.pull}&lean={how.lean}")
+  } else {
+    router.replace("?top={code}&drop={how.drop.name}&pull={how.pull}&lean={how.lean}")
+  }
 }
 
 pub action copy_link() {

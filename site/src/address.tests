@@ -1,5 +1,5 @@
 import test_tabs { css, wait }
-import ./helpers { open_workshop, shown_code, sleeper, lean_slider, pull_slider }
+import ./helpers { chosen_drop, open_workshop, shown_code, sleeper, lean_slider, pull_slider }
 
 with test_tabs
 
@@ -7,6 +7,7 @@ test "a link opens its top and its launch, with nothing to undo" {
   tab = open_workshop("/?top=2-9b-14-3&pull=40&lean=25")
   expect shown_code(tab) == "2-9b-14-3" and tab.is_disabled("Undo")
   expect (tab.value(pull_slider), tab.value(lean_slider)) == ("40", "25")
+  expect chosen_drop(tab) == "Slope"
 }
 
 test "a link to a top in two pieces is refused, and a bad launch is replaced" {
@@ -34,6 +35,24 @@ test "a copied link has the very latest cut" {
   expect (tab.copied() else "").ends_with("/?top=2b-9b-14-3&pull=70&lean=10")
 }
 
+test "the drop outlasts a reload, and a link only names it for the middle" {
+  tab = open_workshop("/?top=2-9b-14-3&pull=40&lean=25")
+  tab.click("Middle")
+  wait(1s)
+  expect tab.address().ends_with("/?top=2-9b-14-3&drop=middle&pull=40&lean=25")
+  tab.reload()
+  expect chosen_drop(tab) == "Middle" and tab.is_disabled("Undo")
+  tab.click("Slope")
+  wait(1s)
+  expect tab.address().ends_with("/?top=2-9b-14-3&pull=40&lean=25")
+}
+
+test "a link whose drop can't be read opens on the slope, and says so" {
+  tab = open_workshop("/?top=2-9b-14-3&drop=rim&pull=40&lean=25")
+  expect (chosen_drop(tab), tab.value(pull_slider), tab.value(lean_slider)) == ("Slope", "40", "25")
+  expect tab.is_visible("That link's drop can't be read, so this may be a different spin.")
+}
+
 test "a link that picks up a full stop says that its launch couldn't be read" {
   tab = open_workshop("/?top=2-9b-14-3&pull=40&lean=25.")
   expect shown_code(tab) == "2-9b-14-3"
@@ -43,17 +62,19 @@ test "a link that picks up a full stop says that its launch couldn't be read" {
 
 test "however a link is cut or added to, the page either shows just what it says or warns" {
   set_time_limit(120s)
-  whole = "/?top=2-9b-14-3&pull=40&lean=25"
+  whole = each("/?top=2-9b-14-3&pull=40&lean=25", "/?top=2-9b-14-3&drop=middle&pull=40&lean=25")
   var links = List<Text>()
   for size in "/?top=".size..=whole.size { links.push(whole.first_bytes(size)) }
   for extra in [".", ")", "0"] {
-    for part in ["-3", "=40", "=25"] { links.push(whole.replace(part, part + extra)) }
+    for part in ["-3", "=middle", "=40", "=25"] { links.push(whole.replace(part, part + extra)) }
   }
 
   tab = open_workshop()
   for link in links {
     tab.visit(link)
-    shown = "/?top={shown_code(tab)}&pull={tab.value(pull_slider)}&lean={tab.value(lean_slider)}"
+    drop = if chosen_drop(tab) == "Middle" { "&drop=middle" } else { "" }
+    shown =
+      "/?top={shown_code(tab)}{drop}&pull={tab.value(pull_slider)}&lean={tab.value(lean_slider)}"
     expect (link, tab.count(css("[data-kind=warning]")))
       == (link, if shown == link { 0 } else { 1 })
   }

@@ -11,9 +11,9 @@ data Telling { caption: List<Text>, chart: List<Text?>, moods: List<Text>, logge
 // No classic has this top or this launch, so nothing can give them by default.
 const code = "2b-4-7-10-14-14-16-18-20-21-21b-20-17-10-3-3"
 
-fn turn_by_hand() -> BrowserTab {
+fn turn_by_hand(drop: Str = "Slope") -> BrowserTab {
   tab = open_workshop()
-  for button in ["Acorn", "Wider", "Add a band", "4×"] { tab.click(button) }
+  for button in ["Acorn", "Wider", "Add a band", "4×", drop] { tab.click(button) }
   tab.type(pull_slider, "73")
   tab.type(lean_slider, "17")
   expect shown_code(tab) == code
@@ -67,7 +67,7 @@ test "the page spins the top and the launch that it shows, and the least change 
 
 test "a link gives a friend the very same spin, at another frame rate and speed" {
   set_time_limit(120s)
-  tab = turn_by_hand()
+  tab = turn_by_hand(drop: each("Slope", "Middle"))
   first = pull_and_watch(tab)
   tab.click("Copy link")
   query = (tab.copied() else "").cut('?').1 else panic("no link was copied")
