@@ -1,16 +1,18 @@
 import random
 import test_tabs { BrowserTab, css, wait }
-import ./helpers { aim_chisel, lean_slider, open_workshop, pull_slider, shown_code, sleeper }
+import ./helpers {
+  aim_chisel, chosen_drop, lean_slider, open_workshop, pull_slider, shown_code, sleeper,
+}
 
 with test_tabs
 
 const carrot = "1-2-3-4-5-6-7-8-9-10-11-12-12-12-12-10-4-3"
 
-// The shape, the pull and the lean.
-type Shown = (Text, Int, Int)
+// The shape, the pull, the lean and the drop.
+type Shown = (Text, Int, Int, Text)
 
 fn shown(tab: BrowserTab) -> Shown {
-  (shown_code(tab), slider(tab, pull_slider), slider(tab, lean_slider))
+  (shown_code(tab), slider(tab, pull_slider), slider(tab, lean_slider), chosen_drop(tab))
 }
 
 fn slider(tab: BrowserTab, label: Str) -> Int { tab.value(label).to_int() else panic("no number") }
@@ -18,15 +20,17 @@ fn slider(tab: BrowserTab, label: Str) -> Int { tab.value(label).to_int() else p
 test "undoing a top from the shelf brings back the launch too, and undoing a cut doesn't" {
   mine = "3b-6-10-15-21b-22b-15-7-3-2-2-2-3-5"
   tab = open_workshop("/?top={mine}&pull=91&lean=3")
+  tab.click("Middle")
   tab.click("Carrot")
   tab.click("Undo")
-  expect shown(tab) == (mine, 91, 3)
+  expect shown(tab) == (mine, 91, 3, "Middle")
   tab.click("Redo")
-  expect shown(tab) == (carrot, 70, 10)
+  expect shown(tab) == (carrot, 70, 10, "Slope")
   tab.click("Wider")
   tab.type(pull_slider, "40")
+  tab.click("Middle")
   tab.click("Undo")
-  expect shown(tab) == (carrot, 40, 10)
+  expect shown(tab) == (carrot, 40, 10, "Middle")
 }
 
 test "a top from the shelf that changes only the launch is a step" {
@@ -34,13 +38,23 @@ test "a top from the shelf that changes only the launch is a step" {
   tab.type(pull_slider, "91")
   expect tab.is_disabled("Undo")
   tab.click("Sleeper")
-  expect shown(tab) == (sleeper, 65, 13) and tab.is_enabled("Undo")
+  expect shown(tab) == (sleeper, 65, 13, "Slope") and tab.is_enabled("Undo")
   tab.click("Pull the string")
   tab.click("Undo")
-  expect shown(tab) == (sleeper, 91, 13) and tab.is_enabled("Tap")
+  expect shown(tab) == (sleeper, 91, 13, "Slope") and tab.is_enabled("Tap")
 }
 
-type Move = take_sleeper | take_carrot | launch_again | cut | drag | pull | lean | undo | redo
+type Move =
+  | take_sleeper
+  | take_carrot
+  | launch_again
+  | cut
+  | drag
+  | pull
+  | lean
+  | drop
+  | undo
+  | redo
 
 // What undoing or redoing a step brings back. A cut only brings back its shape.
 data Step { shown: Shown, is_cut: Bool }
@@ -61,12 +75,12 @@ fn cross(edit now: Shown, edit from: List<Step>, edit to: List<Step>) {
   if step.is_cut { now.0 = step.shown.0 } else { now = step.shown }
 }
 
-// There are few pulls and leans, so that a top often changes only some of the three, or none.
+// There are few pulls and leans, so that a top often changes only some of the four, or none.
 test "any run of cuts, sliders, shelf tops and launches is undone and redone by the rules" {
   set_time_limit(180s)
   var rng = random.new(each(1..=3))
-  logged: Shown = ("1-2-3-4", 70, 13)
-  tab = open_workshop("/?top=1-2-3-4&pull=70&lean=13")
+  logged: Shown = ("1-2-3-4", 70, 13, "Middle")
+  tab = open_workshop("/?top=1-2-3-4&drop=middle&pull=70&lean=13")
   tab.click("Pull the string")
   wait(5s)
   var model = Model { now: logged }
@@ -75,11 +89,11 @@ test "any run of cuts, sliders, shelf tops and launches is undone and redone by 
     match move {
       :take_sleeper => {
         tab.click("Sleeper")
-        model.step_to((sleeper, 65, 13), false)
+        model.step_to((sleeper, 65, 13, "Slope"), false)
       }
       :take_carrot => {
         tab.click("Carrot")
-        model.step_to((carrot, 70, 10), false)
+        model.step_to((carrot, 70, 10, "Slope"), false)
       }
       :launch_again => {
         tab.click("Launch spin 1 again")
@@ -87,7 +101,7 @@ test "any run of cuts, sliders, shelf tops and launches is undone and redone by 
       }
       :cut | :drag => {
         if move == :cut { tab.press_in(css("#lathe"), "enter") } else { drag_chisel(tab) }
-        model.step_to((shown_code(tab), model.now.1, model.now.2), true)
+        model.step_to((shown_code(tab), model.now.1, model.now.2, model.now.3), true)
       }
       :pull => {
         model.now.1 = [65, 70, 91][rng.below(3)]
@@ -96,6 +110,10 @@ test "any run of cuts, sliders, shelf tops and launches is undone and redone by 
       :lean => {
         model.now.2 = [3, 10, 13][rng.below(3)]
         tab.type(lean_slider, "{model.now.2}")
+      }
+      :drop => {
+        model.now.3 = ["Slope", "Middle"][rng.below(2)]
+        tab.click(model.now.3)
       }
       :undo => {
         tab.press("ctrl+z")

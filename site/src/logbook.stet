@@ -8,7 +8,17 @@ import ./rules/collection
 import ./rules/outcome { Outcome }
 import ./shelf
 
-data Row { number: Int, top: Text, pull: Int, lean: Int, taps: Int, seconds: F64, verdict: Text }
+data Row {
+  number: Int,
+  top: Text,
+  pull: Int,
+  lean: Int,
+  taps: Int,
+  drop: Text,
+  seconds: F64,
+  verdict: Text,
+}
+
 Row is fields.Fields
 
 const columns: List<data_table.Column> = [
@@ -19,6 +29,7 @@ const columns: List<data_table.Column> = [
   data_table.column("pull", "Pull", numeric: true),
   data_table.column("lean", "Lean", numeric: true),
   data_table.column("taps", "Taps", numeric: true),
+  data_table.column("drop", "Drop"),
   data_table.actions_column("Again"),
 ]
 
@@ -31,6 +42,7 @@ fn row_for(number: Int, outcome: Outcome) -> Row {
     pull: outcome.launch.pull,
     lean: outcome.launch.lean,
     taps: outcome.taps,
+    drop: outcome.launch.drop.label,
     seconds: outcome.seconds,
     verdict: outcome.verdict.label,
   }

@@ -1,5 +1,5 @@
 import test_tabs { BrowserTab, css, wait }
-import ./helpers { open_workshop, shown_code, lean_slider, pull_slider }
+import ./helpers { chosen_drop, open_workshop, shown_code, lean_slider, pull_slider, watch_it_stop }
 import ./rules/classics
 import ./rules/spin { Spin }
 import ./rules/top { Top }
@@ -37,6 +37,24 @@ test "finished spins are written down once, newest first, and can be launched ag
   wait(6s)
   expect shown_code(tab) == acorn.profile.code()
   expect column(tab, 1) == ["3", "2", "1"] and column(tab, 4)[0] == seconds
+}
+
+test "a spin is written down with the drop that it had, and is launched again from there" {
+  set_time_limit(120s)
+  tab = open_workshop()
+  for button in ["4×", "Tippe top"] { tab.click(button) }
+  tab.type(pull_slider, "90")
+  tab.type(lean_slider, "25")
+  for button in ["Pull the string", "Middle"] { tab.click(button) }
+  for button in ["Pull the string", "Launch spin 1 again", "Launch spin 2 again"] {
+    watch_it_stop(tab)
+    tab.click(button)
+  }
+
+  watch_it_stop(tab)
+  expect column(tab, 8) == ["Middle", "Slope", "Middle", "Slope"] and chosen_drop(tab) == "Middle"
+  expect column(tab, 3) == ["Turned over", "Circled", "Turned over", "Circled"]
+  expect column(tab, 4) == ["7.4 s", "3.9 s", "7.4 s", "3.9 s"]
 }
 
 test "a spin that's cut short isn't written down" {

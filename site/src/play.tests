@@ -78,7 +78,7 @@ test "a link gives a friend the very same spin, at another frame rate and speed"
 
 test "a top from the shelf gives the very same spin, before a reload and after" {
   set_time_limit(120s)
-  tab = turn_by_hand()
+  tab = turn_by_hand(drop: each("Slope", "Middle"))
   first = pull_and_watch(tab)
   tab.click("Keep this top")
   tab.type("Name", "Plum")
@@ -96,7 +96,7 @@ test "a top from the shelf gives the very same spin, before a reload and after" 
 
 test "launching again gives the very same spin, whatever has been done since" {
   set_time_limit(120s)
-  tab = turn_by_hand()
+  tab = turn_by_hand(drop: each("Slope", "Middle"))
   tab.click("Pull the string")
   tab.type(pull_slider, "90")
   tab.type(lean_slider, "2")

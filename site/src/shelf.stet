@@ -115,7 +115,7 @@ view Naming(on.close) {
           if @is_taken {
             "There's already a top with that name."
           } else {
-            "It stays on the shelf in this browser, with its pull and lean."
+            "It stays on the shelf in this browser, with its pull, lean and drop."
           }
         </small>
       </label>

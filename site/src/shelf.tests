@@ -1,6 +1,6 @@
 import json
 import test_tabs { BrowserTab, becomes_true, css, wait }
-import ./helpers { open_workshop, shown_code, sleeper, lean_slider, pull_slider }
+import ./helpers { chosen_drop, open_workshop, shown_code, sleeper, lean_slider, pull_slider }
 
 with test_tabs
 
@@ -204,4 +204,14 @@ test "one shape that's kept with two launches goes by the name of the launch tha
   tab.type(pull_slider, "50")
   expect tab.texts(css(".tile[aria-pressed=true]")) == ["Gentle", "Hard"]
   expect tab.texts(css(".logbook tbody td:nth-child(2)")) == ["Hard", "Gentle"]
+}
+
+test "a top that's kept with the other drop goes by its own name, and a classic is on the slope" {
+  tab = open_workshop()
+  for button in ["Carrot", "Middle"] { tab.click(button) }
+  keep_as(tab, "Parsnip")
+  for (name, drop) in [("Carrot", "Slope"), ("Parsnip", "Middle")] {
+    tab.click(name)
+    expect chosen_drop(tab) == drop and tab.texts(css(".tile[aria-pressed=true]")) == [name]
+  }
 }
