@@ -68,7 +68,7 @@ pub view Help() {
       </li>
       <li>
         <b>"To find its launch,"</b>
-        " press “Try every launch”. The map shows what this shape does at 70 pulls and leans, without taps. Choose a square to watch it. A finished map guides the advice, and is compared with the last shape's, so you can see whether a cut helped. Each shape keeps its map until you reload."
+        " press “Try every launch”. The map shows what this shape does from the slope at 70 pulls and leans, without taps. Choose a square to watch it. A finished map guides the advice, and is compared with the last shape's, so you can see whether a cut helped. Each shape keeps its map until you reload."
       </li>
     </ul>
     <p>

@@ -13,7 +13,9 @@ pub view MapPanel() {
   <section class="map panel" aria-label="The map of launches">
     <header>
       <h2>"Map of launches"</h2>
-      <p>"What this top does, and for how many seconds, by pull across and lean down."</p>
+      <p>
+        "What this top does from the slope, and for how many seconds, by pull across and lean down."
+      </p>
       <Filling/>
     </header>
     <div class="sheet">

@@ -1,6 +1,6 @@
 import test_tabs { BrowserTab, css, wait }
 import ./helpers { finish_map, lean_slider, logged, marked, open_workshop, pull_slider, shown_code }
-import ./helpers { square, squares, watch_it_stop }
+import ./helpers { chosen_drop, square, squares, watch_it_stop }
 
 with test_tabs
 
@@ -47,6 +47,28 @@ test "squares of every kind give just their verdict and time when they're launch
     row = logged(tab)
     expect promised == "{row[3]} and {row[4]}: {row[1]}, {row[2]}"
   }
+}
+
+test "with the middle chosen, the map is still the slope's, and a square is launched from there" {
+  set_time_limit(480s)
+  tab = open_workshop()
+  for button in ["4×", "Tippe top", "Middle", "Try every launch"] { tab.click(button) }
+
+  // Like a slider, the drop lets the mapping go on.
+  for button in ["Slope", "Middle"] { tab.click(button) }
+  expect tab.is_visible("Stop")
+  wait(2s)
+  expect tab.texts(css(".count")) == ["70 of 70 done"] and marked(tab).is_empty()
+  expect tab.has_text(css(".map header"), "from the slope")
+
+  // From the middle, this pull and lean would only circle.
+  tab.type(lean_slider, "0")
+  tab.click(square(70, 0))
+  expect chosen_drop(tab) == "Slope" and marked(tab) == "70% and 0°: Turned over, 9.4 s"
+  watch_it_stop(tab)
+  expect logged(tab)[1..3] == ["Turned over", "9.4 s"]
+  tab.click("Undo")
+  expect (chosen_drop(tab), sliders(tab), marked(tab)) == ("Middle", ("70", "0"), "")
 }
 
 test "the mark follows the sliders and the string, and an empty square launches nothing" {

@@ -102,10 +102,10 @@ view Caption() {
         <p>"It spun for {outcome.seconds.to_fixed(1)} s. {counsel.words(outcome)}"</p>
       }
     </div>
-    if @counsel is some(:better_launch(square)) {
+    if @ended is some(outcome) and @counsel is some(:better_launch(square)) {
       <button
         class="small offer"
-        aria-label="Launch it at {square.launch.text()}"
+        aria-label="Launch it at {advice.directions(square.launch, outcome.launch)}"
         on.click={play.launch_as(square)}
       >
         <Icon name={icons.play}/>"Launch it"

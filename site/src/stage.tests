@@ -335,6 +335,21 @@ test "the launch that's named is the nearest to the spin's own, wherever the sli
   expect advice_shown(tab) == "At 70% and 25° it sleeps upright, and spins for 27.9 s."
 }
 
+test "after a spin from the middle, the advice says that its launch is from the slope" {
+  set_time_limit(720s)
+  tab = open_workshop()
+  for button in ["Tippe top", "Middle"] { tab.click(button) }
+  tab.type(lean_slider, "0")
+  finish_map(tab)
+  expect last_words(tab) == [
+    "Circled",
+    "It spun for 16.8 s. At 70% and 0° from the slope it turns over, and spins for 9.4 s.",
+  ]
+
+  tab.click("Launch it at 70% and 0° from the slope")
+  expect chosen_drop(tab) == "Slope" and ending(tab) == "Turned over, 9.4 s"
+}
+
 test "the Carrot is told that no launch does better, and isn't asked for one" {
   set_time_limit(720s)
   tab = open_workshop()

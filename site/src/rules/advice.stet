@@ -76,9 +76,15 @@ table improves_on(before: Verdict, after: Verdict) -> Bool {
 pub fn Advice.words(self, spun: Outcome) -> Text {
   match self {
     :general => spun.advice()
-    :better_launch(square) => "At {square.launch.text()} it {deed(square.verdict)}, and spins for {square.seconds.to_fixed(1)} s."
+    :better_launch(square) => "At {directions(square.launch, spun.launch)} it {deed(square.verdict)}, and spins for {square.seconds.to_fixed(1)} s."
     :change_shape => "No launch on the map does better. {change_of_shape(spun)}"
   }
+}
+
+// The same pull and lean may do something else from another drop, so a change of drop is spelled
+// out.
+pub fn directions(next: Launch, last: Launch) -> Text {
+  if next.drop == last.drop { next.text() } else { "{next.text()} from the {next.drop.name}" }
 }
 
 table deed(verdict: Verdict) -> Str {

@@ -1,4 +1,4 @@
-// What a shape does at each of 70 launches, and the maps of all the shapes that have been tried.
+// What a shape does at 70 launches from the slope, and the maps of all the shapes that were tried.
 import ./launch { Launch, Lean, Pull }
 import ./outcome { Outcome }
 import ./profile { Profile }
