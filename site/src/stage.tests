@@ -474,6 +474,14 @@ test "the Carrot topples from the middle too, and a cut leaves the middle chosen
   expect chosen_drop(tab) == "Middle" and caption(tab)[0] == "Wound and ready"
 }
 
+test "a top that doesn't fit under the dome on the slope stops standing from either place" {
+  tab = open_workshop("/?top=28b-1-1-1-1-1-1-1-1-1-1-1-1-1-1-1-1-1-1-28&pull=70&lean=30")
+  for drop in Drop.all {
+    tab.click(drop.label)
+    expect last_words(tab)[0] == "Stopped standing"
+  }
+}
+
 // The widths are on either side of those at which the controls change rows.
 test "the drop can be seen and chosen at any width, by touch or by keys" {
   set_time_limit(120s)
