@@ -45,11 +45,15 @@ It's written in Stet, whose pages are experimental. It has only been tried in Ch
 
 **The drop only changes where a top starts.** A launch is a pull, a lean and a drop. "Slope" is 34 mm from the middle, and "Middle" is 5 mm from it on the same side. A top that wouldn't fit under the dome there is held over dead center. From either place it starts clear of the dish and the dome, and comes to rest. The choice stays through pulls and cuts, and doesn't disturb a spin that's under way.
 
+- Proved: a top is let go with the same lean, speed and spin, whichever drop is chosen.
+- Only tested: where it's held and drawn, that it starts clear and comes to rest, and the page's control. From the slope, each classic ends at just the tick and the spot that it did before there was a choice.
+- Tried by hand: 60,000 varied tops all started clear from both places, and came to rest from the middle. 3,000 spins from the slope ended the same in the old code and the new.
+
 **A link, a top from the shelf and "launch again" give the very same spin,** apart from taps. So each of them sets the drop too. The classics are dropped from the slope, and so is a link or a kept top that names no drop.
 
 - Proved: a profile reads back unchanged from the code that a link holds, and the outcome that's logged has its spin's own profile and launch.
-- Only tested: that the page passes those on, the pull and lean in a link, and saving the shelf. For one top that's turned by hand, each of the three is compared with the first spin by its whole chart, its caption and its row in the logbook.
-- Only tested: the page warns if a link's top can't be read, or its pull or lean is missing or wrong. It can't tell if a link has lost just its last digit.
+- Only tested: that the page passes those on, the launch in a link, and saving the shelf. For one top that's turned by hand, from either place, each of the three is compared with the first spin by its whole chart, its caption and its row in the logbook.
+- Only tested: the page warns if a link's top or drop can't be read, or its pull or lean is missing or wrong. It can't tell if a link has lost just its last digit.
 
 **A top that stands is never said to have toppled, and one that lies is never said to be standing.** A spin of under 2 seconds that didn't turn over, or try to, is named for how it ends: "Stopped standing" or "Toppled". A top is standing if it rests on its first band alone, at a lean of 45° or less. For close calls, everything from the line where its second band begins has to be at least 0.05 mm clear of the dish. Any rocking or scraping on the way doesn't count.
 
@@ -74,7 +78,7 @@ It's written in Stet, whose pages are experimental. It has only been tried in Ch
 **The map never lies.** Launching a square without taps gives exactly its verdict and its time, for the top that's on the lathe. Every square is dropped from the slope, whichever drop is chosen. Choosing one sets the pull, the lean and "Slope", and is logged like any spin. The square that matches the sliders is marked, unless "Middle" is chosen.
 
 - Proved: every square on a shape's map is of that shape, and no launch is on it twice. Any spin of that shape and launch that's left to its end without taps has just that outcome, however its ticks are split into frames.
-- Only tested: that the page shows each square in its place, and launches the one that's chosen. That every spin does end is only tested too.
+- Only tested: that the page shows each square in its place, and launches the one that's chosen, and that the squares are the slope's. That every spin does end is only tested too.
 
 **Mapping changes nothing else.** It makes no sound, logs nothing, is no Undo step, and leaves the sliders and the dish alone. It takes no notice of the dish's pace. *Stop* keeps the squares so far, and starting again does the rest.
 
@@ -155,4 +159,4 @@ A proof says nothing about a call that panics. The page itself is only tested, a
 
 site/src/rules/ has the shape, the physics, and the rules of the shelf, Undo, the map and the advice, with no vars or views. Its surface.stet is all proof: it says what "on the top" and "lowest" mean. site/src/paint/ draws on the canvases. bench.stet, play.stet and mapping.stet hold the state, and the other files in site/src/ are the parts of the page.
 
-It uses Stet's look, icons, dialog, toasts, shortcuts, extra/data_table, extra/undo, extra/space and workers. It leaves out extra/gestures, which is for panning and zooming, since a drag here is a cut or a pull and a tap has to land as the pointer goes down. It leaves out widgets/tabs too, since the three views move one camera and aren't separate panels. The map takes its keys from extra/data_table/cells, but isn't drawn by extra/data_table, whose columns are at least 48 pixels wide, so ten wouldn't fit a phone. Its summary is a list that also serves as its key, and has nothing to sort. A square needs no tooltip, since all that it has to say is on it or in that key.
+It uses Stet's look, icons, dialog, toasts, shortcuts, extra/data_table, extra/undo, extra/space and workers. It leaves out extra/gestures, which is for panning and zooming, since a drag here is a cut or a pull and a tap has to land as the pointer goes down. It leaves out widgets/tabs too, since the three views move one camera and aren't separate panels. The drop is a pair of the look's segmented buttons, as the views are. The map takes its keys from extra/data_table/cells, but isn't drawn by extra/data_table, whose columns are at least 48 pixels wide, so ten wouldn't fit a phone. Its summary is a list that also serves as its key, and has nothing to sort. A square needs no tooltip, since all that it has to say is on it or in that key.
