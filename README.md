@@ -20,65 +20,73 @@ It's written in Stet, whose pages are experimental. It has only been tried in Ch
 
 ## Its rules
 
+The proofs cover the rules behind the page. The page itself is only tested: that its controls hand over the top and the launch that you chose, and that it shows, draws and saves the answers. Nobody has listened to its sound. A proof says nothing about a call that panics.
+
 **A top is always one piece.** It has 3 to 20 bands, each 3 mm high, with a whole radius from 1 to 28 mm. Its outline is a smooth curve through the middle of each band, rounded off at both ends, and kept as a stack of thin rings. The same rings are weighed, touch the dish and are drawn.
 
 - A radius's type allows nothing else, whether it comes from the chisel, a link or a saved shelf.
 - Proved: every ring but the two end points has a radius above 0, and none is more than 28 mm from the axis or 60 mm from the tip, give or take 0.001 mm.
 - Proved: a cut leaves the band under the chisel at the chisel's radius, and changes no material and no band off its path. Changing a material changes nothing else.
 - Proved: adding a band puts a copy beside it, and removing one takes out just that one. The others stay as they were, in their order. Either does nothing only at the limit of 20 or 3.
-- Only tested: the rings are in order, and pass through each band's radius. The page's controls act on the band that's chosen.
+- Only tested: the rings are in order, and pass through each band's radius.
 
 **The contact point is the lowest part of the actual shape.** The dish is part of a sphere, so "lowest" means farthest from that sphere's center.
 
-- Proved: the point that's found against the dish is on one of the top's own rings. No point of the surface is more than 0.01 mm lower, on any side, on a ring or between two. That's for any top, in any pose whose axis is 1 long and whose tip is in a box that holds the dome.
-- Proved: the contact that a spin keeps is always the one that's found for its pose. If a tick sank the top in, it's found there, and the two are lifted out together.
-- Proved: the dish and the dome only hold a top up at a contact that's found in that way, or at a settling top's next lowest point (below). Which way and how hard they push, and the braking that goes with it, are only tested.
-- Only tested, at every tick of whole spins: the pose is one that the proof covers, and lifting leaves no part more than 0.001 mm lower than the contact. The dome's contact is only tested too, against a search of the surface, and so is passing over the dome while a top is far from it.
-- A fallen top lies on two points at once. So once it's nearly still, it's also held up at whichever part would be lowest a tick later, and the two share its weight. It's proved that this part's ring is the one that's found for that later pose. It's only tested that the point is on the top, and within 0.05 mm of the dish.
+- Proved: for any top at any tilt under the dome, the contact with the dish is on the top, and no part of the top is more than 0.01 mm lower.
+- Proved: a spin finds its contact afresh at every tick, which is 1/4000 of a second. If the top has sunk in, the contact is found there, and the two are lifted out together.
+- Proved: the dish and the dome only hold a top up at their contacts with it, with one exception. A fallen top lies on two points, so once it's nearly still, it's also held up on the ring that would be lowest a tick later.
+- Only tested: that a spinning top stays under the dome, and that rounding never stretches it. The first proof assumes both.
+- Only tested: lifting a top out leaves no part over 0.001 mm lower than the contact. A fallen top's second point is on the top, and within 0.05 mm of the dish.
+- Only tested: where and when a top touches the dome, which way and how hard it's pushed, and the braking.
 
 **All that a top does comes from its profile, materials and launch,** and from your taps. The names for what it's doing are read from its motion, and don't affect it.
 
 - Checked by the compiler: weighing a top and spinning it can't read the clock, random numbers or anything else outside them.
-- Proved: a top has its own profile's outline. A spin starts from its launch, and keeps that top and launch. Between taps, only the ticks of the physics move it, so its moods, its trail and how the ticks are split into frames can't change where a given number of ticks takes it. Nor can the frames change its story, or the tick at which it ends.
+- Proved: a top has its own profile's outline. A spin starts from its launch, and keeps that top and launch.
+- Proved: between taps, only the physics moves a top. The frame rate can't change its path, its chart or when it ends.
 - Only tested: the physics itself. Weight, balance and inertia match textbook solids and a slow sum, a leaning top circles at a gyroscope's rate, and the band that touches sets the bounce and the friction. A tap knocks a top away from the pointer. Generated tops don't sink into the dish, and come to rest.
 - Only tested: from launch to rest, nothing but a tap raises a top's energy by more than would lift it 0.02 mm. That allows for the error of working in ticks, which was at most 0.012 mm in 20,000 varied spins and a search for the worst.
 
-**The drop only changes where a top starts.** A launch is a pull, a lean and a drop. "Slope" is 34 mm from the middle, and "Middle" is 5 mm from it on the same side. A top that wouldn't fit under the dome there is held over dead center. From either place it starts clear of the dish and the dome, and comes to rest. The choice stays through pulls and cuts, and doesn't disturb a spin that's under way.
+**The drop only changes where a top starts.** A launch is a pull, a lean and a drop. "Slope" is about 34 mm from the middle, and "Middle" is about 5 mm from it on the same side. A top that wouldn't fit under the dome there is held over dead center. From either place it starts clear of the dish and the dome, and comes to rest. The choice stays through pulls and cuts, and doesn't disturb a spin that's under way.
 
 - Proved: a top is let go with the same lean, speed and spin, whichever drop is chosen.
-- Only tested: where it's held and drawn, that it starts clear and comes to rest, and the page's control. From the slope, each classic ends at just the tick and the spot that it did before there was a choice.
+- Only tested: where it's held, how far it falls, and that it starts clear and comes to rest. From the slope, each classic ends at just the tick and the spot that it did before there was a choice.
 - Tried by hand: 60,000 varied tops all started clear from both places, and came to rest from the middle. 3,000 spins from the slope ended the same in the old code and the new.
 
 **A link, a top from the shelf and "launch again" give the very same spin,** apart from taps. So each of them sets the drop too. The classics are dropped from the slope, and so is a link or a kept top that names no drop.
 
-- Proved: a profile reads back unchanged from the code that a link holds, and the outcome that's logged has its spin's own profile and launch.
-- Only tested: that the page passes those on, the launch in a link, and saving the shelf. For one top that's turned by hand, from either place, each of the three is compared with the first spin by its whole chart, its caption and its row in the logbook.
+- Proved: a link's code gives back the very shape that it was made from, and a finished spin records its own shape and launch.
+- Only tested: the launch in a link, and saving the shelf. Each of the three ways is compared with the first spin, for one top from either place.
 - Only tested: the page warns if a link's top or drop can't be read, or its pull or lean is missing or wrong. It can't tell if a link has lost just its last digit.
 
-**A top that stands is never said to have toppled, and one that lies is never said to be standing.** A spin of under 2 seconds that didn't turn over, or try to, is named for how it ends: "Stopped standing" or "Toppled". A top is standing if it rests on its first band alone, at a lean of 45° or less. For close calls, everything from the line where its second band begins has to be at least 0.05 mm clear of the dish. Any rocking or scraping on the way doesn't count.
+**A spin's time and verdict come from its moods.** What a top is doing, its mood, is read twenty times a second, and drawn under the chart. The time that it "spun for" leaves out "Scraping its side", "Rattling to rest" and "Running down". So a top can turn on its side for many seconds, and have spun for less than one. It has "Turned over" if it spent half a second "On its head" while still spinning. The other verdicts are below.
+
+- Only tested: all of that, and measuring a top's lean. The proofs below take the lean, and the time in each mood, as given.
+
+**A top that stands is never said to have toppled, and one that lies is never said to be standing.** A top that spun for under 2 seconds, and didn't turn over or try to, is named for how it ends: "Stopped standing" or "Toppled". A longer spin gets neither name, however it ends. A top is standing if it rests on its first band alone, at a lean of 45° or less. For close calls, everything from the line where its second band begins has to be at least 0.05 mm clear of the dish. Any rocking or scraping on the way doesn't count.
 
 - Proved: a top that was found to be on its first band alone, at 45° or less, isn't called "Toppled", and no other is called "Stopped standing". That finding changes no other verdict.
-- Only tested: measuring its lean, and finding what it rests on. The verdicts of generated spins are compared with a search over the top's surface.
+- Only tested: the limit of 2 seconds, and finding what a top rests on. The verdicts of generated spins are compared with a search over the top's surface.
 
-**A top is only "On its head" past 155° of lean. It's only "Asleep" while it leans under 3° and travels at under 20 mm a second.** Its mood is read twenty times a second, for the chart and the verdict. The live caption shows the commonest mood of the last half second, so it can lag a little.
+**A top is only "On its head" past 155° of lean. It's only "Asleep" while it leans under 3° and travels at under 20 mm a second.** The live caption shows the commonest mood of the last half second, so it can lag a little.
 
 - Proved: neither mood is given outside those limits, and a top that's found to be spinning has that mood whenever it's within them.
-- Only tested: measuring the lean, finding that a top is spinning, the other moods, and that the chart's readings are the top's own. Each limit of each mood is tried from both sides.
+- Only tested: finding that a top is spinning, the other moods, and that the chart's readings are the top's own. Each limit of each mood is tried from both sides.
 
 **A wobble is never called "Tried to turn over".** That verdict needs half a second of "Turning over", under half a second "On its head", and a lean of more than 45° somewhere on the spin's chart. In a spin that never passes 45°, time spent "Turning over" counts as circling, and the other rules choose the verdict. The live caption and the chart still read "Turning over".
 
 - Proved: a spin gets that verdict exactly when its chart has those three things.
 - Only tested: that a wobble is worth just as much as circling.
 
-**A top that mostly slept is never said to have wandered or circled.** Unless it turned over, or tried to, a spin of 2 seconds or more "Slept upright" if it slept for 3 seconds, or did nothing else for longer.
+**A top that mostly slept is never said to have wandered or circled.** Unless it turned over, or tried to, a top that spun for 2 seconds or more "Slept upright" if it slept for 3 seconds, or neither wandered nor circled for longer than it slept. Otherwise it "Wandered" if it wandered for at least half as long as it circled, and "Circled" if not.
 
-- Proved: a top is only called "Wandered" or "Circled" if it did one of those for longer than it slept. A wobble counts as circling there, but only in a spin that never passes 45°.
-- Only tested: the rest of the choice of a verdict.
+- Proved: a top that slept at least as long as it wandered, and at least as long as it circled, is called neither "Wandered" nor "Circled". A wobble counts as circling there, but only in a spin that never passes 45°.
+- Only tested: that 3 seconds of sleep are enough, and the choice between "Wandered" and "Circled".
 
 **The map never lies.** Launching a square without taps gives exactly its verdict and its time, for the top that's on the lathe. Every square is dropped from the slope, whichever drop is chosen. Choosing one sets the pull, the lean and "Slope", and is logged like any spin. The square that matches the sliders is marked, unless "Middle" is chosen.
 
-- Proved: every square on a shape's map is of that shape, and no launch is on it twice. Any spin of that shape and launch that's left to its end without taps has just that outcome, however its ticks are split into frames.
-- Only tested: that the page shows each square in its place, and launches the one that's chosen, and that the squares are the slope's. That every spin does end is only tested too.
+- Proved: every square on a shape's map is of that shape, and no launch is on it twice. Any spin of that shape and launch that's left to its end without taps has just that verdict and time, at any frame rate.
+- Only tested: that the squares are the slope's, and that every spin does end.
 
 **Mapping changes nothing else.** It makes no sound, logs nothing, is no Undo step, and leaves the sliders and the dish alone. It takes no notice of the dish's pace. *Stop* keeps the squares so far, and starting again does the rest.
 
@@ -89,14 +97,14 @@ It's written in Stet, whose pages are experimental. It has only been tried in Ch
 **A map belongs to its shape,** materials included. Any change of shape stops the mapping, and shows the new shape's own map. A shape gets its squares back whichever way it returns to the lathe, until a reload.
 
 - Proved: a new square is added to its own shape's map, and changes no other square and no other map.
-- Only tested: that the page stops, and shows the map of the shape that's on the lathe.
+- Only tested: that a change of shape stops the mapping.
 
 **A finished map is summed up.** Each verdict on it has its number of squares and its longest spin. Ties go by the unrounded time, then to the gentler pull, then to less lean. Each count is compared with the last finished map that was shown for another shape, and that includes verdicts that have fallen to none.
 
-- Proved: given the two maps, which verdicts are listed, and each one's count, difference and longest spin. Once a finished map is noted as shown, it's the one that every other shape is compared with, and a shape is never compared with itself.
-- Only tested: that a map is finished at its 70th square, that the page notes each map it shows, and the summary's words.
+- Proved: the summary lists the right verdicts, each with the right count, difference and longest spin. The map to compare with is the last finished one that was noted for another shape.
+- Only tested: that a map is finished at its 70th square, and that the page notes each map it shows.
 
-**Advice that names a launch is true: that launch does what it says, and is better.** After a spin without taps, the advice names the nearest square of a finished map that does better. If none does, it says so, and suggests only a change of shape. Distance is the difference in percent of pull, plus twice the difference in degrees of lean, from the launch that the spin had. Ties go to the gentler pull, then to less lean. After a spin from the middle, the advice says that its square is from the slope.
+**Advice that names a launch is true: that launch does what it says, and is better.** After a spin without taps, the advice names the nearest square of a finished map that does better. If none does, it says so, and suggests only a change of shape. Distance is the difference in percent of pull, plus twice the difference in degrees of lean, from the launch that the spin had. Ties go to the gentler pull, then to less lean. Only launches from the slope are considered. After a spin from the middle, the advice says that its square is from the slope, and if it finds none, another launch from the middle may still do better.
 
 | After | These do better |
 |-|-|
@@ -106,34 +114,34 @@ It's written in Stet, whose pages are experimental. It has only been tried in Ch
 
 After a tap, after "Slept upright" or "Turned over", or without a finished map, the advice is the general kind, below.
 
-- Proved: a square that's named is of the top that was spun, is true as above, does better, and is the nearest such by those rules. A change of shape is all that's suggested only if no square does better, and then its words have no "pull" or "lean", and no "finer" for a tip of 1 mm. The advice is general in just the cases above.
-- Only tested: the words for a named launch, that the caption shows them, and that *Launch it* launches that square.
+- Proved: the square that's chosen is of the top that was spun, does what the map says, and is the nearest that does better. The advice is general in just the cases above.
+- Proved: it only falls back on a change of shape if no square does better. That suggestion doesn't say "pull" or "lean", or "finer" for a tip of 1 mm.
+- Only tested: turning that choice into the caption's words.
 
 **The advice never asks for a pull, a lean or a finer tip that can't be had.** It leaves out a harder pull after one of 100%, less lean after one of 0°, and a finer tip for one of 1 mm. It's about the launch that the spin had, wherever the sliders go afterwards.
 
 - Proved: the general advice only says "pull" if there's a harder one than its spin had, "lean" if there's a smaller one, and "finer" or "blunt" if there's a finer tip. If a top was tapped and turned over, it mentions the tap.
-- Only tested: the rest of its words, that the caption shows it, and that the sliders reach 100% and 0°. Nothing checks that following the general advice, or changing the shape, helps.
+- Only tested: the rest of its words, and that the sliders reach 100% and 0°.
+- Not checked: that following the general advice, or changing the shape, helps. The reason that it gives for what a top did is a stock sentence, and can be wrong (see REVIEWS.md).
 
 **A spin is logged under the name of its own top.** If one shape is on the shelf with several launches, the launch tells them apart. Where that leaves several, they're all lit on the shelf, and the logbook names the newest.
 
-- Proved: the tops that match have the same shape, and also the same launch if any on the shelf has.
-- Only tested: that the logbook and the shelf show them.
+- Proved: a spin only matches tops of its own shape. If any of those has its launch too, it matches just the ones that do.
+- Only tested: that the newest of them gives the name.
 
-**A kept top that can be read is never lost unless you remove it.** If some saved tops are damaged, the shelf shows the others, in their order and with their launches, and warns how many can't be read. If the saved shelf can't be read at all, it warns of that. What can't be read stays saved, and the warning stays up, until you next keep or remove a top.
+**A kept top that can be read is never lost unless you remove it.** If some saved tops are damaged, the shelf shows the others, in their order and with their launches, and warns how many can't be read. If the saved shelf can't be read at all, it warns of that. What can't be read stays saved, and the warning stays up, until you next keep or remove a top. If the browser's storage is full, the page warns that it couldn't save, and a newly kept top is gone after a reload.
 
 - Proved: keeping a top never replaces another, and removing one leaves every top that differs from it in name, shape or launch.
-- Only tested: reading and saving the shelf, and the warnings. Shelves are generated with whole and damaged tops in any order.
+- Only tested: reading and saving the shelf, and the warnings of damage. Shelves are generated with whole and damaged tops in any order. Full storage was only tried by hand.
 
-**When another top replaces your work, Undo gives back that work and its launch.** Taking a top from the shelf, launching one again from the logbook, or launching a square of the map, is one step if it changes the shape, the pull, the lean or the drop. Undo brings back all four as they were just before it, and Redo as they were just before that Undo. Moving a slider or choosing a drop is no step, and undoing or redoing a cut leaves the launch alone.
+**When another top replaces your work, Undo gives back that work and its launch.** Taking a top from the shelf, launching one again from the logbook, or launching a square of the map, is one step if it changes the shape, the pull, the lean or the drop. Undo brings back all four as they were just before it, and Redo as they were just before that Undo. Moving a slider or choosing a drop is no step, and undoing or redoing a cut leaves the launch alone. Undo goes back at most 1,000 steps.
 
 - Proved: undoing the latest step and then redoing it does just that, for a cut and for a top that replaced your work. That's after any earlier history, and wherever the sliders are moved in between.
-- Only tested: going back and forth by several steps, that what changes nothing is no step, and that the page records each step. Runs of random moves on the page are compared with two plain lists.
+- Only tested: going back and forth by several steps, and that what changes nothing is no step. Runs of random moves on the page are compared with two plain lists.
 
 **The Close view fits the whole top in,** however tall it is. The camera glides, so a top that darts off can outrun it for a moment.
 
 - Only tested: generated tops at any tilt, once the camera has caught up, and one tall top on the page.
-
-A proof says nothing about a call that panics. The page itself is only tested, and nobody has listened to its sound.
 
 ## Choices that the brief left open
 
@@ -141,7 +149,7 @@ A proof says nothing about a call that panics. The page itself is only tested, a
 - A shape has one map, which is of the slope. There's no map from the middle.
 - A glass dome covers the dish, since a top that lands on its side at speed rolls off like a wheel.
 - The friction and the drag are plausible, but weren't measured from real tops.
-- A top with a blunt enough tip may stop while it's still standing, and never scrape.
+- A top with a blunt enough tip may stop while it's still standing, and never scrape. So may one that has slept dead upright, even on a tip of 2 or 3 mm.
 - A short spin that ends upside down is "Toppled", since the top isn't on its first band. A top that rests on the rounded edge of its first band alone is standing, up to 45°.
 - A spin ends after half a second of very little motion, so a fallen top may be stopped while it's still rolling slowly. If its lowest point is on its first band, it may read "Running down", and not "Rattling to rest".
 - If a top scrapes and recovers, its trail goes on. Its side leaves red scuffs.
