@@ -29,3 +29,38 @@ Each of these follows a rule or a choice of the program's, but could mislead or 
 5. **Is a top that ends on its head still only trying?** `?top=12-20-24-26-27-26-24-20-12&drop=middle&pull=100&lean=2` rolls over as it runs down, and rests at 180°. It gets "Tried to turn over", and "A rounder belly might get it there."
 6. **Should a verdict name what the top mostly did?** The Acorn at 95% and 16° from the slope circles for 9.3 s and wanders for 5.0. It "Wandered", and its 2 mm tip is called blunt. The Sleeper at 65% and 26° from the middle "Slept upright", for 3 of its 23.5 seconds.
 7. **Should the whole tops of a shelf that's cut short be saved?** With the last 5 characters of a saved shelf gone, none of its four tops is shown. The page warns of it.
+
+## 2027-01-09, at 5424ccc
+
+This second review looked where the first didn't, and found two bugs. There was no panic. The first review's bug is still there.
+
+### What was tried
+
+All of it was on the built page, in Chromium.
+
+- **Things that fail:** the map's script refused, cut off, slow or offline; storage that's blocked, or full and then freed; and a saved shelf with damaged field names.
+- **Sound,** measured and not heard. The hum follows the spin. It's silent after muting, picking up, a cut or the end of a spin, and while mapping.
+- **The pictures:** eight extreme shapes on the lathe, on the string, and in Close and Trail. Six classics were followed frame by frame in Close, and each was wholly in view for over 90% of its spin, even at 4×.
+- **Layout and input:** widths from 280 to 1,480 pixels, of which none from 320 up cut a control off; a phone held sideways; the keys inside dialogs and on sliders; and drags that leave a canvas or use two buttons.
+- **A long visit:** 200 spins in the logbook, which left the page at 60 frames a second; 1,050 cuts and then Undo; and eight tops removed in a row.
+- **Not tried:** a real phone or another browser. The physics was read, but not swept again.
+
+### Bugs
+
+**1. If the map once fails to start, trying again never works.**
+
+- Input: open the page, go offline, and press *Try every launch*. The page says "The map couldn't be started. Check your connection, and try again." Go back online, and press it again.
+- Right answer: the map fills. The warning says to try again, and README.md says that you can.
+- What it did: it gave the same warning and stayed at "0 of 70 done", on four tries over a minute, and for another shape too. The server got no new request. Only a reload helped, and that loses the logbook and Undo. A 503 or a dropped connection on the first try does the same.
+
+**2. A damaged top can come off the shelf as a different top, without a warning.**
+
+- Input: keep the Sleeper as Plum. In the saved `collection`, change one letter, so that `{"radius":22,"material"` reads `{"radius":22,"materiak"`. Reload, and take Plum.
+- Right answer: the warning that 1 top can't be read, as for a damaged radius. README.md says that damaged tops are warned of, and that a top from the shelf gives the very same spin.
+- What it did: there was no warning, and Plum's widest band had turned from brass to wood. It weighed 42.7 g and not 76.6, and spun for 25.9 s and not 28.2. Keeping another top then saved that band as wood for good. Damage to the name `"pull"` likewise turned a pull of 100% into 70%.
+
+### For the owner to decide
+
+1. **Should the lathe hold still in a browser without scroll anchoring?** On a screen 390 pixels wide, let the Sleeper finish a spin, and then drag level along the lathe at 15 mm. The first cut clears the chart above it, whose key gets a line shorter. Chromium makes up for that, and cuts 15 mm. With its anchoring turned off, the lathe jumps 17 pixels under the finger, and every band of the stroke is cut to 11 mm. It's worth trying on an iPhone.
+2. **Should a finger be able to pull the ring up or down?** The hint says "Drag the ring to pull the string", and a mouse can pull it any way. On a touch screen, a drag that's steeper than about 45° is taken for a scroll, and spins nothing.
+3. **Should a scroll that starts on the lathe cut the top?** On a phone its picture is nearly as wide as the screen, and lies on the way to the map. A swipe up from the empty space under the Sleeper cut a band from 7 mm to 1, and ended the spin in the dish. Undo brings back the shape, but not the spin.
