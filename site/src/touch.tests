@@ -1,6 +1,8 @@
 // Fingers on a phone, where the dish and the lathe lie in the way of a scroll.
+import random
 import test_tabs { BrowserTab, css, open_blank_tab, wait }
 import ./helpers { lathe_spot, logged, shown_code, sleeper, watch_it_stop }
+import ./rules/classics
 
 with test_tabs
 
@@ -15,9 +17,17 @@ fn open_phone() -> BrowserTab {
 
 fn scrolled(tab: BrowserTab) -> F64 { -tab.bounding_box(css("main")).y }
 
+// The hover is to get the target on the screen, so that the wheel can be turned over it.
+fn bring_to_middle(tab: BrowserTab, target: Str) {
+  tab.hover(target)
+  box = tab.bounding_box(target)
+  tab.scroll_by(target, 0.0, box.y + box.height / 2.0 - 400.0)
+}
+
 // Puts a finger on the first point, slides it through the others and lifts it. Returns whether the
 // page scrolled.
 fn swipe(tab: BrowserTab, target: Str, path: [(F64, F64)]) -> Bool {
+  bring_to_middle(tab, target)
   tab.finger_down(target, path[0].0, path[0].1)
   before = scrolled(tab)
   for (x, y) in path[1..] { tab.finger_move(target, x, y) }
@@ -88,5 +98,57 @@ test "a drag from the outline, a touch that lifts in place and a level drag all 
     expect shown_code(tab) == cut
     tab.tap("Undo")
     expect shown_code(tab) == sleeper and tab.is_disabled("Undo")
+  }
+}
+
+test "a scroll leaves the top, its spin and Undo alone, wherever it starts and however it bends" {
+  set_time_limit(240s)
+  tab = open_phone()
+  tab.tap("Wider")
+  tab.tap("Undo")
+  start_spin(tab)
+  var rng = random.new(1)
+  for part in ["#dish", ".picture", ".controls", ".shelf", ".materials", ".band-controls", ".map"] {
+    for _ in 0..6 {
+      box = tab.bounding_box(css(part))
+      (x, y) = (box.width * (0.05 + 0.9 * rng.float()), box.height * (0.05 + 0.9 * rng.float()))
+      bend = (x + 60.0 * (rng.float() - 0.5), y - 60.0)
+      end = (box.width * rng.float(), y - 70.0)
+      expect (part, x, y, swipe(tab, css(part), [(x, y), bend, end])) == (part, x, y, true)
+    }
+  }
+
+  expect shown_code(tab) == sleeper and tab.is_disabled("Undo") and tab.is_enabled("Redo")
+  expect ending(tab) == ("Slept upright", "28.2 s", "0")
+}
+
+// Each drag goes 12 mm up or down, or three bands along, and then on to any spot. The distances
+// from the outline are on either side of 5 mm, both outside the top and within it.
+test "a finger on the lathe cuts if it lands near the outline or sets off level, or else scrolls" {
+  set_time_limit(480s)
+  tab = open_phone()
+  start_spin(tab)
+  var rng = random.new(2)
+  for _ in 0..80 {
+    (first, last, radius) = (rng.below(14), rng.below(14), 1 + rng.below(28))
+    off = [-12.0, -5.4, -4.6, 0.0, 4.6, 5.4, 12.0][rng.below(7)]
+    distance = F64(classics.sleeper.profile.bands[first].radius) + off
+    if not (0.0 <= distance <= 29.0) { continue }
+    (band, height) = (F64(first + 1), distance * [1.0, -1.0][rng.below(2)])
+    (along, up) = [(0.0, 12.0), (1.0, -12.0), (3.0, 0.0), (-3.0, 3.0)][rng.below(4)]
+    path = [(band, height), (band + along, height + up), (F64(last + 1), F64(radius))]
+    scrolls = off.abs() > 5.0 and up.abs() == 12.0
+
+    // The last leg of a scroll stays level, so that it can't bring the page back to where it was.
+    is_scrolled =
+      swipe_lathe(tab, if scrolls { [path[0], path[1], (path[2].0, path[1].1)] } else { path })
+    expect (path, is_scrolled) == (path, scrolls)
+    if not scrolls {
+      expect (path, tab.texts(css(".swatch"))[last]) == (path, "{radius}")
+      tab.tap("Undo")
+      tab.tap("Pull the string")
+    }
+
+    expect shown_code(tab) == sleeper and tab.is_disabled("Undo") and tab.is_enabled("Tap")
   }
 }
