@@ -139,6 +139,10 @@ After a tap, after "Slept upright" or "Turned over", or without a finished map, 
 - Proved: undoing the latest step and then redoing it does just that, for a cut and for a top that replaced your work. That's after any earlier history, and wherever the sliders are moved in between.
 - Only tested: going back and forth by several steps, and that what changes nothing is no step. Runs of random moves on the page are compared with two plain lists.
 
+**A touch that scrolls the page changes neither the top, its spin nor Undo.** On the dish, a finger taps when it lifts without having scrolled. On the lathe, a finger that lands within 5 mm of its band's radius, by the lathe's scale and on either side of the axis, cuts whichever way it moves, and the page holds still. Anywhere else there, a swipe up or down only scrolls, while a level drag, or a touch that lifts in place, still cuts. A mouse taps and cuts as its button goes down.
+
+- Only tested: all of that, on Chromium's emulated touch screen. Swipes are drawn at random over the page while a top spins, and drags on the lathe from either side of the 5 mm. No real phone has been tried.
+
 **The Close view fits the whole top in,** however tall it is. The camera glides, so a top that darts off can outrun it for a moment.
 
 - Only tested: generated tops at any tilt, once the camera has caught up, and one tall top on the page.
@@ -160,11 +164,13 @@ After a tap, after "Slept upright" or "Turned over", or without a finished map, 
 - A count that hasn't changed reads "the same". A finished map counts as shown whenever its shape is on the lathe, even in the middle of a drag of the chisel.
 - On a narrow screen a square has its verdict's picture and its time, and the key below the map has the names.
 - The map is worked out by a script that's loaded when it's first needed. If that can't be loaded, the page warns, and you can try again. That was only tried by hand.
+- A finger on the lathe is "in place" until it has moved 2 mm, and its drag is "level" if by then it has gone farther along than up or down. While the page is still gliding from a scroll, the browser may scroll even for a finger on the outline, and then nothing is cut.
+- A pen can scroll the page too, so it taps as it lifts. On the lathe it cuts at once, as a mouse does.
 - The keyboard taps from the left, and a long name on the shelf shows whole only under the pointer.
 - A saved shelf that's no longer JSON, such as one that's cut short, can't be read at all, even if some of its tops are whole.
 
 ## The code
 
-site/src/rules/ has the shape, the physics, and the rules of the shelf, Undo, the map and the advice, with no vars or views. Its surface.stet is all proof: it says what "on the top" and "lowest" mean. site/src/paint/ draws on the canvases. bench.stet, play.stet and mapping.stet hold the state, and the other files in site/src/ are the parts of the page.
+site/src/rules/ has the shape, the physics, and the rules of the shelf, Undo, the map and the advice, with no vars or views. Its surface.stet is all proof: it says what "on the top" and "lowest" mean. site/src/paint/ draws on the canvases. bench.stet, play.stet and mapping.stet hold the state, finger.stet tells a finger's cut from a scroll, and the other files in site/src/ are the parts of the page.
 
-It uses Stet's look, icons, dialog, toasts, shortcuts, extra/data_table, extra/undo, extra/space and workers. It leaves out extra/gestures, which is for panning and zooming, since a drag here is a cut or a pull and a tap has to land as the pointer goes down. It leaves out widgets/tabs too, since the three views move one camera and aren't separate panels. The drop is a pair of the look's segmented buttons, as the views are. The map takes its keys from extra/data_table/cells, but isn't drawn by extra/data_table, whose columns are at least 48 pixels wide, so ten wouldn't fit a phone. Its summary is a list that also serves as its key, and has nothing to sort. A square needs no tooltip, since all that it has to say is on it or in that key.
+It uses Stet's look, icons, dialog, toasts, shortcuts, extra/data_table, extra/undo, extra/space and workers. It leaves out extra/gestures, which is for panning and zooming, since a drag here is a cut or a pull and a mouse's tap has to land as its button goes down. It leaves out widgets/tabs too, since the three views move one camera and aren't separate panels. The drop is a pair of the look's segmented buttons, as the views are. The map takes its keys from extra/data_table/cells, but isn't drawn by extra/data_table, whose columns are at least 48 pixels wide, so ten wouldn't fit a phone. Its summary is a list that also serves as its key, and has nothing to sort. A square needs no tooltip, since all that it has to say is on it or in that key.

@@ -6,7 +6,7 @@ canvas {
   width: 100%;
   aspect-ratio: 480 / 364;
   cursor: crosshair;
-  touch-action: none;
+  touch-action: pan-y;
   outline-offset: -2px;
 }
 

@@ -3,6 +3,7 @@ import browser
 import icons { Icon }
 import vectors { vec2 }
 import ./bench
+import ./finger
 import ./paint/camera { Pixel }
 import ./paint/lathe_layout
 import ./paint/lathe_picture
@@ -56,11 +57,21 @@ view Work() {
     tabindex="0"
     role="application"
     aria-label="The top's outline. Left and Right choose a band, Up and Down change its radius, and Enter swaps its material."
-    on.mount={ResizeObserver(_ => @width = element.client_width).observe(element)}
+    on.mount={
+      ResizeObserver(_ => @width = element.client_width).observe(element)
+      element.on_touchstart(touch => finger.hold_the_page(touch), passive: false)
+      element.on_touchmove(touch => finger.hold_the_page(touch), passive: false)
+    }
     on.pointerdown={press(event)}
-    on.pointermove={bench.move_stroke(event.id, lathe_layout.cut_at(bench.work, point_of(event)))}
-    on.pointerup={bench.end_stroke(event.id)}
-    on.pointercancel={bench.cancel_stroke(event.id)}
+    on.pointermove={move(event)}
+    on.pointerup={
+      finger.lift(event.id)
+      bench.end_stroke(event.id)
+    }
+    on.pointercancel={
+      finger.cancel(event.id)
+      bench.cancel_stroke(event.id)
+    }
     on.keydown.left.prevent={bench.select(bench.selected - 1)}
     on.keydown.right.prevent={bench.select(bench.selected + 1)}
     on.keydown.up.prevent={bench.widen(1)}
@@ -75,9 +86,18 @@ fn point_of(event: PointerEvent) -> Pixel {
 
 fn press(event: PointerEvent) {
   point = point_of(event)
-  if event.button == 0 and lathe_layout.is_over_work(bench.work, point) {
+  if event.button != 0 or not lathe_layout.is_over_work(bench.work, point) { return }
+  if event.touch {
+    finger.land(event.id, point)
+  } else {
     bench.start_stroke(event.id, lathe_layout.cut_at(bench.work, point))
   }
+}
+
+fn move(event: PointerEvent) {
+  point = point_of(event)
+  finger.move(event.id, point)
+  bench.move_stroke(event.id, lathe_layout.cut_at(bench.work, point))
 }
 
 // A swatch under each band. The keyboard skips these, since the lathe's own keys do the same.

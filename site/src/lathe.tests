@@ -42,7 +42,8 @@ test "a press beside the work cuts nothing" {
 test "a second finger is ignored, and a canceled touch leaves no cut" {
   tab = open_workshop()
   (x, y) = lathe_spot(tab, 10.0, 20.0)
-  tab.finger_down(css("#lathe"), x, y)
+  tab.finger_down(css("#lathe"), x, lathe_spot(tab, 10.0, 2.0).1)
+  tab.finger_move(css("#lathe"), x, y)
   tab.finger_down(css("#lathe"), x - 100.0, y, finger: 2)
   expect shown_code(tab) == "3b-6-10-15-21b-22b-15-7-3-20-2-2-3-4"
   tab.cancel_touch()

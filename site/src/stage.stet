@@ -28,6 +28,9 @@ pub view Stage() {
   </section>
 }
 
+// The fingers that landed while the top was moving, and haven't lifted or scrolled the page yet.
+var tapping = Set<Int>()
+
 view Picture() {
   var width = 0
   live showing = (play.current?.ticks, play.is_held, play.string_offset, bench.how, bench.work)
@@ -47,8 +50,8 @@ view Picture() {
     on.mount={ResizeObserver(_ => @width = element.client_width).observe(element)}
     on.pointerdown={press(event)}
     on.pointermove={play.draw_string(event.id, point_of(event))}
-    on.pointerup={play.release_string(event.id)}
-    on.pointercancel={play.drop_string(event.id)}
+    on.pointerup={lift(event)}
+    on.pointercancel={cancel(event)}
   ></canvas>
 }
 
@@ -63,15 +66,33 @@ fn paint(canvas: HTMLCanvasElement) {
 
 fn point_of(event: PointerEvent) -> Pixel { vec2(event.x, event.y) * (scene.width / event.width) }
 
-// A press taps a moving top away from the pointer. Otherwise it takes hold of the string.
+// A press taps a moving top, and otherwise takes hold of the string. A finger or a pen may be about
+// to scroll the page, so its tap waits until it lifts.
 fn press(event: PointerEvent) {
   if event.button != 0 { return }
-  if play.is_moving and play.current is some(spin) {
-    target = viewpoint.eye.project(launch.upper_end(spin.body, spin.top))
-    play.tap(viewpoint.eye.heading(point_of(event), target))
-  } else {
+  if not play.is_moving {
     play.grab_string(event.id, point_of(event))
+  } else if event.touch or event.pen {
+    @tapping.add(event.id)
+  } else {
+    tap_away_from(point_of(event))
   }
+}
+
+fn lift(event: PointerEvent) {
+  if @tapping.swap_remove(event.id) { tap_away_from(point_of(event)) }
+  play.release_string(event.id)
+}
+
+fn cancel(event: PointerEvent) {
+  _ = @tapping.swap_remove(event.id)
+  play.drop_string(event.id)
+}
+
+fn tap_away_from(point: Pixel) {
+  spin = play.current else return
+  target = viewpoint.eye.project(launch.upper_end(spin.body, spin.top))
+  play.tap(viewpoint.eye.heading(point, target))
 }
 
 fn hint() -> Str {

@@ -239,6 +239,7 @@ test "the held top is drawn at its lean" {
 }
 
 test "a press taps the top away from the pointer" {
+  is_finger = each(false, true)
   for (press_x, heading) in [(20.0, 0.0), (780.0, pi)] {
     var spin = Spin(Top(classics.sleeper.profile), classics.sleeper.launch)
     head = viewpoint.whole_dish.project(launch.upper_end(spin.body, spin.top))
@@ -247,9 +248,16 @@ test "a press taps the top away from the pointer" {
 
     tab = open_workshop()
     tab.click("Pull the string")
-    aim(tab, press_x, head.y)
-    tab.pointer_down()
-    tab.pointer_up()
+    if is_finger {
+      zoom = tab.bounding_box(css("#dish")).width / 800.0
+      tab.finger_down(css("#dish"), press_x * zoom, head.y * zoom)
+      tab.finger_up()
+    } else {
+      aim(tab, press_x, head.y)
+      tab.pointer_down()
+      tab.pointer_up()
+    }
+
     wait(2s)
     leans = (tab.attribute(css("polyline.lean"), "points") else "").words().list()
     drawn = leans[20].cut(',').1?.to_float() else panic("no such point")

@@ -15,8 +15,6 @@ fn open_phone() -> BrowserTab {
   tab
 }
 
-fn scrolled(tab: BrowserTab) -> F64 { -tab.bounding_box(css("main")).y }
-
 // The hover is to get the target on the screen, so that the wheel can be turned over it.
 fn bring_to_middle(tab: BrowserTab, target: Str) {
   tab.hover(target)
@@ -25,14 +23,14 @@ fn bring_to_middle(tab: BrowserTab, target: Str) {
 }
 
 // Puts a finger on the first point, slides it through the others and lifts it. Returns whether the
-// page scrolled.
+// target scrolled. When a cut clears the chart, the browser keeps the lathe in place to the pixel.
 fn swipe(tab: BrowserTab, target: Str, path: [(F64, F64)]) -> Bool {
   bring_to_middle(tab, target)
   tab.finger_down(target, path[0].0, path[0].1)
-  before = scrolled(tab)
+  before = tab.bounding_box(target).y
   for (x, y) in path[1..] { tab.finger_move(target, x, y) }
   tab.finger_up()
-  scrolled(tab) != before
+  (tab.bounding_box(target).y - before).abs() > 1.0
 }
 
 // Each point is a band, and a height above the axis.
@@ -151,4 +149,36 @@ test "a finger on the lathe cuts if it lands near the outline or sets off level,
 
     expect shown_code(tab) == sleeper and tab.is_disabled("Undo") and tab.is_enabled("Tap")
   }
+}
+
+test "a finger that's interrupted, or slips up without scrolling, neither taps nor cuts" {
+  set_time_limit(120s)
+  tab = open_phone()
+  start_spin(tab)
+  tab.finger_down(css("#dish"), 80.0, 120.0)
+  tab.cancel_touch()
+  bring_to_middle(tab, css("#lathe"))
+  (x, y) = lathe_spot(tab, 8.0, -20.0)
+  tab.finger_down(css("#lathe"), x, y)
+  tab.cancel_touch()
+  expect not swipe_lathe(tab, [(8.0, -20.0), (8.0, -17.5)])
+  expect shown_code(tab) == sleeper and ending(tab) == ("Slept upright", "28.2 s", "0")
+
+  // The lathe is ready for the next finger, whose cut can be as fine as a mouse's.
+  expect not swipe_lathe(tab, [(8.0, 7.0), (8.0, 8.0)])
+  expect shown_code(tab) == "3b-6-10-15-21b-22b-15-8-3-2-2-2-3-4"
+}
+
+test "a second finger can't scroll the page from under a cut" {
+  set_time_limit(120s)
+  tab = open_phone()
+  bring_to_middle(tab, css("#lathe"))
+  before = tab.bounding_box(css("#lathe")).y
+  (from, to) = (lathe_spot(tab, 9.0, each(3.0, 20.0)), lathe_spot(tab, 12.0, 20.0))
+  tab.finger_down(css("#lathe"), from.0, from.1)
+  tab.finger_move(css("#lathe"), to.0, to.1)
+  tab.finger_down(css(".figures"), 100.0, 50.0, finger: 2)
+  tab.finger_move(css(".figures"), 100.0, -100.0, finger: 2)
+  for finger in [2, 1] { tab.finger_up(finger: finger) }
+  expect tab.bounding_box(css("#lathe")).y == before and tab.texts(css(".swatch"))[11] == "20"
 }

@@ -26,3 +26,9 @@ pub fn cut_at(work: Profile, point: Pixel) -> Cut {
     radius: ((point.y - axis_y).abs() / scale).round().to_int_clamped(1, max_radius),
   }
 }
+
+// How many millimeters a point is from its band's radius, on its own side of the axis.
+pub fn distance_from_outline(work: Profile, point: Pixel) -> F64 {
+  band = work.bands[cut_at(work, point).band]
+  ((point.y - axis_y).abs() / scale - F64(band.radius)).abs()
+}
