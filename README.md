@@ -3,7 +3,7 @@
 Turn a spinning top on a little lathe, pull its string, and see whether it sleeps upright, wanders or turns over. Nothing is scripted: each top is simulated as a rigid body in a shallow dish.
 
     stet run --watch    # serves it at http://127.0.0.1:8080, with Node 22.15 or later
-    stet test           # the page's tests need Chromium
+    stet test           # the page's tests need Chromium, and --scripts adds test/
     stet release        # writes the site to site/dist
 
 It's written in Stet, whose pages are experimental. It has only been tried in Chromium.
@@ -163,7 +163,7 @@ After a tap, after "Slept upright" or "Turned over", or without a finished map, 
 - Launching a square scrolls the dish into view. An empty square can be marked, but not launched.
 - A count that hasn't changed reads "the same". A finished map counts as shown whenever its shape is on the lathe, even in the middle of a drag of the chisel.
 - On a narrow screen a square has its verdict's picture and its time, and the key below the map has the names.
-- The map is worked out by a script that's loaded when it's first needed. If that can't be loaded, the page warns, and you can try again. That was only tried by hand.
+- The map is worked out by a script that's loaded when it's first needed. If that can't be loaded, the page warns, and pressing again once it can fills the map, with the logbook and Undo as they were. test/map_retry.mjs tests that in Chromium, after going offline, a 503 and a dropped connection.
 - A finger on the lathe is "in place" until it has moved 2 mm, and its drag is "level" if by then it has gone farther along than up or down. While the page is still gliding from a scroll, the browser may scroll even for a finger on the outline, and then nothing is cut.
 - A pen can scroll the page too, so it taps as it lifts. On the lathe it cuts at once, as a mouse does.
 - The keyboard taps from the left, and a long name on the shelf shows whole only under the pointer.
