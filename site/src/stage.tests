@@ -521,3 +521,20 @@ test "the chosen drop has a picture of its own, so it can be told without color"
   tab.click("Middle")
   expect tick != ring and (tab.attribute(chosen, "d"), tab.attribute(other, "d")) == (tick, ring)
 }
+
+test "after a spin from the middle, the advice owns that only the slope's launches were tried" {
+  set_time_limit(720s)
+  tab = open_workshop("/?top=7-8-11-14-17-20-22-24-24-22-15-7-3-3-3-4&drop=middle&pull=50&lean=0")
+  finish_map(tab)
+  expect last_words(tab) == [
+    "Circled",
+    "It spun for 13.0 s. No launch on the slope's map does better, but one from the middle might. Try a rounder tip.",
+  ]
+
+  // The words go by the spin's own drop, and not by the one that's chosen now.
+  tab.click("Slope")
+  expect advice_shown(tab).contains("from the middle")
+  tab.type(pull_slider, "20")
+  expect last_words(tab)
+    == ["Circled", "It spun for 6.3 s. No launch on the map does better. Try a rounder tip."]
+}
