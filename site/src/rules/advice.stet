@@ -74,6 +74,15 @@ table improves_on(before: Verdict, after: Verdict) -> Bool {
 }
 
 pub fn Advice.words(self, spun: Outcome) -> Text {
+  // The map only knows the slope. So after a spin from anywhere else, its words name the slope.
+  claim if spun.launch.drop != :slope {
+    match self {
+      :general => true
+      :better_launch(square) => square.launch.drop != :slope or result.contains("slope")
+      :change_shape => result.contains("slope")
+    }
+  }
+
   match self {
     :general => spun.advice()
     :better_launch(square) => "At {directions(square.launch, spun.launch)} it {deed(square.verdict)}, and spins for {square.seconds.to_fixed(1)} s."
