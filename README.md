@@ -104,7 +104,7 @@ The proofs cover the rules behind the page. The page itself is only tested: that
 - Proved: the summary lists the right verdicts, each with the right count, difference and longest spin. The map to compare with is the last finished one that was noted for another shape.
 - Only tested: that a map is finished at its 70th square, and that the page notes each map it shows.
 
-**Advice that names a launch is true: that launch does what it says, and is better.** After a spin without taps, the advice names the nearest square of a finished map that does better. If none does, it says so, and suggests only a change of shape. Distance is the difference in percent of pull, plus twice the difference in degrees of lean, from the launch that the spin had. Ties go to the gentler pull, then to less lean. Only launches from the slope are considered. After a spin from the middle, the advice says that its square is from the slope, and if it finds none, another launch from the middle may still do better.
+**Advice that names a launch is true: that launch does what it says, and is better.** After a spin without taps, the advice names the nearest square of a finished map that does better. If none does, it says so, and suggests only a change of shape. Distance is the difference in percent of pull, plus twice the difference in degrees of lean, from the launch that the spin had. Ties go to the gentler pull, then to less lean. Only launches from the slope are considered. After a spin from the middle, the advice says that its square is from the slope, and if it finds none, it says that a launch from the middle might still do better.
 
 | After | These do better |
 |-|-|
@@ -116,7 +116,7 @@ After a tap, after "Slept upright" or "Turned over", or without a finished map, 
 
 - Proved: the square that's chosen is of the top that was spun, does what the map says, and is the nearest that does better. The advice is general in just the cases above.
 - Proved: it only falls back on a change of shape if no square does better. That suggestion doesn't say "pull" or "lean", or "finer" for a tip of 1 mm.
-- Only tested: turning that choice into the caption's words.
+- Only tested: turning that choice into the caption's words, and that they name the slope after a spin from the middle.
 
 **The advice never asks for a pull, a lean or a finer tip that can't be had.** It leaves out a harder pull after one of 100%, less lean after one of 0°, and a finer tip for one of 1 mm. It's about the launch that the spin had, wherever the sliders go afterwards.
 

@@ -1,5 +1,5 @@
 // What to try after a spin. With a finished map that's known, and without one it's a guess.
-import ./launch { Launch }
+import ./launch { Drop, Launch }
 import ./launch_map { LaunchMap }
 import ./outcome { Outcome }
 import ./profile { Radius }
@@ -75,7 +75,7 @@ table improves_on(before: Verdict, after: Verdict) -> Bool {
 
 pub fn Advice.words(self, spun: Outcome) -> Text {
   // The map only knows the slope. So after a spin from anywhere else, its words name the slope.
-  claim if spun.launch.drop != :slope {
+  tested claim if spun.launch.drop != :slope {
     match self {
       :general => true
       :better_launch(square) => square.launch.drop != :slope or result.contains("slope")
@@ -86,8 +86,13 @@ pub fn Advice.words(self, spun: Outcome) -> Text {
   match self {
     :general => spun.advice()
     :better_launch(square) => "At {directions(square.launch, spun.launch)} it {deed(square.verdict)}, and spins for {square.seconds.to_fixed(1)} s."
-    :change_shape => "No launch on the map does better. {change_of_shape(spun)}"
+    :change_shape => "{none_better(spun.launch.drop)} {change_of_shape(spun)}"
   }
+}
+
+table none_better(drop: Drop) -> Str {
+  :slope  => "No launch on the map does better."
+  :middle => "No launch on the slope's map does better, but one from the middle might."
 }
 
 // The same pull and lean may do something else from another drop, so a change of drop is spelled
