@@ -215,3 +215,41 @@ test "a top that's kept with the other drop goes by its own name, and a classic 
     expect chosen_drop(tab) == drop and tab.texts(css(".tile[aria-pressed=true]")) == [name]
   }
 }
+
+// Keeps the Sleeper as Plum, and the Rambler at 60% and 4° from the middle as Pear.
+fn keep_plum_and_pear(tab: BrowserTab) -> Text {
+  keep_as(tab, "Plum")
+  for button in ["Rambler", "Middle"] { tab.click(button) }
+  tab.type(pull_slider, "60")
+  tab.type(lean_slider, "4")
+  keep_as(tab, "Pear")
+  saved_shelf(tab)
+}
+
+test "a top whose material, pull, lean or drop is damaged is warned of, and not made into another" {
+  set_time_limit(120s)
+  tab = open_workshop()
+  whole = keep_plum_and_pear(tab)
+  for (part, spoiled, survivor) in [
+    (`"radius":22,"material":"brass"`, `"radius":22,"materiak":"brass"`, "Pear"),
+    (`"pull":65`, `"pulk":65`, "Pear"),
+    (`"pull":65,`, "", "Pear"),
+    (`"lean":13`, `"leak":13`, "Pear"),
+    (`"lean":13,`, "", "Pear"),
+    (`"drop":"middle"`, `"droX":"middle"`, "Plum"),
+  ] {
+    tab.store(:local, "collection", whole.replace(part, spoiled))
+    tab.reload()
+    expect own_tops(tab) == [survivor]
+    expect warnings(tab) == ["1 top can't be read. Keeping or removing a top will drop it."]
+  }
+}
+
+test "a launch with just a pull and a lean opens on the slope, without a warning" {
+  tab = open_workshop()
+  tab.store(:local, "collection", keep_plum_and_pear(tab).replace(`,"drop":"middle"`, ""))
+  tab.reload()
+  expect own_tops(tab) == ["Plum", "Pear"] and warnings(tab).is_empty()
+  for button in ["Plum", "Middle", "Pear"] { tab.click(button) }
+  expect (tab.value(pull_slider), tab.value(lean_slider), chosen_drop(tab)) == ("60", "4", "Slope")
+}
