@@ -64,3 +64,56 @@ test "a shelf that's cut short, or has lost its list, isn't taken for an empty o
     expect from_saved(text) is none
   }
 }
+
+data Spoiled { field: Text, text: Text }
+
+// Every way to spoil one field of some JSON, at any depth. It's lost if there's no new name.
+fn spoilings(node: json.Node, new_name: Str?) -> List<Spoiled> {
+  var parts = List<Text>(), changes = List<(Size, Spoiled)>()
+  if node.as_object() is some(members) {
+    for json.Member { name, value } in members {
+      renamed = new_name.map(other => "\"{other}\":{value.json()}") else ""
+      if new_name != name {
+        changes.push((parts.size, Spoiled { field: name, text: renamed }))
+      }
+
+      for inner in spoilings(value, new_name) {
+        changes.push((parts.size, Spoiled { ..inner, text: "\"{name}\":{inner.text}" }))
+      }
+
+      parts.push("\"{name}\":{value.json()}")
+    }
+  } else if node.as_list() is some(items) {
+    for item in items {
+      for inner in spoilings(item, new_name) { changes.push((parts.size, inner)) }
+      parts.push(item.json())
+    }
+  }
+
+  changes.map(((at, change)) => {
+    inside =
+      (parts[..at] + [change.text] + parts[at + 1..]).filter(it => not it.is_empty()).join(",")
+    Spoiled { ..change, text: if node.as_list() is none { "\{{inside}}" } else { "[{inside}]" } }
+  })
+}
+
+// The fields are found in what's saved, so one that's added later is tried too.
+test "whichever one field is lost or renamed, there's a warning, unless it's a lost drop" (
+  design: Design,
+) {
+  saved = json.parse(json.encode(Collection { designs: [design] }))
+  new_names: List<Text?> = [none, "other", "material", "pull", "drop"]
+  for new_name in new_names {
+    for Spoiled { field, text } in spoilings(saved.root(), new_name) {
+      expected: Collection? = match field {
+        "designs" => none
+        "drop" if new_name is none => Collection {
+          designs: [Design { ..design, launch: Launch { ..design.launch, drop: :slope } }],
+        }
+        else => Collection { unreadable: 1 }
+      }
+
+      expect (text, from_saved(text)) == (text, expected)
+    }
+  }
+}
