@@ -134,6 +134,11 @@ After a tap, after "Slept upright" or "Turned over", or without a finished map, 
 - Proved: keeping a top never replaces another, and removing one leaves every top that differs from it in name, shape or launch.
 - Only tested: reading and saving the shelf, and the warnings of damage. Shelves are generated with whole and damaged tops in any order. Full storage was only tried by hand.
 
+**A top comes off the shelf just as it was kept, or you're warned, whichever one field is lost or renamed.** A saved top can't be read if a band has no material, if its launch has no pull or no lean, or if its launch has an unknown field and no drop. Only a lost drop can pass for an old top: a launch with just a pull and a lean opens on the slope, without a warning. Any other unknown field is no damage.
+
+- Only tested: each field of generated shelves is taken out or renamed in turn.
+- Not checked: damage that turns one valid value into another, such as a radius of 7 into 1.
+
 **When another top replaces your work, Undo gives back that work and its launch.** Taking a top from the shelf, launching one again from the logbook, or launching a square of the map, is one step if it changes the shape, the pull, the lean or the drop. Undo brings back all four as they were just before it, and Redo as they were just before that Undo. Moving a slider or choosing a drop is no step, and undoing or redoing a cut leaves the launch alone. Undo goes back at most 1,000 steps.
 
 - Proved: undoing the latest step and then redoing it does just that, for a cut and for a top that replaced your work. That's after any earlier history, and wherever the sliders are moved in between.

@@ -18,7 +18,9 @@ pub Collection is Json { skip unreadable }
 // Returns none if the text can't be read at all. A whole shelf is read as the saved type that it
 // is, so that changes to that type are still checked against saved/.
 pub fn from_saved(text: Str) -> Collection? {
-  json.decode_saved<Collection>(text) catch _ { return salvage(text) }
+  saved = try json.try_decode<Unread>(text)
+  if not saved.designs.all(has_its_fields) { return salvage(saved) }
+  json.decode_saved<Collection>(text) catch _ { return salvage(saved) }
 }
 
 // A saved collection whose tops haven't been read yet. The list has no default, so text that has
@@ -26,10 +28,24 @@ pub fn from_saved(text: Str) -> Collection? {
 data Unread is Json { designs: List<json.RawJson> }
 
 // Reads each top by itself, so that a damaged one costs no other.
-fn salvage(text: Str) -> Collection? {
-  saved = try json.try_decode<Unread>(text)
-  designs = saved.designs.filter_map(it => json.try_decode<Design>(it.text()))
+fn salvage(saved: Unread) -> Collection {
+  designs =
+    saved.designs.filter(has_its_fields).filter_map(it => json.try_decode<Design>(it.text()))
   Collection { designs, unreadable: saved.designs.size - designs.size }
+}
+
+// Decoding gives each of these a default if it's missing, which would make another top. Only
+// a launch from before there was a choice of drop may lack one, and that has just a pull and a
+// lean.
+fn has_its_fields(saved: json.RawJson) -> Bool {
+  top = json.parse(saved.text()) catch _ { return false }
+  bands = top.at("profile").at("bands").as_list() else return false
+  fields = top.at("launch").as_object() else return false
+  names = fields.map(it => it.name)
+  bands.all(band => band.at("material").has_value())
+    and names.has("pull")
+    and names.has("lean")
+    and (names.has("drop") or names.size == 2)
 }
 
 // Returns false, and keeps nothing, if the name is taken. A kept top is never written over.

@@ -54,8 +54,12 @@ test "whatever is damaged, every other top is read and outlasts a save, and the 
   expect from_saved(json.encode(read)) == Collection { designs: whole }
 }
 
-test "a field that the page doesn't know is no damage" {
-  expect from_saved(shelf.replace("\{", `{"note":1,`)) == from_saved(shelf)
+test "a field that the page doesn't know is no damage, unless it may have been the drop" {
+  with_drop = shelf.replace(`"lean":5`, `"lean":5,"drop":"slope"`)
+  expect from_saved(with_drop.replace("\{", `{"note":1,`)) == from_saved(shelf)
+  noted = shelf.replace("\{", `{"note":1,`)
+  expect from_saved(noted) == Collection { unreadable: 1 }
+  expect from_saved(noted.replace(`"note":1,"pull"`, `"pull"`)) == from_saved(shelf)
 }
 
 test "a shelf that's cut short, or has lost its list, isn't taken for an empty one" {
