@@ -538,3 +538,25 @@ test "after a spin from the middle, the advice owns that only the slope's launch
   expect last_words(tab)
     == ["Circled", "It spun for 6.3 s. No launch on the map does better. Try a rounder tip."]
 }
+
+test "a top that ends on its heavy head rolled over, and the tippe top was lifted" {
+  set_time_limit(120s)
+  for (link, words) in [
+    ("11-19-22-24-26b-27b&pull=40&lean=0", "It spun for 3.0 s. It rolled over onto its head."),
+    (
+      "12-19-23b-27b&drop=middle&pull=80&lean=0",
+      "It spun for 3.2 s. It rolled over onto its head.",
+    ),
+  ] {
+    tab = open_workshop("/?top={link}")
+    expect last_words(tab) == ["Turned over", words]
+    tab.close()
+  }
+
+  tippe = open_workshop()
+  tippe.click("Tippe top")
+  expect last_words(tippe) == [
+    "Turned over",
+    "It spun for 10.4 s. Friction lifted its heavy end, and stood it on its head.",
+  ]
+}
