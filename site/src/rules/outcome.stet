@@ -1,6 +1,7 @@
 import ./launch { Launch, Lean, Pull }
 import ./profile { Profile, Radius }
 import ./story { Verdict }
+import ./top { Top }
 
 // What's worth remembering of a spin once it's over.
 pub data Outcome {
@@ -31,6 +32,10 @@ pub fn Outcome.advice(self) -> Str {
 
   // A tap can knock a top over too, so friction doesn't get all the credit after one.
   claim if @verdict == :turned_over and @taps > 0 { result.contains("tap") }
+
+  // Turning over only lifts the balance point if it's higher on the head than it was on the tip.
+  spec turned = Top(@profile)
+  claim if result.contains("lifted") { turned.outline.length() - turned.balance > turned.balance }
 
   (is_hardest, is_finest) = (@launch.pull == 100, @profile.bands[0].radius == 1)
   match @verdict {
