@@ -124,6 +124,11 @@ After a tap, after "Slept upright" or "Turned over", or without a finished map, 
 - Only tested: the rest of its words, and that the sliders reach 100% and 0°.
 - Not checked: that following the general advice, or changing the shape, helps. The reason that it gives for what a top did is a stock sentence, and can be wrong (see REVIEWS.md).
 
+**Friction is never said to have lifted a heavy end that came down.** A top that turned over without a tap is told that friction lifted its heavy end if its balance point is at least 0.1 mm nearer its tip than its head. Any other "rolled over onto its head".
+
+- Proved: the general advice only says "lifted" of a top whose balance point, as it was worked out, is nearer its tip than its head.
+- Only tested: working out that point, the 0.1 mm, and which sentence is given.
+
 **A spin is logged under the name of its own top.** If one shape is on the shelf with several launches, the launch tells them apart. Where that leaves several, they're all lit on the shelf, and the logbook names the newest.
 
 - Proved: a spin only matches tops of its own shape. If any of those has its launch too, it matches just the ones that do.

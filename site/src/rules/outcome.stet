@@ -40,7 +40,9 @@ pub fn Outcome.advice(self) -> Str {
   (is_hardest, is_finest) = (@launch.pull == 100, @profile.bands[0].radius == 1)
   match @verdict {
     :turned_over if @taps > 0 => "Friction or a tap stood it on its head."
-    :turned_over => "Friction lifted its heavy end, and stood it on its head."
+    :turned_over if is_heavy_at_tip(Top(@profile)) =>
+      "Friction lifted its heavy end, and stood it on its head."
+    :turned_over => "It rolled over onto its head."
     :tried if is_hardest => "A rounder belly might get it there."
     :tried => "A harder pull or a rounder belly might get it there."
     :slept => "Friction at its tip raised it until it seemed still."
@@ -53,4 +55,10 @@ pub fn Outcome.advice(self) -> Str {
     :stood | :toppled if is_hardest => "Try a wide band of brass low down."
     :stood | :toppled => "Try a harder pull, or a wide band of brass low down."
   }
+}
+
+// Its balance point is at least a tenth of a millimeter nearer its tip than its head.
+fn is_heavy_at_tip(top: Top) -> Bool {
+  to_head = top.outline.length() - top.balance
+  to_head - top.balance >= 0.1
 }

@@ -34,8 +34,18 @@ test "a launch at one limit loses no advice about the other" {
 test "the finest tip loses only the advice about a finer one, and a tap only friction's credit" {
   for verdict in Verdict.all {
     usual = advice_for(verdict, Launch {})
-    expect (advice_for(verdict, Launch {}, code: "1-9-2") != usual)
+    expect (advice_for(verdict, Launch {}, code: "1-9-2-1") != usual)
       == (verdict is :wandered | :stood)
     expect (advice_for(verdict, Launch {}, taps: 1) != usual) == (verdict == :turned_over)
+  }
+}
+
+// The first two balance 0.102 mm and 0.0998 mm nearer their tips than their heads.
+test "friction only lifts a heavy end if the balance point is 0.1 mm nearer the tip" {
+  expect advice_for(:turned_over, Launch {}, code: "4-24-3").starts_with("Friction lifted")
+  for code in ["7-28-6", "9-9-9", "3-24-4", "9-9-9b"] {
+    expect advice_for(:turned_over, Launch {}, code: code) == "It rolled over onto its head."
+    expect advice_for(:turned_over, Launch {}, code: code, taps: 1)
+      == "Friction or a tap stood it on its head."
   }
 }
