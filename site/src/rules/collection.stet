@@ -2,7 +2,7 @@
 import json { Json }
 import unicode
 import ./launch { Launch }
-import ./profile { Profile }
+import ./profile { Material, Profile }
 
 pub const max_name_length = 24
 
@@ -34,18 +34,16 @@ fn salvage(saved: Unread) -> Collection {
   Collection { designs, unreadable: saved.designs.size - designs.size }
 }
 
-// Decoding gives each of these a default if it's missing, which would make another top. Only
-// a launch from before there was a choice of drop may lack one, and that has just a pull and a
-// lean.
+// A saved top, without the defaults that would fill in a lost field and so make another top.
+data SavedTop is Json { profile: SavedProfile, launch: Map<Text, json.RawJson> }
+data SavedProfile is Json { bands: List<SavedBand> }
+data SavedBand is Json { material: Material }
+
+// A launch from before there was a choice of drop has none, but then it has no third field at all.
 fn has_its_fields(saved: json.RawJson) -> Bool {
-  top = json.parse(saved.text()) catch _ { return false }
-  bands = top.at("profile").at("bands").as_list() else return false
-  fields = top.at("launch").as_object() else return false
-  names = fields.map(it => it.name)
-  bands.all(band => band.at("material").has_value())
-    and names.has("pull")
-    and names.has("lean")
-    and (names.has("drop") or names.size == 2)
+  top = json.try_decode<SavedTop>(saved.text()) else return false
+  how = top.launch
+  how.has("pull") and how.has("lean") and (how.has("drop") or how.size == 2)
 }
 
 // Returns false, and keeps nothing, if the name is taken. A kept top is never written over.
