@@ -175,7 +175,7 @@ After a tap, after "Slept upright" or "Turned over", or without a finished map, 
 - On a narrow screen a square has its verdict's picture and its time, and the key below the map has the names.
 - The map is worked out by a script that's loaded when it's first needed. If that can't be loaded, the page warns, and pressing again once it can fills the map, with the logbook and Undo as they were. test/map_retry.mjs tests that in Chromium, after going offline, a 503 and a dropped connection.
 - A finger on the lathe is "in place" until it has moved 2 mm, and its drag is "level" if by then it has gone farther along than up or down. While the page is still gliding from a scroll, the browser may scroll even for a finger on the outline, and then nothing is cut.
-- A pen can scroll the page too, so it taps as it lifts. On the lathe it cuts at once, as a mouse does.
+- A pen can scroll the page too, so it taps as it lifts. On the lathe it cuts at once, as a mouse does. No pen has been tried.
 - The keyboard taps from the left, and a long name on the shelf shows whole only under the pointer.
 - A saved shelf that's no longer JSON, such as one that's cut short, can't be read at all, even if some of its tops are whole.
 

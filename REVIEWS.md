@@ -1,5 +1,7 @@
 # Reviews
 
+Each review is of the commit that it names, and README.md says what holds today. Since they were written, the first review's bug and the second's bug 2 have been fixed, and the owner has settled the first's questions 3 and 4 and the second's question 3. The second's bug 1 couldn't be reproduced, and test/map_retry.mjs watches for it.
+
 ## 2027-01-09, at fee1622
 
 One small bug was found, in the words after a spin. There was no panic, no wrong square on a map, and no top lost without a warning.
