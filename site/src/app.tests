@@ -1,5 +1,5 @@
 import test_tabs { css, wait }
-import ./helpers { aim_chisel, open_workshop, shown_code, sleeper }
+import ./helpers { aim_chisel, logged, open_workshop, shown_code, sleeper }
 
 with test_tabs
 
@@ -36,7 +36,7 @@ test "a key that's held down taps only once" {
   tab.key_repeat("t")
   tab.key_up("t")
   wait(6s)
-  expect tab.texts(css(".logbook tbody td:nth-child(7)")) == ["1"]
+  expect logged(tab, "Taps") == ["1"]
 }
 
 test "an undo in the middle of a cut ends the cut, even if its band has gone" {

@@ -50,11 +50,6 @@ pub fn finish_map(tab: BrowserTab) {
 // What each square of the map says, row by row. One that's empty says nothing.
 pub fn squares(tab: BrowserTab) -> List<Text> { tab.texts(css(".square")) }
 
-// The cells of the logbook, from the top's name to the taps, newest spin first.
-pub fn logged(tab: BrowserTab) -> List<Text> {
-  tab.texts(css(".logbook tbody td:nth-child(n+2):nth-child(-n+7)"))
-}
-
 pub fn square(pull: Int, lean: Int) -> Text { css(".square[aria-label^='{pull}% and {lean}°:']") }
 
 // The label of the square that's marked, or nothing.
@@ -63,10 +58,59 @@ pub fn marked(tab: BrowserTab) -> Text {
   if tab.count(target) == 0 { "" } else { tab.name_of(target) }
 }
 
-pub fn watch_it_stop(tab: BrowserTab) {
-  expect tab.is_enabled("Tap")
-  expect becomes_true(60s, () => tab.is_disabled("Tap"))
-}
-
 // Each line of a finished map's summary, without its longest spin.
 pub fn tallies(tab: BrowserTab) -> List<Text> { tab.texts(css(".tally")) }
+
+// A phone doesn't show these, so they can't be read from the page.
+pub const logbook_headings: List<Text> = ["Spin", "Top", "What it did", "Spun for", "Pull", "Lean", "Taps", "Drop", "Again"]
+
+// The logbook's cells under one heading, newest spin first.
+pub fn logged(tab: BrowserTab, heading: Str) -> List<Text> {
+  at = logbook_headings.find(heading) else panic("no such heading")
+  tab.texts(css(".logbook tbody td:nth-child({at + 1})"))
+}
+
+pub fn caption(tab: BrowserTab) -> List<Text> { tab.texts(css(".caption h2, .caption p")) }
+
+// All that the page tells of a spin that's over, but for its number and its top's name.
+pub data Ending {
+  caption: List<Text>,
+
+  // The chart has its speed and lean twenty times a second, and the key adds up its moods.
+  speeds: Text,
+  leans: Text,
+  key: List<Text>,
+
+  // These are from the logbook.
+  verdict: Text,
+  time: Text,
+  launch: Text,
+  taps: Text,
+}
+
+pub fn Ending.in_short(self) -> Text { "{@verdict}, {@time}" }
+
+pub fn chart_line(tab: BrowserTab, name: Str) -> Text {
+  tab.attribute(css("polyline.{name}"), "points") else panic("no such line")
+}
+
+// Waits for the spin that's under way to end.
+pub fn watch_it_stop(tab: BrowserTab, within: Duration = 20s) -> ignorable Ending {
+  expect tab.is_enabled("Tap")
+  expect becomes_true(within, () => tab.is_disabled("Tap"))
+  Ending {
+    caption: caption(tab),
+    speeds: chart_line(tab, "speed"),
+    leans: chart_line(tab, "lean"),
+    key: tab.texts(css("figcaption span")),
+    verdict: logged(tab, "What it did")[0],
+    time: logged(tab, "Spun for")[0],
+    launch: "{logged(tab, "Pull")[0]} and {logged(tab, "Lean")[0]}",
+    taps: logged(tab, "Taps")[0],
+  }
+}
+
+pub fn pull_and_watch(tab: BrowserTab) -> Ending {
+  for button in ["4×", "Pull the string"] { tab.click(button) }
+  watch_it_stop(tab)
+}

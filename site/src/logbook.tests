@@ -1,14 +1,12 @@
-import test_tabs { BrowserTab, css, wait }
-import ./helpers { chosen_drop, open_workshop, shown_code, lean_slider, pull_slider, watch_it_stop }
+import test_tabs { css, wait }
+import ./helpers {
+  chosen_drop, logged, open_workshop, shown_code, lean_slider, pull_slider, watch_it_stop,
+}
 import ./rules/classics
 import ./rules/spin { Spin }
 import ./rules/top { Top }
 
 with test_tabs
-
-fn column(tab: BrowserTab, number: Int) -> List<Text> {
-  tab.texts(css(".logbook tbody td:nth-child({number})"))
-}
 
 test "finished spins are written down once, newest first, and can be launched again" {
   set_time_limit(120s)
@@ -18,6 +16,7 @@ test "finished spins are written down once, newest first, and can be launched ag
   seconds = "{spin.story.seconds_spun().to_fixed(1)} s"
 
   tab = open_workshop()
+  expect tab.texts(css(".logbook thead th")) == helpers.logbook_headings
   tab.click("4×")
   tab.click("Acorn")
   tab.click("Pull the string")
@@ -28,15 +27,16 @@ test "finished spins are written down once, newest first, and can be launched ag
   tab.click("Tap")
   tab.type(lean_slider, "0")
   wait(3s)
-  expect column(tab, 2) == ["Carrot", "Acorn"] and column(tab, 3) == ["Toppled", "Circled"]
-  expect column(tab, 4)[1] == seconds and column(tab, 5) == ["70%", "80%"]
-  expect column(tab, 6) == ["20°", "12°"] and column(tab, 7) == ["1", "0"]
+  expect logged(tab, "Top") == ["Carrot", "Acorn"]
+    and logged(tab, "What it did") == ["Toppled", "Circled"]
+  expect logged(tab, "Spun for")[1] == seconds and logged(tab, "Pull") == ["70%", "80%"]
+  expect logged(tab, "Lean") == ["20°", "12°"] and logged(tab, "Taps") == ["1", "0"]
 
   tab.click("Launch spin 1 again")
   tab.set_frame_rate(7)
   wait(6s)
   expect shown_code(tab) == acorn.profile.code()
-  expect column(tab, 1) == ["3", "2", "1"] and column(tab, 4)[0] == seconds
+  expect logged(tab, "Spin") == ["3", "2", "1"] and logged(tab, "Spun for")[0] == seconds
 }
 
 test "a spin is written down with the drop that it had, and is launched again from there" {
@@ -52,9 +52,10 @@ test "a spin is written down with the drop that it had, and is launched again fr
   }
 
   watch_it_stop(tab)
-  expect column(tab, 8) == ["Middle", "Slope", "Middle", "Slope"] and chosen_drop(tab) == "Middle"
-  expect column(tab, 3) == ["Turned over", "Circled", "Turned over", "Circled"]
-  expect column(tab, 4) == ["7.4 s", "3.9 s", "7.4 s", "3.9 s"]
+  expect logged(tab, "Drop") == ["Middle", "Slope", "Middle", "Slope"]
+    and chosen_drop(tab) == "Middle"
+  expect logged(tab, "What it did") == ["Turned over", "Circled", "Turned over", "Circled"]
+  expect logged(tab, "Spun for") == ["7.4 s", "3.9 s", "7.4 s", "3.9 s"]
 }
 
 test "a spin that's cut short isn't written down" {
@@ -66,12 +67,13 @@ test "a spin that's cut short isn't written down" {
   expect tab.is_visible(empty)
   tab.click("Pull the string")
   wait(5s)
-  expect column(tab, 2) == ["Unnamed, 0.182 g"] and not tab.is_visible(empty)
+  expect logged(tab, "Top") == ["Unnamed, 0.182 g"] and not tab.is_visible(empty)
 }
 
 test "an unnamed top is logged with the weight that the lathe shows, however light it is" {
   tab = open_workshop("/?top=1-1-1&pull=70&lean=10")
   tab.click("Pull the string")
   wait(5s)
-  expect tab.texts(css(".figures dd"))[0] == "0.018 g" and column(tab, 2) == ["Unnamed, 0.018 g"]
+  expect tab.texts(css(".figures dd"))[0] == "0.018 g"
+    and logged(tab, "Top") == ["Unnamed, 0.018 g"]
 }

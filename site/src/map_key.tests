@@ -28,8 +28,10 @@ test "a finished map is summed up, and a longest spin is launched like a square"
 
   expect tab.count(css(".summary p")) == 0
   tab.click("Launch the longest Turned over, 14.9 s at 100% and 0°")
-  watch_it_stop(tab)
-  expect logged(tab) == ["Tippe top", "Turned over", "14.9 s", "100%", "0°", "0"]
+  ending = watch_it_stop(tab)
+  expect (ending.in_short(), ending.launch, ending.taps)
+    == ("Turned over, 14.9 s", "100% and 0°", "0")
+  expect logged(tab, "Top") == ["Tippe top"]
   tab.click("Undo")
   expect helpers.marked(tab).starts_with("70% and 10°")
 }

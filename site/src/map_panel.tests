@@ -20,13 +20,15 @@ test "choosing a square launches it in view, logs it, and is one step to undo" {
   for button in ["4×", "Tippe top"] { tab.click(button) }
   finish_map(tab)
   (code, map) = (shown_code(tab), squares(tab))
-  expect logged(tab).is_empty() and marked(tab) == "70% and 10°: Turned over, 10.4 s"
+  expect logged(tab, "Spin").is_empty() and marked(tab) == "70% and 10°: Turned over, 10.4 s"
   expect tab.name_of(square(100, 10)) == "100% and 10°: Wandered, 4.5 s"
   tab.click(square(90, 10))
   expect sliders(tab) == ("90", "10") and marked(tab) == "90% and 10°: Turned over, 11.2 s"
   expect is_in_view(tab, css("#dish"), 900.0)
-  watch_it_stop(tab)
-  expect logged(tab) == ["Tippe top", "Turned over", "11.2 s", "90%", "10°", "0"]
+  ending = watch_it_stop(tab)
+  expect (ending.in_short(), ending.launch, ending.taps)
+    == ("Turned over, 11.2 s", "90% and 10°", "0")
+  expect logged(tab, "Top") == ["Tippe top"]
 
   // The same square again changes nothing, so it's no step.
   tab.click(square(90, 10))
@@ -43,9 +45,8 @@ test "squares of every kind give just their verdict and time when they're launch
   for (pull, lean) in [(10, 0), (100, 0), (10, 30), (100, 30), (70, 15), (40, 5), (90, 20)] {
     promised = tab.name_of(square(pull, lean))
     tab.click(square(pull, lean))
-    watch_it_stop(tab)
-    row = logged(tab)
-    expect promised == "{row[3]} and {row[4]}: {row[1]}, {row[2]}"
+    ending = watch_it_stop(tab)
+    expect promised == "{ending.launch}: {ending.in_short()}"
   }
 }
 
@@ -65,8 +66,7 @@ test "with the middle chosen, the map is still the slope's, and a square is laun
   tab.type(lean_slider, "0")
   tab.click(square(70, 0))
   expect chosen_drop(tab) == "Slope" and marked(tab) == "70% and 0°: Turned over, 9.4 s"
-  watch_it_stop(tab)
-  expect logged(tab)[1..3] == ["Turned over", "9.4 s"]
+  expect watch_it_stop(tab).in_short() == "Turned over, 9.4 s"
   tab.click("Undo")
   expect (chosen_drop(tab), sliders(tab), marked(tab)) == ("Middle", ("70", "0"), "")
 }
@@ -98,8 +98,7 @@ test "a square can be launched while the rest are still being found" {
   promised = tab.name_of(square(20, 0))
   tab.click(square(20, 0))
   expect tab.is_visible("Stop")
-  watch_it_stop(tab)
-  expect promised == "20% and 0°: {logged(tab)[1]}, {logged(tab)[2]}"
+  expect promised == "20% and 0°: {watch_it_stop(tab).in_short()}"
   expect tab.texts(css(".count")) == ["70 of 70 done"]
 }
 

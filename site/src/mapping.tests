@@ -1,6 +1,7 @@
 import test_tabs { BrowserTab, becomes_true, css, wait }
 import ./helpers {
   aim_chisel, finish_map, lean_slider, logged, marked, open_workshop, pull_slider, squares,
+  watch_it_stop,
 }
 import ./rules/profile
 import ./rules/spin { Spin }
@@ -40,7 +41,7 @@ test "each square shows what its own launch does, whatever the dish's pace" {
     expect (i, shown) == (i, "{outcome.seconds.to_fixed(1)} s {outcome.verdict.label}")
   }
 
-  expect tab.is_visible("Wound and ready") and logged(tab).is_empty()
+  expect tab.is_visible("Wound and ready") and logged(tab, "Spin").is_empty()
 }
 
 test "a map that's stopped and finished while the Sleeper spins disturbs nothing" {
@@ -65,8 +66,10 @@ test "a map that's stopped and finished while the Sleeper spins disturbs nothing
   }) == [45, 2, 8, 15]
 
   tab.click("4×")
-  expect becomes_true(20s, () => tab.is_disabled("Tap"))
-  expect logged(tab) == ["Sleeper", "Slept upright", "28.2 s", "65%", "13°", "0"]
+  ending = watch_it_stop(tab)
+  expect (ending.in_short(), ending.launch, ending.taps)
+    == ("Slept upright, 28.2 s", "65% and 13°", "0")
+  expect logged(tab, "Top") == ["Sleeper"]
   expect (tab.value(pull_slider), tab.value(lean_slider)) == ("65", "13")
   expect tab.is_disabled("Undo") and marked(tab).is_empty()
 }

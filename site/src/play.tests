@@ -1,12 +1,11 @@
-import test_tabs { BrowserTab, becomes_true, css, open_tab, wait }
-import ./helpers { lean_slider, open_workshop, pull_slider, shown_code }
+import test_tabs { BrowserTab, css, open_tab, wait }
+import ./helpers {
+  lean_slider, open_workshop, pull_and_watch, pull_slider, shown_code, watch_it_stop,
+}
 import ./rules/profile
 import ./rules/top
 
 with test_tabs
-
-// All that the page tells of a spin. The chart has its speed and lean twenty times a second.
-data Telling { caption: List<Text>, chart: List<Text?>, moods: List<Text>, logged: List<Text> }
 
 // No classic has this top or this launch, so nothing can give them by default.
 const code = "2b-4-7-10-14-14-16-18-20-21-21b-20-17-10-3-3"
@@ -18,24 +17,6 @@ fn turn_by_hand(drop: Str = "Slope") -> BrowserTab {
   tab.type(lean_slider, "17")
   expect shown_code(tab) == code
   tab
-}
-
-fn watch_to_the_end(tab: BrowserTab) -> Telling {
-  expect tab.is_enabled("Tap")
-  expect becomes_true(30s, () => tab.is_disabled("Tap"))
-  Telling {
-    caption: tab.texts(css(".caption h2, .caption p")),
-    chart: [css("polyline.speed"), css("polyline.lean")].map(line => tab.attribute(line, "points")),
-    moods: tab.texts(css("figcaption span")),
-
-    // The newest row, without its number, or the name that keeping the top changes.
-    logged: tab.texts(css(".logbook tbody td"))[2..7],
-  }
-}
-
-fn pull_and_watch(tab: BrowserTab) -> Telling {
-  tab.click("Pull the string")
-  watch_to_the_end(tab)
 }
 
 // Leaves another top spinning, with another launch and a tap, for the next spin to be kept from.
@@ -51,18 +32,18 @@ test "the page spins the top and the launch that it shows, and the least change 
   tab = turn_by_hand()
   first = pull_and_watch(tab)
   outcome = spin.outcome()
-  expect first.logged
-    == [outcome.verdict.label, "{outcome.seconds.to_fixed(1)} s", "73%", "17°", "0"]
+  expect first.in_short() == "{outcome.verdict.label}, {outcome.seconds.to_fixed(1)} s"
+  expect (first.launch, first.taps) == ("73% and 17°", "0")
 
   // The chart counts down from 100, for a lean of 90°.
-  points = (first.chart[1] else "").words().list()
+  points = first.leans.words().list()
   expect points.size == spin.story.readings.size and points.size > 100
   for i, reading in spin.story.readings {
     expect points[i] == "{i},{(100.0 * (1.0 - reading.lean / 90.0)).to_fixed(1)}"
   }
 
   tab.type(pull_slider, "74")
-  expect pull_and_watch(tab).chart[1] != first.chart[1]
+  expect pull_and_watch(tab).leans != first.leans
 }
 
 test "a link gives a friend the very same spin, at another frame rate and speed" {
@@ -73,7 +54,8 @@ test "a link gives a friend the very same spin, at another frame rate and speed"
   query = (tab.copied() else "").cut('?').1 else panic("no link was copied")
   friend = open_tab("/?{query}", browser: "friend")
   friend.set_frame_rate(3)
-  expect pull_and_watch(friend) == first
+  friend.click("Pull the string")
+  expect watch_it_stop(friend, within: 30s) == first
 }
 
 test "a top from the shelf gives the very same spin, before a reload and after" {
@@ -90,7 +72,7 @@ test "a top from the shelf gives the very same spin, before a reload and after" 
   spin_another(tab)
   tab.reload()
   expect shown_code(tab) != code
-  for button in ["4×", "Plum"] { tab.click(button) }
+  tab.click("Plum")
   expect pull_and_watch(tab) == first
 }
 
@@ -100,14 +82,14 @@ test "launching again gives the very same spin, whatever has been done since" {
   tab.click("Pull the string")
   tab.type(pull_slider, "90")
   tab.type(lean_slider, "2")
-  first = watch_to_the_end(tab)
+  first = watch_it_stop(tab)
 
   // With a second row in the logbook, the first spin is no longer at the top.
   tab.click("Carrot")
   expect pull_and_watch(tab) != first
   spin_another(tab)
   tab.click("Launch spin 1 again")
-  expect watch_to_the_end(tab) == first
+  expect watch_it_stop(tab) == first
   expect shown_code(tab) == code and tab.count(css(".logbook tbody button")) == 3
 }
 
@@ -123,11 +105,11 @@ test "a dragged string spins as the slider does, and launching again leaves out 
   tab.pointer_down()
   tab.point_at(css("#dish"), (420.0 + 0.73 * 280.0) * zoom, 200.0 * zoom)
   tab.pointer_up()
-  expect watch_to_the_end(tab) == first
+  expect watch_it_stop(tab) == first
 
   tab.click("Pull the string")
   tab.click("Tap")
-  expect watch_to_the_end(tab).chart != first.chart
+  expect watch_it_stop(tab).leans != first.leans
   tab.click("Launch spin 3 again")
-  expect watch_to_the_end(tab) == first
+  expect watch_it_stop(tab) == first
 }

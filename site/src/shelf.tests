@@ -1,6 +1,7 @@
 import json
 import test_tabs { BrowserTab, becomes_true, css, wait }
 import ./helpers { chosen_drop, open_workshop, shown_code, sleeper, lean_slider, pull_slider }
+import ./helpers { logged, watch_it_stop }
 
 with test_tabs
 
@@ -23,7 +24,7 @@ test "the tippe top comes off the shelf with its launch, and turns over" {
   tab.click("Pull the string")
   expect becomes_true(4s, () => tab.texts(css(".caption h2")) == ["On its head"])
   tab.click("4×")
-  expect becomes_true(10s, () => tab.is_visible("Turned over"))
+  expect watch_it_stop(tab, within: 10s).caption[0] == "Turned over"
 }
 
 test "work that a top from the shelf replaced can be had back" {
@@ -196,14 +197,14 @@ test "one shape that's kept with two launches goes by the name of the launch tha
     tab.click(name)
     tab.click("Pull the string")
     wait(5s)
-    expect tab.texts(css(".logbook tbody td:nth-child(2)"))[0] == name
+    expect logged(tab, "Top")[0] == name
     expect tab.texts(css(".tile[aria-pressed=true]")) == [name]
   }
 
   // With neither launch, it's still that shape, and the logbook's rows keep their names.
   tab.type(pull_slider, "50")
   expect tab.texts(css(".tile[aria-pressed=true]")) == ["Gentle", "Hard"]
-  expect tab.texts(css(".logbook tbody td:nth-child(2)")) == ["Hard", "Gentle"]
+  expect logged(tab, "Top") == ["Hard", "Gentle"]
 }
 
 test "a top that's kept with the other drop goes by its own name, and a classic is on the slope" {

@@ -1,14 +1,13 @@
 import math { pi }
-import test_tabs { BrowserTab, becomes_true, css, wait }
+import test_tabs { BrowserTab, css, wait }
 import ./helpers { aim_chisel, chosen_drop, open_workshop, lean_slider, pull_slider }
+import ./helpers { caption, chart_line, pull_and_watch }
 import ./helpers { finish_map, logged, shown_code, square, squares, tallies, watch_it_stop }
 import ./rules/classics
 import ./rules/spin { Spin }
 import ./rules/top { Top }
 
 with test_tabs
-
-fn caption(tab: BrowserTab) -> List<Text> { tab.texts(css(".caption h2, .caption p")) }
 
 fn advice_shown(tab: BrowserTab) -> Text {
   caption(tab)[1].cut_text(" s. ").1 else panic("no advice")
@@ -39,14 +38,6 @@ fn drag_string(tab: BrowserTab, length: F64) {
   aim(tab, 420.0, 200.0)
   tab.pointer_down()
   aim(tab, 420.0 + length, 200.0)
-}
-
-// Pulls the string, and returns the caption once the top is at rest.
-fn last_words(tab: BrowserTab) -> List<Text> {
-  tab.click("4×")
-  tab.click("Pull the string")
-  expect becomes_true(20s, () => tab.is_disabled("Tap"))
-  caption(tab)
 }
 
 // The Sleeper's spin inertia is 16,380, so a full pull gives 380 × √(20,000 / 36,380) radians a
@@ -91,8 +82,8 @@ test "the Sleeper falls asleep, wakes at a tap, and comes to rest" {
   tab.pointer_up()
   wait(1s)
   expect caption(tab)[0] is "Nodding and circling" | "Wandering"
-  expect becomes_true(40s, () => tab.is_visible("Slept upright"))
-  expect tab.is_disabled("Tap") and tab.is_visible("Drag across the dish to spin it again.")
+  expect watch_it_stop(tab, within: 40s).caption[0] == "Slept upright"
+  expect tab.is_visible("Drag across the dish to spin it again.")
 
   // A late tap that slips a little mustn't wipe the result.
   drag_string(tab, 15.0)
@@ -105,26 +96,26 @@ test "the Sleeper falls asleep, wakes at a tap, and comes to rest" {
 test "the caption and the logbook tell a top that stands from one that lies" {
   set_time_limit(120s)
   tab = open_workshop("/?top=20-20-20-20-20-20-20-20-3-3-3-3-3-3&pull=70&lean=10")
-  expect last_words(tab)
+  expect pull_and_watch(tab).caption
     == ["Stopped standing", "It spun for 1.9 s. Try a harder pull, or a finer tip."]
-  expect tab.texts(css(".logbook tbody td:nth-child(3)")) == ["Stopped standing"]
+  expect logged(tab, "What it did") == ["Stopped standing"]
   tab.close()
 
   other = open_workshop("/?top=1-28-28-3-3&pull=10&lean=10")
-  expect last_words(other)
+  expect pull_and_watch(other).caption
     == ["Toppled", "It spun for 0.1 s. Try a harder pull, or a wide band of brass low down."]
-  expect other.texts(css(".logbook tbody td:nth-child(3)")) == ["Toppled"]
+  expect logged(other, "What it did") == ["Toppled"]
 }
 
 test "the page says that a wobbling top circled, and that one on its side toppled" {
   set_time_limit(120s)
   tab = open_workshop("/?top=12-12-15-20b&pull=68&lean=1")
-  expect last_words(tab)[0] == "Circled"
-  expect tab.texts(css(".logbook tbody td:nth-child(3)")) == ["Circled"]
-  expect tab.texts(css("figcaption span")).has("Turning over 1.2 s")
+  wobble = pull_and_watch(tab)
+  expect wobble.caption[0] == "Circled" and wobble.key.has("Turning over 1.2 s")
+  expect logged(tab, "What it did") == ["Circled"]
   tab.visit("/?top=4b-2-1-1b&pull=84&lean=6")
-  expect last_words(tab)[0] == "Toppled"
-  expect tab.texts(css(".logbook tbody td:nth-child(3)")) == ["Toppled"]
+  expect pull_and_watch(tab).caption[0] == "Toppled"
+  expect logged(tab, "What it did") == ["Toppled"]
 }
 
 test "the advice leaves out a harder pull at 100%, and less lean at 0°" {
@@ -140,7 +131,7 @@ test "the advice leaves out a harder pull at 100%, and less lean at 0°" {
     tab.click(top)
     tab.type(pull_slider, pull)
     tab.type(lean_slider, lean)
-    words = last_words(tab)
+    words = pull_and_watch(tab).caption
     expect (words[0], words[1].cut_text(" s. ").1) == (verdict, some(advice))
     tab.close()
   }
@@ -151,7 +142,7 @@ test "the finest tip isn't called blunt" {
   tab.click("Flywheel")
   tab.type(pull_slider, "28")
   tab.type(lean_slider, "15")
-  expect last_words(tab)
+  expect pull_and_watch(tab).caption
     == ["Wandered", "It spun for 2.9 s. Even the finest tip rolls along while a top is tilted."]
 }
 
@@ -160,7 +151,7 @@ test "the advice is about the spin's own launch, wherever the sliders go afterwa
   tab.click("Carrot")
   tab.type(pull_slider, "100")
   words: List<Text> = ["Toppled", "It spun for 0.3 s. Try a wide band of brass low down."]
-  expect last_words(tab) == words
+  expect pull_and_watch(tab).caption == words
   tab.type(pull_slider, "50")
   wait(1s)
   expect caption(tab) == words and tab.value(pull_slider) == "50"
@@ -192,9 +183,7 @@ test "the trail's view shows the line where the tip really went" {
   set_time_limit(120s)
   tab = open_workshop()
   tab.click("Trail")
-  tab.click("4×")
-  tab.click("Pull the string")
-  expect becomes_true(20s, () => tab.is_visible("Slept upright"))
+  expect pull_and_watch(tab).caption[0] == "Slept upright"
   wait(3s)
   var spin = Spin(Top(classics.sleeper.profile), classics.sleeper.launch)
   spin.advance(60 * 4000)
@@ -219,8 +208,8 @@ test "the chart follows the spin" {
   expect tab.texts(css(".scales span")) == ["Spin, up to 2,000 rpm", "Lean, up to 45°", "0 to 20 s"]
 
   // It starts at 1,749 of 2,000 rpm and 13 of 45 degrees, and the chart counts down from 100.
-  expect (tab.attribute(css("polyline.speed"), "points") else "").starts_with("0,12.6 ")
-  expect (tab.attribute(css("polyline.lean"), "points") else "").starts_with("0,71.1 ")
+  expect chart_line(tab, "speed").starts_with("0,12.6 ")
+  expect chart_line(tab, "lean").starts_with("0,71.1 ")
   expect tab.texts(css("figcaption span")).any(it => it.starts_with("Asleep "))
 }
 
@@ -259,7 +248,7 @@ test "a press taps the top away from the pointer" {
     }
 
     wait(2s)
-    leans = (tab.attribute(css("polyline.lean"), "points") else "").words().list()
+    leans = chart_line(tab, "lean").words().list()
     drawn = leans[20].cut(',').1?.to_float() else panic("no such point")
     expect ((100.0 - drawn) * 0.45).is_near(spin.story.readings[20].lean, 0.5)
     tab.close()
@@ -274,7 +263,8 @@ test "a fallen top is drawn where it lies, and the chart's key adds up its moods
   tab = open_workshop()
   tab.click("Carrot")
   tab.click("Pull the string")
-  expect becomes_true(8s, () => tab.is_visible("Toppled"))
+  ending = watch_it_stop(tab, within: 8s)
+  expect ending.caption[0] == "Toppled"
   wait(300ms)
   for along in [-15.0, 0.0, 8.0] {
     pixel = viewpoint.whole_dish.project(spin.body.position + spin.body.axis() * along)
@@ -283,7 +273,7 @@ test "a fallen top is drawn where it lies, and the chart's key adds up its moods
 
   expect not is_wood_at(tab, 278.0, 215.0)
   rattled = F64(spin.story.readings.count(reading => reading.mood == :rattling)) / 20.0
-  expect tab.texts(css("figcaption span")).has("Rattling to rest {rattled.to_fixed(1)} s")
+  expect ending.key.has("Rattling to rest {rattled.to_fixed(1)} s")
 
   // Close up, it's in the middle of the picture.
   expect not is_wood_at(tab, 400.0, 270.0)
@@ -301,7 +291,7 @@ test "a caption that's up changes when the map finishes, and its offer turns the
   tab.click("Narrower")
   expect shown_code(tab) == "8-13b-16-18-18-20-19b-20-19-18-16-14-5-4-5"
   expect squares(tab).all(it => it.is_empty())
-  guess = last_words(tab)
+  guess = pull_and_watch(tab).caption
   expect guess[0] == "Tried to turn over"
   expect advice_shown(tab) == "A harder pull or a rounder belly might get it there."
   tab.click("Try every launch")
@@ -312,10 +302,9 @@ test "a caption that's up changes when the map finishes, and its offer turns the
   promised = advice_shown(tab)
   tab.press_in("Launch it at 70% and 15°", "enter")
   expect tab.is_focused(css(".caption"))
-  watch_it_stop(tab)
-  row = logged(tab)
-  expect (row[1], row[3], row[4]) == ("Turned over", "70%", "15°")
-  expect promised == "At 70% and 15° it turns over, and spins for {row[2]}."
+  ending = watch_it_stop(tab)
+  expect (ending.verdict, ending.launch) == ("Turned over", "70% and 15°")
+  expect promised == "At 70% and 15° it turns over, and spins for {ending.time}."
   expect advice_shown(tab) == "Friction lifted its heavy end, and stood it on its head."
   expect tab.count(css(".offer")) == 0
 
@@ -349,13 +338,13 @@ test "after a spin from the middle, the advice says that its launch is from the 
   for button in ["Tippe top", "Middle"] { tab.click(button) }
   tab.type(lean_slider, "0")
   finish_map(tab)
-  expect last_words(tab) == [
+  expect pull_and_watch(tab).caption == [
     "Circled",
     "It spun for 16.8 s. At 70% and 0° from the slope it turns over, and spins for 9.4 s.",
   ]
 
   tab.click("Launch it at 70% and 0° from the slope")
-  expect chosen_drop(tab) == "Slope" and ending(tab) == "Turned over, 9.4 s"
+  expect chosen_drop(tab) == "Slope" and watch_it_stop(tab).in_short() == "Turned over, 9.4 s"
 }
 
 test "the Carrot is told that no launch does better, and isn't asked for one" {
@@ -363,7 +352,7 @@ test "the Carrot is told that no launch does better, and isn't asked for one" {
   tab = open_workshop()
   tab.click("Carrot")
   finish_map(tab)
-  expect last_words(tab)[0] == "Toppled" and tab.count(css(".offer")) == 0
+  expect pull_and_watch(tab).caption[0] == "Toppled" and tab.count(css(".offer")) == 0
   expect advice_shown(tab) == "No launch on the map does better. Try a wide band of brass low down."
 }
 
@@ -373,7 +362,7 @@ test "a launch between the squares is advised too, but a tapped one gets the gen
   tab.click("Acorn")
   finish_map(tab)
   map = squares(tab)
-  expect last_words(tab)[0] == "Circled" and tab.is_visible("Launch it at 80% and 5°")
+  expect pull_and_watch(tab).caption[0] == "Circled" and tab.is_visible("Launch it at 80% and 5°")
   for button in ["Pull the string", "Tap"] { tab.click(button) }
   watch_it_stop(tab)
 
@@ -395,7 +384,7 @@ test "on a phone, the offer is clear of the caption's words, and can be tapped" 
   tab.set_frame_rate(4)
   tab.resize(each(340, 390), 800)
   finish_map(tab)
-  expect last_words(tab)[0] == "Toppled" and not tab.overflows_horizontally(css(".map"))
+  expect pull_and_watch(tab).caption[0] == "Toppled" and not tab.overflows_horizontally(css(".map"))
   expect not tab.bounding_box(css(".offer")).overlaps(tab.bounding_box(css(".caption p")))
   offered = tab.name_of(css(".offer"))
   tab.tap(css(".offer"))
@@ -403,30 +392,22 @@ test "on a phone, the offer is clear of the caption's words, and can be tapped" 
   expect tab.is_enabled("Tap")
 }
 
-// The verdict and the time of the spin that's under way, once it's over.
-fn ending(tab: BrowserTab) -> Text {
-  watch_it_stop(tab)
-  logged(tab)[1..3].join(", ")
-}
-
 test "the page opens on the slope, and the middle stays chosen from pull to pull" {
   set_time_limit(240s)
   tab = open_workshop()
   expect chosen_drop(tab) == "Slope"
-  for button in ["4×", "Pull the string"] { tab.click(button) }
-  expect ending(tab) == "Slept upright, 28.2 s"
-  for button in ["Rambler", "Pull the string"] { tab.click(button) }
-  expect ending(tab) == "Wandered, 14.7 s"
+  expect pull_and_watch(tab).in_short() == "Slept upright, 28.2 s"
+  tab.click("Rambler")
+  expect pull_and_watch(tab).in_short() == "Wandered, 14.7 s"
   tab.click("Middle")
   for _ in 0..2 {
-    tab.click("Pull the string")
-    expect ending(tab) == "Slept upright, 15.8 s"
+    expect pull_and_watch(tab).in_short() == "Slept upright, 15.8 s"
   }
 
   // This is the Rambler's own pull of 75%.
   drag_string(tab, 210.0)
   tab.pointer_up()
-  expect ending(tab) == "Slept upright, 15.8 s" and chosen_drop(tab) == "Middle"
+  expect watch_it_stop(tab).in_short() == "Slept upright, 15.8 s" and chosen_drop(tab) == "Middle"
 }
 
 test "a drop that's chosen during a spin is for the next one, which the key can pull" {
@@ -435,9 +416,9 @@ test "a drop that's chosen during a spin is for the next one, which the key can 
   for button in ["4×", "Rambler", "Pull the string"] { tab.click(button) }
   wait(1s)
   tab.click("Middle")
-  expect ending(tab) == "Wandered, 14.7 s"
+  expect watch_it_stop(tab).in_short() == "Wandered, 14.7 s"
   tab.press("s")
-  expect ending(tab) == "Slept upright, 15.8 s"
+  expect watch_it_stop(tab).in_short() == "Slept upright, 15.8 s"
 }
 
 // Whether the Sleeper's belly and its string's ring are each drawn where this drop holds them.
@@ -468,16 +449,15 @@ test "the held top and its string move to the chosen place, and nothing else cha
     expect tab.is_disabled("Undo")
   }
 
-  for button in ["4×", "Pull the string"] { tab.click(button) }
-  expect ending(tab) == "Slept upright, 29.1 s"
+  expect pull_and_watch(tab).in_short() == "Slept upright, 29.1 s"
 }
 
 test "the Carrot topples from the middle too, and a cut leaves the middle chosen" {
   tab = open_workshop()
   tab.click("Carrot")
   tab.type(lean_slider, "0")
-  for button in ["Middle", "Pull the string"] { tab.click(button) }
-  expect ending(tab) == "Toppled, 0.5 s"
+  tab.click("Middle")
+  expect pull_and_watch(tab).in_short() == "Toppled, 0.5 s"
   tab.click("Wider")
   expect chosen_drop(tab) == "Middle" and caption(tab)[0] == "Wound and ready"
 }
@@ -486,7 +466,7 @@ test "a top that doesn't fit under the dome on the slope stops standing from eit
   tab = open_workshop("/?top=28b-1-1-1-1-1-1-1-1-1-1-1-1-1-1-1-1-1-1-28&pull=70&lean=30")
   for drop in Drop.all {
     tab.click(drop.label)
-    expect last_words(tab)[0] == "Stopped standing"
+    expect pull_and_watch(tab).caption[0] == "Stopped standing"
   }
 }
 
@@ -526,7 +506,7 @@ test "after a spin from the middle, the advice owns that only the slope's launch
   set_time_limit(720s)
   tab = open_workshop("/?top=7-8-11-14-17-20-22-24-24-22-15-7-3-3-3-4&drop=middle&pull=50&lean=0")
   finish_map(tab)
-  expect last_words(tab) == [
+  expect pull_and_watch(tab).caption == [
     "Circled",
     "It spun for 13.0 s. No launch on the slope's map does better, but one from the middle might. Try a rounder tip.",
   ]
@@ -535,7 +515,7 @@ test "after a spin from the middle, the advice owns that only the slope's launch
   tab.click("Slope")
   expect advice_shown(tab).contains("from the middle")
   tab.type(pull_slider, "20")
-  expect last_words(tab)
+  expect pull_and_watch(tab).caption
     == ["Circled", "It spun for 6.3 s. No launch on the map does better. Try a rounder tip."]
 }
 
@@ -549,13 +529,13 @@ test "a top that ends on its heavy head rolled over, and the tippe top was lifte
     ),
   ] {
     tab = open_workshop("/?top={link}")
-    expect last_words(tab) == ["Turned over", words]
+    expect pull_and_watch(tab).caption == ["Turned over", words]
     tab.close()
   }
 
   tippe = open_workshop()
   tippe.click("Tippe top")
-  expect last_words(tippe) == [
+  expect pull_and_watch(tippe).caption == [
     "Turned over",
     "It spun for 10.4 s. Friction lifted its heavy end, and stood it on its head.",
   ]

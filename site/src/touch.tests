@@ -1,7 +1,7 @@
 // Fingers on a phone, where the dish and the lathe lie in the way of a scroll.
 import random
 import test_tabs { BrowserTab, css, open_blank_tab, wait }
-import ./helpers { lathe_spot, logged, shown_code, sleeper, watch_it_stop }
+import ./helpers { lathe_spot, shown_code, sleeper, watch_it_stop }
 import ./rules/classics
 
 with test_tabs
@@ -43,11 +43,10 @@ fn start_spin(tab: BrowserTab) {
   wait(1s)
 }
 
-// The verdict, the time and the taps of the spin that's under way, once it's over.
-fn ending(tab: BrowserTab) -> (Text, Text, Text) {
-  watch_it_stop(tab)
-  row = logged(tab)
-  (row[1], row[2], row[5])
+// The Sleeper's spin ends as it does when it's left alone.
+fn expect_undisturbed(tab: BrowserTab) {
+  ending = watch_it_stop(tab)
+  expect (ending.in_short(), ending.taps) == ("Slept upright, 28.2 s", "0")
 }
 
 test "a swipe up over the dish only scrolls, and a finger that lifts in place taps" {
@@ -55,10 +54,10 @@ test "a swipe up over the dish only scrolls, and a finger that lifts in place ta
   tab = open_phone()
   start_spin(tab)
   expect swipe(tab, css("#dish"), [(80.0, 200.0), (80.0, 60.0)])
-  expect ending(tab) == ("Slept upright", "28.2 s", "0")
+  expect_undisturbed(tab)
   start_spin(tab)
   expect not swipe(tab, css("#dish"), [(80.0, 120.0)])
-  expect ending(tab).2 == "1"
+  expect watch_it_stop(tab).taps == "1"
 }
 
 test "a mouse taps as its button goes down, and not again as it comes up" {
@@ -67,10 +66,10 @@ test "a mouse taps as its button goes down, and not again as it comes up" {
   start_spin(tab)
   tab.point_at(css("#dish"), 80.0, 120.0)
   tab.pointer_down()
-  expect ending(tab).2 == "1"
+  expect watch_it_stop(tab).taps == "1"
   start_spin(tab)
   tab.pointer_up()
-  expect ending(tab).2 == "0"
+  expect watch_it_stop(tab).taps == "0"
 }
 
 test "a swipe up from the empty space on the lathe only scrolls" {
@@ -79,7 +78,7 @@ test "a swipe up from the empty space on the lathe only scrolls" {
   start_spin(tab)
   expect swipe_lathe(tab, [(8.0, -27.0), (8.0, 0.0)])
   expect shown_code(tab) == sleeper and tab.is_disabled("Undo")
-  expect ending(tab) == ("Slept upright", "28.2 s", "0")
+  expect_undisturbed(tab)
 }
 
 test "a drag from the outline, a touch that lifts in place and a level drag all cut" {
@@ -117,7 +116,7 @@ test "a scroll leaves the top, its spin and Undo alone, wherever it starts and h
   }
 
   expect shown_code(tab) == sleeper and tab.is_disabled("Undo") and tab.is_enabled("Redo")
-  expect ending(tab) == ("Slept upright", "28.2 s", "0")
+  expect_undisturbed(tab)
 }
 
 // Each drag goes 12 mm up or down, or three bands along, and then on to any spot. The distances
@@ -162,7 +161,8 @@ test "a finger that's interrupted, or slips up without scrolling, neither taps n
   tab.finger_down(css("#lathe"), x, y)
   tab.cancel_touch()
   expect not swipe_lathe(tab, [(8.0, -20.0), (8.0, -17.5)])
-  expect shown_code(tab) == sleeper and ending(tab) == ("Slept upright", "28.2 s", "0")
+  expect shown_code(tab) == sleeper
+  expect_undisturbed(tab)
 
   // The lathe is ready for the next finger, whose cut can be as fine as a mouse's.
   expect not swipe_lathe(tab, [(8.0, 7.0), (8.0, 8.0)])
