@@ -1,4 +1,4 @@
-import test_tabs { BrowserTab, TestColor, becomes_true, css, open_tab }
+import test_tabs { BrowserTab, TestColor, becomes_true, css, open_blank_tab, open_tab }
 
 pub const sleeper = "3b-6-10-15-21b-22b-15-7-3-2-2-2-3-4"
 pub const pull_slider = "Pull, in percent"
@@ -8,6 +8,15 @@ pub const lean_slider = "Lean, in degrees"
 pub fn open_workshop(address: Str = "/") -> BrowserTab {
   tab = open_tab(address)
   tab.resize(1280, 900)
+  tab.set_frame_rate(4)
+  tab
+}
+
+pub fn open_phone(address: Str = "/", width: Int = 390) -> BrowserTab {
+  tab = open_blank_tab()
+  tab.add_touch_screen()
+  tab.visit(address)
+  tab.resize(width, 800)
   tab.set_frame_rate(4)
   tab
 }
@@ -42,6 +51,36 @@ pub fn lathe_color(tab: BrowserTab, band: F64, radius: F64) -> TestColor {
   tab.color_at(css("#lathe"), x, y)
 }
 
+// Where on the dish's canvas one of the picture's own pixels is. The picture is 800 by 540.
+pub fn dish_spot(tab: BrowserTab, x: F64, y: F64) -> (F64, F64) {
+  zoom = tab.bounding_box(css("#dish")).width / 800.0
+  (x * zoom, y * zoom)
+}
+
+pub fn aim_at_dish(tab: BrowserTab, x: F64, y: F64) {
+  (across, down) = dish_spot(tab, x, y)
+  tab.point_at(css("#dish"), across, down)
+}
+
+// Draws the string to the right, and keeps hold of it. A full pull is 280 pixels.
+pub fn drag_string(tab: BrowserTab, length: F64) {
+  aim_at_dish(tab, 420.0, 200.0)
+  tab.pointer_down()
+  aim_at_dish(tab, 420.0 + length, 200.0)
+}
+
+pub fn is_wood_at(tab: BrowserTab, x: F64, y: F64) -> Bool {
+  (across, down) = dish_spot(tab, x, y)
+  color = tab.color_at(css("#dish"), across, down)
+  color.a == 255 and color.r > 2 * color.b
+}
+
+pub fn keep_as(tab: BrowserTab, name: Str) {
+  tab.click("Keep this top")
+  tab.type("Name", name)
+  tab.click("Keep")
+}
+
 pub fn finish_map(tab: BrowserTab) {
   tab.click("Try every launch")
   expect becomes_true(2s, () => tab.texts(css(".count")) == ["70 of 70 done"])
@@ -62,7 +101,9 @@ pub fn marked(tab: BrowserTab) -> Text {
 pub fn tallies(tab: BrowserTab) -> List<Text> { tab.texts(css(".tally")) }
 
 // A phone doesn't show these, so they can't be read from the page.
-pub const logbook_headings: List<Text> = ["Spin", "Top", "What it did", "Spun for", "Pull", "Lean", "Taps", "Drop", "Again"]
+pub const logbook_headings: List<Text> = [
+  "Spin", "Top", "What it did", "Spun for", "Pull", "Lean", "Taps", "Drop", "Again",
+]
 
 // The logbook's cells under one heading, newest spin first.
 pub fn logged(tab: BrowserTab, heading: Str) -> List<Text> {

@@ -2,17 +2,13 @@ import test_tabs { css, wait }
 import ./helpers {
   chosen_drop, logged, open_workshop, shown_code, lean_slider, pull_slider, watch_it_stop,
 }
-import ./rules/classics
-import ./rules/spin { Spin }
-import ./rules/top { Top }
+import ./rules/helpers as rules { classic, launched, to_its_end }
 
 with test_tabs
 
 test "finished spins are written down once, newest first, and can be launched again" {
   set_time_limit(120s)
-  acorn = classics.all[3]
-  var spin = Spin(Top(acorn.profile), acorn.launch)
-  spin.advance(60 * 4000)
+  spin = to_its_end(launched("Acorn"))
   seconds = "{spin.story.seconds_spun().to_fixed(1)} s"
 
   tab = open_workshop()
@@ -35,7 +31,7 @@ test "finished spins are written down once, newest first, and can be launched ag
   tab.click("Launch spin 1 again")
   tab.set_frame_rate(7)
   wait(6s)
-  expect shown_code(tab) == acorn.profile.code()
+  expect shown_code(tab) == classic("Acorn").profile.code()
   expect logged(tab, "Spin") == ["3", "2", "1"] and logged(tab, "Spun for")[0] == seconds
 }
 

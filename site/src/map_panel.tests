@@ -1,6 +1,6 @@
 import test_tabs { BrowserTab, css, wait }
 import ./helpers { finish_map, lean_slider, logged, marked, open_workshop, pull_slider, shown_code }
-import ./helpers { chosen_drop, square, squares, watch_it_stop }
+import ./helpers { aim_at_dish, chosen_drop, drag_string, square, squares, watch_it_stop }
 
 with test_tabs
 
@@ -78,12 +78,9 @@ test "the mark follows the sliders and the string, and an empty square launches 
   tab.type(lean_slider, "11")
   expect marked(tab).is_empty()
   tab.type(lean_slider, "25")
-  zoom = tab.bounding_box(css("#dish")).width / 800.0
-  tab.point_at(css("#dish"), 420.0 * zoom, 200.0 * zoom)
-  tab.pointer_down()
-  tab.point_at(css("#dish"), 560.0 * zoom, 200.0 * zoom)
+  drag_string(tab, 140.0)
   expect marked(tab) == "50% and 25°: not tried yet"
-  tab.point_at(css("#dish"), 420.0 * zoom, 200.0 * zoom)
+  aim_at_dish(tab, 420.0, 200.0)
   tab.pointer_up()
 
   tab.press_in(square(20, 5), "enter")

@@ -3,10 +3,9 @@ import ./helpers {
   aim_chisel, finish_map, lean_slider, logged, marked, open_workshop, pull_slider, squares,
   watch_it_stop,
 }
+import ./rules/helpers as rules { played_out }
+import ./rules/launch { Launch }
 import ./rules/profile
-import ./rules/spin { Spin }
-import ./rules/top { Top }
-import ./rules/launch
 
 with test_tabs
 
@@ -34,10 +33,8 @@ test "each square shows what its own launch does, whatever the dish's pace" {
   tab.click("⅛×")
   finish_map(tab)
   for i, shown in squares(tab) {
-    var spin =
-      Spin(Top(profile.of(code)), launch.Launch { pull: 10 + i % 10 * 10, lean: i / 10 * 5 })
-    spin.advance(60 * 4000)
-    outcome = spin.outcome()
+    how = Launch { pull: 10 + i % 10 * 10, lean: i / 10 * 5 }
+    outcome = played_out(profile.of(code), how).outcome()
     expect (i, shown) == (i, "{outcome.seconds.to_fixed(1)} s {outcome.verdict.label}")
   }
 

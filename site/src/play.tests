@@ -2,8 +2,9 @@ import test_tabs { BrowserTab, css, open_tab, wait }
 import ./helpers {
   lean_slider, open_workshop, pull_and_watch, pull_slider, shown_code, watch_it_stop,
 }
+import ./helpers { drag_string, keep_as }
+import ./rules/helpers as rules { played_out }
 import ./rules/profile
-import ./rules/top
 
 with test_tabs
 
@@ -27,8 +28,7 @@ fn spin_another(tab: BrowserTab) {
 
 test "the page spins the top and the launch that it shows, and the least change tells" {
   set_time_limit(120s)
-  var spin = Spin(top.Top(profile.of(code)), launch.Launch { pull: 73, lean: 17 })
-  spin.advance(60 * ticks_per_second)
+  spin = played_out(profile.of(code), Launch { pull: 73, lean: 17 })
   tab = turn_by_hand()
   first = pull_and_watch(tab)
   outcome = spin.outcome()
@@ -62,9 +62,7 @@ test "a top from the shelf gives the very same spin, before a reload and after" 
   set_time_limit(120s)
   tab = turn_by_hand(drop: each("Slope", "Middle"))
   first = pull_and_watch(tab)
-  tab.click("Keep this top")
-  tab.type("Name", "Plum")
-  tab.click("Keep")
+  keep_as(tab, "Plum")
   spin_another(tab)
   tab.click("Plum")
   expect pull_and_watch(tab) == first
@@ -97,13 +95,8 @@ test "a dragged string spins as the slider does, and launching again leaves out 
   set_time_limit(120s)
   tab = turn_by_hand()
   first = pull_and_watch(tab)
-
-  // A full pull is 280 of the picture's 800 pixels.
   tab.type(pull_slider, "90")
-  zoom = tab.bounding_box(css("#dish")).width / 800.0
-  tab.point_at(css("#dish"), 420.0 * zoom, 200.0 * zoom)
-  tab.pointer_down()
-  tab.point_at(css("#dish"), (420.0 + 0.73 * 280.0) * zoom, 200.0 * zoom)
+  drag_string(tab, 0.73 * 280.0)
   tab.pointer_up()
   expect watch_it_stop(tab) == first
 

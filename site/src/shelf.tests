@@ -1,15 +1,10 @@
 import json
 import test_tabs { BrowserTab, becomes_true, css, wait }
 import ./helpers { chosen_drop, open_workshop, shown_code, sleeper, lean_slider, pull_slider }
-import ./helpers { logged, watch_it_stop }
+import ./helpers { keep_as, logged, watch_it_stop }
+import ./rules/helpers as rules { classic }
 
 with test_tabs
-
-fn keep_as(tab: BrowserTab, name: Str) {
-  tab.click("Keep this top")
-  tab.type("Name", name)
-  tab.click("Keep")
-}
 
 fn own_tops(tab: BrowserTab) -> List<Text> { tab.texts(css("li:has(.remove) .tile")) }
 fn warnings(tab: BrowserTab) -> List<Text> { tab.texts(css(".shelf [role=alert]")) }
@@ -124,8 +119,8 @@ fn expect_on_the_shelf(tab: BrowserTab, wanted: [Design]) {
 
 test "the tops between damaged ones keep their launches, and outlast a keep or a removal" {
   set_time_limit(120s)
-  plum = Design { ..classics.all[3], name: "Plum" }
-  fig = Design { ..classics.all[4], name: "Fig" }
+  plum = Design { ..classic("Acorn"), name: "Plum" }
+  fig = Design { ..classic("Flywheel"), name: "Fig" }
   bad = json.encode(classics.sleeper).replace(`"pull":65`, `"pull":0`)
   text = `{"designs":[` + [bad, json.encode(plum), "null", json.encode(fig), bad].join(",") + "]}"
   tab = open_workshop()
@@ -185,7 +180,7 @@ test "if damage gives two tops one name, removing one leaves the other" {
   tab.store(:local, "collection", saved_shelf(tab).replace("Top 2", "Top 1"))
   tab.visit("/")
   tab.click(css("li:has([aria-pressed=true]) .remove"))
-  expect_on_the_shelf(tab, [Design { ..classics.all[5], name: "Top 1" }])
+  expect_on_the_shelf(tab, [Design { ..classic("Carrot"), name: "Top 1" }])
 }
 
 test "one shape that's kept with two launches goes by the name of the launch that's set" {

@@ -1,10 +1,11 @@
 import math { pi }
 import test_tabs { BrowserTab, css, wait }
 import ./helpers { aim_chisel, chosen_drop, open_workshop, lean_slider, pull_slider }
+import ./helpers { aim_at_dish, dish_spot, drag_string, is_wood_at, open_phone }
 import ./helpers { caption, chart_line, pull_and_watch }
 import ./helpers { finish_map, logged, shown_code, square, squares, tallies, watch_it_stop }
 import ./rules/classics
-import ./rules/spin { Spin }
+import ./rules/helpers as rules { launched, to_its_end }
 import ./rules/top { Top }
 
 with test_tabs
@@ -13,31 +14,13 @@ fn advice_shown(tab: BrowserTab) -> Text {
   caption(tab)[1].cut_text(" s. ").1 else panic("no advice")
 }
 
-// Points at the dish, in the picture's own pixels.
-fn aim(tab: BrowserTab, x: F64, y: F64) {
-  zoom = tab.bounding_box(css("#dish")).width / 800.0
-  tab.point_at(css("#dish"), x * zoom, y * zoom)
-}
-
 fn clock(tab: BrowserTab) -> F64 { caption(tab)[1].cut(' ').0.to_float() else panic("no clock") }
 
 // The trail is pale and the glaze is blue, so red tells them apart.
 fn brightest_near(tab: BrowserTab, x: F64, y: F64) -> Int {
-  zoom = tab.bounding_box(css("#dish")).width / 800.0
+  (across, down) = dish_spot(tab, x, y)
   spots = [(0.0, 0.0), (1.0, 0.0), (-1.0, 0.0), (0.0, 1.0), (0.0, -1.0)]
-  spots.map(((dx, dy)) => tab.color_at(css("#dish"), x * zoom + dx, y * zoom + dy).r).max() else 0
-}
-
-fn is_wood_at(tab: BrowserTab, x: F64, y: F64) -> Bool {
-  zoom = tab.bounding_box(css("#dish")).width / 800.0
-  color = tab.color_at(css("#dish"), x * zoom, y * zoom)
-  color.a == 255 and color.r > 2 * color.b
-}
-
-fn drag_string(tab: BrowserTab, length: F64) {
-  aim(tab, 420.0, 200.0)
-  tab.pointer_down()
-  aim(tab, 420.0 + length, 200.0)
+  spots.map(((dx, dy)) => tab.color_at(css("#dish"), across + dx, down + dy).r).max() else 0
 }
 
 // The Sleeper's spin inertia is 16,380, so a full pull gives 380 × √(20,000 / 36,380) radians a
@@ -77,7 +60,7 @@ test "the Sleeper falls asleep, wakes at a tap, and comes to rest" {
   tab.click("Pull the string")
   wait(15s)
   expect caption(tab)[0] == "Asleep"
-  aim(tab, 200.0, 300.0)
+  aim_at_dish(tab, 200.0, 300.0)
   tab.pointer_down()
   tab.pointer_up()
   wait(1s)
@@ -185,8 +168,7 @@ test "the trail's view shows the line where the tip really went" {
   tab.click("Trail")
   expect pull_and_watch(tab).caption[0] == "Slept upright"
   wait(3s)
-  var spin = Spin(Top(classics.sleeper.profile), classics.sleeper.launch)
-  spin.advance(60 * 4000)
+  spin = to_its_end(launched("Sleeper"))
   expect caption(tab)[1].starts_with("It spun for {spin.story.seconds_spun().to_fixed(1)} s.")
   (size, middle) = (spin.trail.high - spin.trail.low, (spin.trail.high + spin.trail.low) / 2.0)
   scale = min(700.0 / size.x, 400.0 / size.y)
@@ -230,7 +212,7 @@ test "the held top is drawn at its lean" {
 test "a press taps the top away from the pointer" {
   is_finger = each(false, true)
   for (press_x, heading) in [(20.0, 0.0), (780.0, pi)] {
-    var spin = Spin(Top(classics.sleeper.profile), classics.sleeper.launch)
+    var spin = launched("Sleeper")
     head = viewpoint.whole_dish.project(launch.upper_end(spin.body, spin.top))
     spin.tap(heading)
     spin.advance(4000)
@@ -238,11 +220,11 @@ test "a press taps the top away from the pointer" {
     tab = open_workshop()
     tab.click("Pull the string")
     if is_finger {
-      zoom = tab.bounding_box(css("#dish")).width / 800.0
-      tab.finger_down(css("#dish"), press_x * zoom, head.y * zoom)
+      (x, y) = dish_spot(tab, press_x, head.y)
+      tab.finger_down(css("#dish"), x, y)
       tab.finger_up()
     } else {
-      aim(tab, press_x, head.y)
+      aim_at_dish(tab, press_x, head.y)
       tab.pointer_down()
       tab.pointer_up()
     }
@@ -257,9 +239,7 @@ test "a press taps the top away from the pointer" {
 
 test "a fallen top is drawn where it lies, and the chart's key adds up its moods" {
   set_time_limit(120s)
-  carrot = classics.all[5]
-  var spin = Spin(Top(carrot.profile), carrot.launch)
-  spin.advance(60 * 4000)
+  spin = to_its_end(launched("Carrot"))
   tab = open_workshop()
   tab.click("Carrot")
   tab.click("Pull the string")
@@ -366,23 +346,18 @@ test "a launch between the squares is advised too, but a tapped one gets the gen
   for button in ["Pull the string", "Tap"] { tab.click(button) }
   watch_it_stop(tab)
 
-  acorn = classics.all[3]
-  var spin = Spin(Top(acorn.profile), acorn.launch)
+  var spin = launched("Acorn")
   spin.tap(0.0)
-  spin.advance(60 * 4000)
-  expect spin.outcome().verdict is not (:slept | :turned_over)
-  expect advice_shown(tab) == spin.outcome().advice() and tab.count(css(".offer")) == 0
+  outcome = to_its_end(spin).outcome()
+  expect outcome.verdict is not (:slept | :turned_over)
+  expect advice_shown(tab) == outcome.advice() and tab.count(css(".offer")) == 0
   expect squares(tab) == map
 }
 
 // A touch screen gets taller buttons than a narrow window does.
 test "on a phone, the offer is clear of the caption's words, and can be tapped" {
   set_time_limit(480s)
-  tab = test_tabs.open_blank_tab()
-  tab.add_touch_screen()
-  tab.visit("/?top=2b-5b-3-1-1&pull=10&lean=30")
-  tab.set_frame_rate(4)
-  tab.resize(each(340, 390), 800)
+  tab = open_phone("/?top=2b-5b-3-1-1&pull=10&lean=30", width: each(340, 390))
   finish_map(tab)
   expect pull_and_watch(tab).caption[0] == "Toppled" and not tab.overflows_horizontally(css(".map"))
   expect not tab.bounding_box(css(".offer")).overlaps(tab.bounding_box(css(".caption p")))
@@ -473,9 +448,7 @@ test "a top that doesn't fit under the dome on the slope stops standing from eit
 // The widths are on either side of those at which the controls change rows.
 test "the drop can be seen and chosen at any width, by touch or by keys" {
   set_time_limit(120s)
-  tab = test_tabs.open_blank_tab()
-  tab.add_touch_screen()
-  tab.visit("/")
+  tab = open_phone()
   for width in [320, 390, 502, 503, 740, 921, 1280, 1440] {
     tab.resize(width, 800)
     for box in ["html", ".stage", ".drop"] {

@@ -1,19 +1,10 @@
 // Fingers on a phone, where the dish and the lathe lie in the way of a scroll.
 import random
-import test_tabs { BrowserTab, css, open_blank_tab, wait }
-import ./helpers { lathe_spot, shown_code, sleeper, watch_it_stop }
+import test_tabs { BrowserTab, css, wait }
+import ./helpers { lathe_spot, open_phone, shown_code, sleeper, watch_it_stop }
 import ./rules/classics
 
 with test_tabs
-
-fn open_phone() -> BrowserTab {
-  tab = open_blank_tab()
-  tab.add_touch_screen()
-  tab.visit("/")
-  tab.resize(390, 800)
-  tab.set_frame_rate(4)
-  tab
-}
 
 // The hover is to get the target on the screen, so that the wheel can be turned over it.
 fn bring_to_middle(tab: BrowserTab, target: Str) {

@@ -2,7 +2,7 @@ import math { tau }
 import test_tabs { css, wait }
 import vectors { vec3 }
 import extra/space { Quat }
-import ./helpers { open_workshop }
+import ./helpers { is_wood_at, open_workshop }
 import ./rules/classics
 import ./rules/launch { Launch }
 import ./rules/profile { Profile }
@@ -60,12 +60,7 @@ test "the Close view shows a tall top's head as it sleeps, on a phone and on a d
   expect tab.texts(css(".caption h2")) == ["Asleep"]
 
   // Down the middle of the picture, the top's wood and brass begin and end well inside it.
-  zoom = tab.bounding_box(css("#dish")).width / 800.0
-  on_top = List.filled_by(54, i => i * 10 + 5).filter(y => {
-    color = tab.color_at(css("#dish"), 400.0 * zoom, F64(y) * zoom)
-    color.a == 255 and color.r > 2 * color.b
-  })
-
+  on_top = List.filled_by(54, i => i * 10 + 5).filter(y => is_wood_at(tab, 400.0, F64(y)))
   (head, tip) = (on_top.first() else 0, on_top.last() else 540)
   expect 50 < head < 100 and 400 < tip < 490
 }

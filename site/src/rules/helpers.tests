@@ -1,6 +1,8 @@
 import math { tau }
 import vectors { vec3 }
 import ./body { Body }
+import ./classics
+import ./collection { Design }
 import ./dish { Contact, Vector, up }
 import ./launch { Launch, Lean, Pull }
 import ./launch_map { Atlas, LaunchMap, Trial }
@@ -9,6 +11,21 @@ import ./profile { Profile }
 import ./spin { Spin }
 import ./story { Verdict }
 import ./top { Top }
+
+pub fn classic(name: Str) -> Design {
+  classics.all.first_where(it => it.name == name) else panic("no such top")
+}
+
+// A classic, just as it's let go at its own launch.
+pub fn launched(name: Str) -> Spin { Spin(Top(classic(name).profile), classic(name).launch) }
+
+// No spin lasts for three minutes.
+pub fn to_its_end(take spin: Spin) -> Spin {
+  spin.advance(3 * 60 * 4000)
+  spin
+}
+
+pub fn played_out(shape: Profile, how: Launch) -> Spin { to_its_end(Spin(Top(shape), how)) }
 
 // The height, in millimeters, that all of the top's energy would lift it to. A body's
 // velocity is the one for the middle of its next tick, so this takes back half a tick of gravity.

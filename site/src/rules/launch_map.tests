@@ -1,5 +1,4 @@
-import ./classics
-import ./helpers { finished_map }
+import ./helpers { classic, finished_map }
 import ./story { Verdict }
 
 test "there are 70 launches, with pulls in tens across and leans in fives down" {
@@ -8,7 +7,7 @@ test "there are 70 launches, with pulls in tens across and leans in fives down" 
 
 test "the tippe top tries at 50% and 10°, turns over from 60% to 90%, and wanders at 100%" {
   set_time_limit(120s)
-  map = finished_map(classics.all[2].profile)
+  map = finished_map(classic("Tippe top").profile)
   expect Verdict.all.map(verdict => map.squares.count(it => it.verdict == verdict))
     == [19, 18, 0, 3, 26, 4, 0]
   expect pulls[4..].filter_map(pull => map.at(Launch { pull, lean: 10 })?.verdict)

@@ -1,23 +1,13 @@
 import ./classics
 import ./helpers { Taps, clearance_by_search, distance_from_ring, energy_height, follow, gap_under }
+import ./helpers { classic, launched, played_out }
 import ./profile { Profile }
 
 const minute = 60 * ticks_per_second
 
-fn played_out(shape: Profile, how: Launch) -> Spin {
-  var spin = Spin(Top(shape), how)
-  spin.advance(3 * minute)
-  spin
-}
-
-fn classic(name: Str) -> Spin {
-  design = classics.all.first_where(it => it.name == name) else panic("no such top")
-  Spin(Top(design.profile), design.launch)
-}
-
 // The top is a classic's name, or a profile's code.
 fn verdict_on(top: Str, pull: launch.Pull, lean: launch.Lean) -> Text {
-  shape = profile.from_code(top) else classic(top).top.profile
+  shape = profile.from_code(top) else classic(top).profile
   played_out(shape, Launch { pull, lean }).outcome().verdict.label
 }
 
@@ -31,7 +21,7 @@ test "each classic does what it's known for" {
     ("Flywheel", :circled),
     ("Carrot", :toppled),
   ] {
-    var spin = classic(name)
+    var spin = launched(name)
     spin.advance(minute)
     expect (name, spin.is_over(), spin.outcome().verdict) == (name, true, verdict)
   }
@@ -49,7 +39,7 @@ test "from the slope, each classic ends just when and where it always has" {
     ("Carrot", 9247, -40.68648310429279, -26.10881722773187),
     ("Blank", 20_247, -3.714101286906812, 0.16313439679176944),
   ] {
-    var spin = classic(name)
+    var spin = launched(name)
     spin.advance(minute)
     expect (name, spin.ticks, spin.body.position.x, spin.body.position.y) == (name, ticks, x, y)
   }
@@ -65,7 +55,7 @@ test "a top may do something else from the middle" {
     ("Carrot", Launch { pull: 70, lean: 0 }, "Toppled 0.3", "Toppled 0.5"),
   ] {
     told = launch.Drop.all.map(drop => {
-      outcome = played_out(classic(name).top.profile, Launch { ..how, drop }).outcome()
+      outcome = played_out(classic(name).profile, Launch { ..how, drop }).outcome()
       "{outcome.verdict.label} {outcome.seconds.to_fixed(1)}"
     })
 
@@ -173,7 +163,7 @@ fn expect_named_for_its_rest(spin: Spin) {
 }
 
 test "the tippe top needs both its brass and its spin" {
-  shape = classic("Tippe top").top.profile
+  shape = classic("Tippe top").profile
   all_wood = profile.of(shape.code().replace("b", ""))
   expect played_out(all_wood, Launch {}).outcome().verdict != :turned_over
   expect played_out(shape, Launch { pull: 15 }).outcome().verdict != :turned_over
@@ -193,13 +183,13 @@ test "friction isn't said to have lifted a top that taps knocked onto its heavy 
 }
 
 test "a tippe top that stops short of its head has only tried to turn over" {
-  spin = played_out(classic("Tippe top").top.profile, Launch { pull: 35, lean: 10 })
+  spin = played_out(classic("Tippe top").profile, Launch { pull: 35, lean: 10 })
   expect spin.outcome().verdict.label == "Tried to turn over"
   expect spin.story.seconds_in(:on_its_head) == 0.0
 }
 
 test "an upright top that roams the dish hasn't slept" {
-  outcome = played_out(classic("Rambler").top.profile, Launch { pull: 100, lean: 3 }).outcome()
+  outcome = played_out(classic("Rambler").profile, Launch { pull: 100, lean: 3 }).outcome()
   expect (outcome.verdict.label, outcome.seconds) == ("Wandered", 18.1)
 }
 
@@ -207,7 +197,7 @@ test "each reading on a classic's chart is true of the top at that moment" {
   set_time_limit(120s)
   var seen = Set<Mood>()
   for design in classics.all {
-    follow(classic(design.name), [], (spin, _) => {
+    follow(launched(design.name), [], (spin, _) => {
       if spin.ticks % ticks_per_reading != 0 { return }
       (reading, axis) = (spin.story.readings[spin.ticks / ticks_per_reading], spin.body.axis())
       lean = axis.xy().length().atan2(axis.z).to_degrees()
@@ -222,7 +212,7 @@ test "each reading on a classic's chart is true of the top at that moment" {
 }
 
 test "a tap wakes a sleeping top" {
-  var spin = classic("Sleeper")
+  var spin = launched("Sleeper")
   spin.advance(14 * ticks_per_second)
   expect spin.story.readings.last()?.mood == :asleep
   spin.tap(1.0)
@@ -231,7 +221,7 @@ test "a tap wakes a sleeping top" {
 }
 
 test "the tip draws on the dish until the side scrapes, and then there are only scuffs" {
-  var spin = classic("Acorn")
+  var spin = launched("Acorn")
   while spin.trail.scuffs.is_empty() { spin.advance(1) }
   expect spin.story.seconds_spun() > 5.0 and spin.contact.ring.band > 0
   drawn = copy spin.trail.strokes
@@ -244,7 +234,7 @@ test "the tip draws on the dish until the side scrapes, and then there are only 
 }
 
 test "a top at rest stays as it is, even if it's tapped" {
-  var spin = classic("Carrot")
+  var spin = launched("Carrot")
   spin.advance(minute)
   before = copy spin
   spin.tap(0.0)
@@ -320,7 +310,7 @@ test "no top gains energy between its launch and its rest, but from a tap" (
 test "nor does a classic, as it sleeps, turns over, scrapes and rattles" {
   set_time_limit(120s)
   for design in classics.all {
-    expect most_energy_gained(classic(design.name)) <= energy_error
+    expect most_energy_gained(launched(design.name)) <= energy_error
   }
 }
 
@@ -368,7 +358,7 @@ test "at every tick of a spin, its contact is on the top and is the lowest part"
 test "so it is for each classic, as it sleeps, turns over, scrapes and rattles" {
   set_time_limit(120s)
   for design in classics.all {
-    follow(classic(design.name), [], (spin, _) => expect_lowest_contact(spin))
+    follow(launched(design.name), [], (spin, _) => expect_lowest_contact(spin))
   }
 }
 

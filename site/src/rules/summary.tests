@@ -1,5 +1,4 @@
-import ./classics
-import ./helpers { finished_map, made_up }
+import ./helpers { classic, finished_map, made_up }
 import ./launch { Launch }
 import ./launch_map { Atlas, Trial }
 
@@ -28,7 +27,7 @@ test "the longest goes by the unrounded time, then the gentler pull, then less l
 
 test "the Rambler's longest topple is a tie at a pull of 10%, which 5° wins over 10°" {
   set_time_limit(120s)
-  map = finished_map(classics.all[1].profile)
+  map = finished_map(classic("Rambler").profile)
   best = longest(:toppled, map.squares) else panic("it never topples")
   expect best.launch == Launch { pull: 10, lean: 5 } and best.seconds.to_fixed(1) == "0.3"
   expect map.at(Launch { pull: 10, lean: 10 })?.seconds == best.seconds
