@@ -10,6 +10,25 @@ fn own_tops(tab: BrowserTab) -> List<Text> { tab.texts(css("li:has(.remove) .til
 fn warnings(tab: BrowserTab) -> List<Text> { tab.texts(css(".shelf [role=alert]")) }
 fn saved_shelf(tab: BrowserTab) -> Text { tab.stored(:local, "collection") else panic("no shelf") }
 
+fn expect_on_the_shelf(tab: BrowserTab, wanted: [Design]) {
+  expect own_tops(tab) == wanted.map(it => it.name)
+  for design in wanted {
+    tab.click(design.name)
+    expect (shown_code(tab), tab.value(pull_slider), tab.value(lean_slider))
+      == (design.profile.code(), "{design.launch.pull}", "{design.launch.lean}")
+  }
+}
+
+// Keeps the Sleeper as Plum, and the Rambler at 60% and 4° from the middle as Pear.
+fn keep_plum_and_pear(tab: BrowserTab) -> Text {
+  keep_as(tab, "Plum")
+  for button in ["Rambler", "Middle"] { tab.click(button) }
+  tab.type(pull_slider, "60")
+  tab.type(lean_slider, "4")
+  keep_as(tab, "Pear")
+  saved_shelf(tab)
+}
+
 test "the tippe top comes off the shelf with its launch, and turns over" {
   set_time_limit(120s)
   tab = open_workshop()
@@ -108,15 +127,6 @@ test "one damaged top costs only itself, and the shelf says so" {
   expect own_tops(tab) == ["Plum", "Fig", "New"] and warnings(tab).is_empty()
 }
 
-fn expect_on_the_shelf(tab: BrowserTab, wanted: [Design]) {
-  expect own_tops(tab) == wanted.map(it => it.name)
-  for design in wanted {
-    tab.click(design.name)
-    expect (shown_code(tab), tab.value(pull_slider), tab.value(lean_slider))
-      == (design.profile.code(), "{design.launch.pull}", "{design.launch.lean}")
-  }
-}
-
 test "the tops between damaged ones keep their launches, and outlast a keep or a removal" {
   set_time_limit(120s)
   plum = Design { ..classic("Acorn"), name: "Plum" }
@@ -210,16 +220,6 @@ test "a top that's kept with the other drop goes by its own name, and a classic 
     tab.click(name)
     expect chosen_drop(tab) == drop and tab.texts(css(".tile[aria-pressed=true]")) == [name]
   }
-}
-
-// Keeps the Sleeper as Plum, and the Rambler at 60% and 4° from the middle as Pear.
-fn keep_plum_and_pear(tab: BrowserTab) -> Text {
-  keep_as(tab, "Plum")
-  for button in ["Rambler", "Middle"] { tab.click(button) }
-  tab.type(pull_slider, "60")
-  tab.type(lean_slider, "4")
-  keep_as(tab, "Pear")
-  saved_shelf(tab)
 }
 
 test "a top whose material, pull, lean or drop is damaged is warned of, and not made into another" {
