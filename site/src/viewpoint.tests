@@ -33,7 +33,7 @@ test "close up, any top is all in the picture, however it's turned" (
   expect_all_in_view(shape, turn)
 }
 
-test "so are the tallest, with their weight at either end or all through" {
+test "close up, the tallest tops are all in the picture, wherever their weight is" {
   for code in [
     tall,
     "28b" + "-1".repeat(18) + "-28",

@@ -110,7 +110,7 @@ test "a top starts clear of the dish and the dome" (shape: Profile, how: Launch)
   expect starts_clear(shape, how)
 }
 
-test "so does the largest, at any lean and from either place" {
+test "the largest tops start clear of the dish and the dome, at any lean and from either place" {
   drop = each(launch.Drop.slope, launch.Drop.middle)
   for code in [
     "28b" + "-1".repeat(18) + "-28",
@@ -159,7 +159,7 @@ test "a settling top's second point is on the top, and on the dish" (shape: Prof
   _ = count_second_points(shape, how)
 }
 
-test "so it is for a top on its side, on both of its ends, or on a whole ring" {
+test "a top that settles on its side, on both ends or on a whole ring has a true second point" {
   for code in ["1-6-20-6-2-2", "5-1-1-1-5", "28-28-28"] {
     expect count_second_points(profile.of(code), Launch { pull: 5, lean: 25 }) > 100
   }

@@ -140,7 +140,7 @@ test "no top that stands is said to have toppled, and none that lies is said to 
 }
 
 // Its first band is wide and heavy, so it often rests on that alone, at any lean.
-test "nor is a top with a heavy foot" {
+test "a top with a heavy foot is said to stand only if it does, and to topple only if it doesn't" {
   set_time_limit(120s)
   for foot in 3..=6 {
     for rest in ["2-1-1", "2-1-1b", "3-2-2", "4-2-1b", "5-3-3", "6-3-3"] {
@@ -307,7 +307,7 @@ test "no top gains energy between its launch and its rest, but from a tap" (
   expect most_energy_gained(Spin(Top(shape), how), taps) <= energy_error
 }
 
-test "nor does a classic, as it sleeps, turns over, scrapes and rattles" {
+test "no classic gains energy as it sleeps, turns over, scrapes and rattles" {
   set_time_limit(120s)
   for design in classics.all {
     expect most_energy_gained(launched(design.name)) <= energy_error
@@ -355,7 +355,7 @@ test "at every tick of a spin, its contact is on the top and is the lowest part"
   follow(Spin(Top(shape), how), taps, (spin, _) => expect_lowest_contact(spin))
 }
 
-test "so it is for each classic, as it sleeps, turns over, scrapes and rattles" {
+test "a classic's contact is its lowest part as it sleeps, turns over, scrapes and rattles" {
   set_time_limit(120s)
   for design in classics.all {
     follow(launched(design.name), [], (spin, _) => expect_lowest_contact(spin))
