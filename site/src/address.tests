@@ -1,5 +1,6 @@
 import test_tabs { css, wait }
 import ./helpers { chosen_drop, open_workshop, shown_code, sleeper, lean_slider, pull_slider }
+import ./helpers { shown_setup }
 
 with test_tabs
 
@@ -51,6 +52,13 @@ test "a link whose drop can't be read opens on the slope, and says so" {
   tab = open_workshop("/?top=2-9b-14-3&drop=rim&pull=40&lean=25")
   expect (chosen_drop(tab), tab.value(pull_slider), tab.value(lean_slider)) == ("Slope", "40", "25")
   expect tab.is_visible("That link's drop can't be read, so this may be a different spin.")
+}
+
+test "a link whose pull and drop are both wrong keeps its lean, and is warned of once" {
+  tab = open_workshop("/?top=2-9b-14-3&drop=rim&pull=4&lean=25")
+  expect shown_setup(tab) == ("2-9b-14-3", 70, 25, "Slope")
+  expect tab.count(css("[data-kind=warning]")) == 1
+  expect tab.is_visible("That link's pull or lean can't be read, so this may be a different spin.")
 }
 
 test "a link that picks up a full stop says that its launch couldn't be read" {

@@ -1,21 +1,12 @@
 import random
 import test_tabs { BrowserTab, css, wait }
 import ./helpers {
-  aim_chisel, chosen_drop, lean_slider, open_workshop, pull_slider, shown_code, sleeper,
+  Shown, aim_chisel, lean_slider, open_workshop, pull_slider, shown_code, shown_setup, sleeper,
 }
 
 with test_tabs
 
 const carrot = "1-2-3-4-5-6-7-8-9-10-11-12-12-12-12-10-4-3"
-
-// The shape, the pull, the lean and the drop.
-type Shown = (Text, Int, Int, Text)
-
-fn shown(tab: BrowserTab) -> Shown {
-  (shown_code(tab), slider(tab, pull_slider), slider(tab, lean_slider), chosen_drop(tab))
-}
-
-fn slider(tab: BrowserTab, label: Str) -> Int { tab.value(label).to_int() else panic("no number") }
 
 test "undoing a top from the shelf brings back the launch too, and undoing a cut doesn't" {
   mine = "3b-6-10-15-21b-22b-15-7-3-2-2-2-3-5"
@@ -23,14 +14,14 @@ test "undoing a top from the shelf brings back the launch too, and undoing a cut
   tab.click("Middle")
   tab.click("Carrot")
   tab.click("Undo")
-  expect shown(tab) == (mine, 91, 3, "Middle")
+  expect shown_setup(tab) == (mine, 91, 3, "Middle")
   tab.click("Redo")
-  expect shown(tab) == (carrot, 70, 10, "Slope")
+  expect shown_setup(tab) == (carrot, 70, 10, "Slope")
   tab.click("Wider")
   tab.type(pull_slider, "40")
   tab.click("Middle")
   tab.click("Undo")
-  expect shown(tab) == (carrot, 40, 10, "Middle")
+  expect shown_setup(tab) == (carrot, 40, 10, "Middle")
 }
 
 test "a top from the shelf that changes only the launch is a step" {
@@ -38,10 +29,10 @@ test "a top from the shelf that changes only the launch is a step" {
   tab.type(pull_slider, "91")
   expect tab.is_disabled("Undo")
   tab.click("Sleeper")
-  expect shown(tab) == (sleeper, 65, 13, "Slope") and tab.is_enabled("Undo")
+  expect shown_setup(tab) == (sleeper, 65, 13, "Slope") and tab.is_enabled("Undo")
   tab.click("Pull the string")
   tab.click("Undo")
-  expect shown(tab) == (sleeper, 91, 13, "Slope") and tab.is_enabled("Tap")
+  expect shown_setup(tab) == (sleeper, 91, 13, "Slope") and tab.is_enabled("Tap")
 }
 
 type Move =
@@ -125,7 +116,7 @@ test "any run of cuts, sliders, shelf tops and launches is undone and redone by 
       }
     }
 
-    expect (move, shown(tab), tab.is_disabled("Undo"), tab.is_disabled("Redo"))
+    expect (move, shown_setup(tab), tab.is_disabled("Undo"), tab.is_disabled("Redo"))
       == (move, model.now, model.past.is_empty(), model.future.is_empty())
   }
 }

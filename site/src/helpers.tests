@@ -34,6 +34,15 @@ pub fn shown_code(tab: BrowserTab) -> Text {
 
 pub fn chosen_drop(tab: BrowserTab) -> Text { tab.name_of(css(".drop [aria-pressed=true]")) }
 
+// The shape, the pull, the lean and the drop.
+pub type Shown = (Text, Int, Int, Text)
+
+pub fn shown_setup(tab: BrowserTab) -> Shown {
+  (shown_code(tab), slider(tab, pull_slider), slider(tab, lean_slider), chosen_drop(tab))
+}
+
+fn slider(tab: BrowserTab, label: Str) -> Int { tab.value(label).to_int() else panic("no number") }
+
 // Where on the lathe's canvas a band is at this radius. Bands count from 1, as the page's do.
 pub fn lathe_spot(tab: BrowserTab, band: F64, radius: F64) -> (F64, F64) {
   zoom = tab.bounding_box(css("#lathe")).width / 480.0

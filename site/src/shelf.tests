@@ -1,14 +1,20 @@
 import json
 import test_tabs { BrowserTab, becomes_true, css, wait }
 import ./helpers { chosen_drop, open_workshop, shown_code, sleeper, lean_slider, pull_slider }
-import ./helpers { keep_as, logged, watch_it_stop }
+import ./helpers { keep_as, logged, pull_and_watch, shown_setup, watch_it_stop }
 import ./rules/helpers as rules { classic }
 
 with test_tabs
 
 fn own_tops(tab: BrowserTab) -> List<Text> { tab.texts(css("li:has(.remove) .tile")) }
+fn lit_tops(tab: BrowserTab) -> List<Text> { tab.texts(css(".tile[aria-pressed=true]")) }
 fn warnings(tab: BrowserTab) -> List<Text> { tab.texts(css(".shelf [role=alert]")) }
 fn saved_shelf(tab: BrowserTab) -> Text { tab.stored(:local, "collection") else panic("no shelf") }
+
+fn reload_with(tab: BrowserTab, saved: Str) {
+  tab.store(:local, "collection", saved)
+  tab.reload()
+}
 
 fn expect_on_the_shelf(tab: BrowserTab, wanted: [Design]) {
   expect own_tops(tab) == wanted.map(it => it.name)
@@ -33,7 +39,7 @@ test "the tippe top comes off the shelf with its launch, and turns over" {
   set_time_limit(120s)
   tab = open_workshop()
   tab.click("Tippe top")
-  expect tab.texts(css(".tile[aria-pressed=true]")) == ["Tippe top"]
+  expect lit_tops(tab) == ["Tippe top"]
   expect (tab.value(pull_slider), tab.value(lean_slider)) == ("70", "10")
   tab.click("Pull the string")
   expect becomes_true(4s, () => tab.texts(css(".caption h2")) == ["On its head"])
@@ -90,6 +96,20 @@ test "a removed top can be put back" {
   expect own_tops(tab) == ["Pear", "Plum"]
 }
 
+test "a removed top whose name has been taken goes back on the lathe, as a step to undo" {
+  tab = open_workshop()
+  for button in ["Acorn", "Middle"] { tab.click(button) }
+  keep_as(tab, "Plum")
+  for button in ["Remove Plum", "Carrot"] { tab.click(button) }
+  keep_as(tab, "plum")
+  tab.click("Put it back")
+  expect tab.is_visible("Another top has that name now, so this one is on the lathe.")
+  expect own_tops(tab) == ["plum"]
+  expect shown_setup(tab) == (classic("Acorn").profile.code(), 80, 12, "Middle")
+  tab.click("Undo")
+  expect shown_setup(tab) == (classic("Carrot").profile.code(), 70, 10, "Slope")
+}
+
 test "two tabs share one shelf" {
   (first, second) = (open_workshop(), open_workshop())
   second.click("Keep this top")
@@ -104,8 +124,7 @@ test "two tabs share one shelf" {
 test "a saved top that's been cut through by hand isn't let onto the shelf" {
   tab = open_workshop()
   keep_as(tab, "Plum")
-  tab.store(:local, "collection", saved_shelf(tab).replace(`"radius":7`, `"radius":0`))
-  tab.reload()
+  reload_with(tab, saved_shelf(tab).replace(`"radius":7`, `"radius":0`))
   expect own_tops(tab).is_empty() and shown_code(tab) == sleeper
 }
 
@@ -117,8 +136,7 @@ test "one damaged top costs only itself, and the shelf says so" {
   }
 
   damaged = saved_shelf(tab).replace(`"radius":23`, `"radius":0`)
-  tab.store(:local, "collection", damaged)
-  tab.reload()
+  reload_with(tab, damaged)
   expect own_tops(tab) == ["Plum", "Fig"] and saved_shelf(tab) == damaged
   expect warnings(tab) == ["1 top can't be read. Keeping or removing a top will drop it."]
   keep_as(tab, "New")
@@ -134,8 +152,7 @@ test "the tops between damaged ones keep their launches, and outlast a keep or a
   bad = json.encode(classics.sleeper).replace(`"pull":65`, `"pull":0`)
   text = `{"designs":[` + [bad, json.encode(plum), "null", json.encode(fig), bad].join(",") + "]}"
   tab = open_workshop()
-  tab.store(:local, "collection", text)
-  tab.reload()
+  reload_with(tab, text)
   expect warnings(tab) == ["3 tops can't be read. Keeping or removing a top will drop them."]
   expect_on_the_shelf(tab, [plum, fig])
   expect saved_shelf(tab) == text
@@ -153,8 +170,7 @@ test "the tops between damaged ones keep their launches, and outlast a keep or a
 test "a shelf that can't be read at all is warned of, and left alone until a top is kept" {
   tab = open_workshop()
   expect warnings(tab).is_empty()
-  tab.store(:local, "collection", `{"designs":[`)
-  tab.reload()
+  reload_with(tab, `{"designs":[`)
   expect tab.texts(css("li:not(:last-child) .tile")) == classics.all.map(it => it.name)
   expect warnings(tab) == ["Your saved shelf can't be read. Keeping a top will start a new one."]
   tab.click("Carrot")
@@ -203,13 +219,24 @@ test "one shape that's kept with two launches goes by the name of the launch tha
     tab.click("Pull the string")
     wait(5s)
     expect logged(tab, "Top")[0] == name
-    expect tab.texts(css(".tile[aria-pressed=true]")) == [name]
+    expect lit_tops(tab) == [name]
   }
 
   // With neither launch, it's still that shape, and the logbook's rows keep their names.
   tab.type(pull_slider, "50")
-  expect tab.texts(css(".tile[aria-pressed=true]")) == ["Gentle", "Hard"]
+  expect lit_tops(tab) == ["Gentle", "Hard"]
   expect logged(tab, "Top") == ["Hard", "Gentle"]
+}
+
+test "tops with one shape and launch are all lit, and a spin goes by the newest that's left" {
+  set_time_limit(120s)
+  tab = open_workshop()
+  for name in ["Plum", "Pear"] { keep_as(tab, name) }
+  expect lit_tops(tab) == ["Sleeper", "Plum", "Pear"]
+  expect pull_and_watch(tab).in_short() == "Slept upright, 28.2 s"
+  expect logged(tab, "Top") == ["Pear"]
+  tab.click("Remove Pear")
+  expect logged(tab, "Top") == ["Plum"]
 }
 
 test "a top that's kept with the other drop goes by its own name, and a classic is on the slope" {
@@ -218,7 +245,7 @@ test "a top that's kept with the other drop goes by its own name, and a classic 
   keep_as(tab, "Parsnip")
   for (name, drop) in [("Carrot", "Slope"), ("Parsnip", "Middle")] {
     tab.click(name)
-    expect chosen_drop(tab) == drop and tab.texts(css(".tile[aria-pressed=true]")) == [name]
+    expect chosen_drop(tab) == drop and lit_tops(tab) == [name]
   }
 }
 
@@ -234,8 +261,7 @@ test "a top whose material, pull, lean or drop is damaged is warned of, and not 
     (`"lean":13,`, "", "Pear"),
     (`"drop":"middle"`, `"droX":"middle"`, "Plum"),
   ] {
-    tab.store(:local, "collection", whole.replace(part, spoiled))
-    tab.reload()
+    reload_with(tab, whole.replace(part, spoiled))
     expect own_tops(tab) == [survivor]
     expect warnings(tab) == ["1 top can't be read. Keeping or removing a top will drop it."]
   }
@@ -243,9 +269,28 @@ test "a top whose material, pull, lean or drop is damaged is warned of, and not 
 
 test "a launch with just a pull and a lean opens on the slope, without a warning" {
   tab = open_workshop()
-  tab.store(:local, "collection", keep_plum_and_pear(tab).replace(`,"drop":"middle"`, ""))
-  tab.reload()
+  reload_with(tab, keep_plum_and_pear(tab).replace(`,"drop":"middle"`, ""))
   expect own_tops(tab) == ["Plum", "Pear"] and warnings(tab).is_empty()
   for button in ["Plum", "Middle", "Pear"] { tab.click(button) }
   expect (tab.value(pull_slider), tab.value(lean_slider), chosen_drop(tab)) == ("60", "4", "Slope")
+}
+
+test "a saved count, a launch in another order or an empty list is no damage, but a null drop is" {
+  set_time_limit(120s)
+  tab = open_workshop()
+  keep_as(tab, "Plum")
+  whole = saved_shelf(tab)
+  reload_with(tab, whole.replace(`"designs"`, `"unreadable":3,"designs"`))
+  expect own_tops(tab) == ["Plum"] and warnings(tab).is_empty()
+
+  reload_with(tab, whole.replace(`{"pull":65,"lean":13,"drop":"slope"}`, `{"lean":4,"pull":60}`))
+  for button in ["Middle", "Plum"] { tab.click(button) }
+  expect shown_setup(tab) == (sleeper, 60, 4, "Slope") and warnings(tab).is_empty()
+
+  reload_with(tab, whole.replace(`"drop":"slope"`, `"drop":null`))
+  expect own_tops(tab).is_empty()
+  expect warnings(tab) == ["1 top can't be read. Keeping or removing a top will drop it."]
+
+  reload_with(tab, `{"designs":[]}`)
+  expect own_tops(tab).is_empty() and warnings(tab).is_empty()
 }

@@ -1,7 +1,9 @@
 // Fingers on a phone, where the dish and the lathe lie in the way of a scroll.
 import random
 import test_tabs { BrowserTab, css, wait }
-import ./helpers { lathe_spot, open_phone, shown_code, sleeper, watch_it_stop }
+import ./helpers {
+  caption, dish_spot, lathe_spot, open_phone, pull_slider, shown_code, sleeper, watch_it_stop,
+}
 import ./rules/classics
 
 with test_tabs
@@ -51,6 +53,17 @@ test "a swipe up over the dish only scrolls, and a finger that lifts in place ta
   expect watch_it_stop(tab).taps == "1"
 }
 
+test "a finger that drags up over a held top only scrolls, and a level drag pulls the string" {
+  tab = open_phone()
+  expect swipe(tab, css("#dish"), [(80.0, 200.0), (80.0, 60.0)])
+  expect caption(tab)[0] == "Wound and ready" and tab.value(pull_slider) == "65"
+
+  // This is 17.5% of the dish's width.
+  expect not swipe(tab, css("#dish"), [dish_spot(tab, 420.0, 200.0), dish_spot(tab, 560.0, 200.0)])
+  expect tab.is_enabled("Tap") and caption(tab)[1] == "0.0 s · 1,350 rpm · leaning 13°"
+  expect tab.value(pull_slider) == "50"
+}
+
 test "a mouse taps as its button goes down, and not again as it comes up" {
   set_time_limit(120s)
   tab = open_phone()
@@ -86,6 +99,22 @@ test "a drag from the outline, a touch that lifts in place and a level drag all 
     expect shown_code(tab) == cut
     tab.tap("Undo")
     expect shown_code(tab) == sleeper and tab.is_disabled("Undo")
+  }
+}
+
+test "a finger near the outline cuts as it lands, and a still one farther off only as it lifts" {
+  tab = open_phone()
+  for (height, while_down, once_lifted) in [(10.0, "10", "10"), (20.0, "7", "20")] {
+    bring_to_middle(tab, css("#lathe"))
+    (x, y) = lathe_spot(tab, 8.0, height)
+    tab.finger_down(css("#lathe"), x, y)
+    expect tab.texts(css(".swatch"))[7] == while_down
+    wait(1s)
+    expect tab.texts(css(".swatch"))[7] == while_down
+    tab.finger_up()
+    expect tab.texts(css(".swatch"))[7] == once_lifted
+    tab.tap("Undo")
+    expect shown_code(tab) == sleeper
   }
 }
 

@@ -1,6 +1,6 @@
 // What the caption, the chart's key and the logbook call a spin that's over.
 import test_tabs
-import ./helpers { logged, open_workshop, pull_and_watch }
+import ./helpers { lean_slider, logged, open_workshop, pull_and_watch, pull_slider }
 
 with test_tabs
 
@@ -27,4 +27,41 @@ test "the page says that a wobbling top circled, and that one on its side topple
   tab.visit("/?top=4b-2-1-1b&pull=84&lean=6")
   expect pull_and_watch(tab).caption[0] == "Toppled"
   expect logged(tab, "What it did") == ["Toppled"]
+}
+
+test "a top that has slept dead upright may be left on its tip, and never scrape or rattle" {
+  set_time_limit(120s)
+  tab = open_workshop()
+  for button in ["Rambler", "Middle"] { tab.click(button) }
+  tab.type(pull_slider, "70")
+  tab.type(lean_slider, "0")
+  ending = pull_and_watch(tab)
+  expect ending.in_short() == "Slept upright, 17.4 s"
+  expect ending.key == ["Asleep 15.8 s", "Nodding and circling 1.6 s", "Running down 1.6 s"]
+}
+
+test "a top that circled for longer than it wandered may still be said to have wandered" {
+  set_time_limit(120s)
+  tab = open_workshop()
+  tab.click("Acorn")
+  tab.type(pull_slider, "95")
+  tab.type(lean_slider, "16")
+  ending = pull_and_watch(tab)
+  expect ending.in_short() == "Wandered, 14.3 s"
+  expect ending.key.has("Nodding and circling 9.3 s") and ending.key.has("Wandering 5.0 s")
+}
+
+test "a top that turns on its side for many seconds has spun for less than one, and toppled" {
+  set_time_limit(120s)
+  shape = "8-13b-16-18-19-20-19b-20-19-18-16b-14b-5-4-5"
+  ending = pull_and_watch(open_workshop("/?top={shape}&drop=middle&pull=100&lean=10"))
+  expect ending.caption == ["Toppled", "It spun for 0.8 s. Try a wide band of brass low down."]
+  expect ending.key.has("Scraping its side 12.5 s")
+}
+
+test "a top that only reaches its head as it runs down has tried to turn over" {
+  set_time_limit(120s)
+  tab = open_workshop("/?top=12-20-24-26-27-26-24-20-12&drop=middle&pull=100&lean=2")
+  expect pull_and_watch(tab).caption
+    == ["Tried to turn over", "It spun for 10.6 s. A rounder belly might get it there."]
 }
