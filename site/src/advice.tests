@@ -4,6 +4,7 @@ import ./helpers {
   caption, chosen_drop, finish_map, lean_slider, open_phone, open_workshop, pull_and_watch,
   pull_slider, shown_code, square, squares, tallies, watch_it_stop,
 }
+import ./rules/advice { Advice }
 import ./rules/helpers as rules { launched, to_its_end }
 
 with test_tabs
@@ -137,7 +138,7 @@ test "a launch between the squares is advised too, but a tapped one gets the gen
   spin.tap(0.0)
   outcome = to_its_end(spin).outcome()
   expect outcome.verdict is not (:slept | :turned_over)
-  expect advice_shown(tab) == outcome.advice() and tab.count(css(".offer")) == 0
+  expect advice_shown(tab) == Advice.general.words(outcome) and tab.count(css(".offer")) == 0
   expect squares(tab) == map
 }
 

@@ -1,9 +1,10 @@
 // What to try after a spin. With a finished map that's known, and without one it's a guess.
-import ./launch { Drop, Launch }
+import ./launch { Drop, Launch, Lean, Pull }
 import ./launch_map { LaunchMap }
 import ./outcome { Outcome }
 import ./profile { Radius }
 import ./story { Verdict }
+import ./top { Top }
 
 pub type Advice = general | better_launch(Outcome) | change_shape
 
@@ -84,7 +85,7 @@ pub fn Advice.words(self, spun: Outcome) -> Text {
   }
 
   match self {
-    :general => spun.advice()
+    :general => general_words(spun)
     :better_launch(square) => "At {directions(square.launch, spun.launch)} it {deed(square.verdict)}, and spins for {square.seconds.to_fixed(1)} s."
     :change_shape => "{none_better(spun.launch.drop)} {change_of_shape(spun)}"
   }
@@ -111,16 +112,88 @@ table deed(verdict: Verdict) -> Str {
   :toppled     => "topples"
 }
 
-fn change_of_shape(spun: Outcome) -> Str {
+// Why the top did that, or what to try next, as far as can be told without a map.
+fn general_words(spun: Outcome) -> Text {
+  claim not result.is_empty()
+
+  // It never asks for a launch that can't be set, or a tip that can't be cut.
+  claim if result.contains("pull") {
+    any pull: Pull { pull > spun.launch.pull }
+  }
+
+  claim if result.contains("lean") {
+    any lean: Lean { lean < spun.launch.lean }
+  }
+
+  claim if result.contains("finer") or result.contains("blunt") {
+    any radius: Radius { radius < spun.profile.bands[0].radius }
+  }
+
+  // A tap can knock a top over too, so friction doesn't get all the credit after one.
+  claim if spun.verdict == :turned_over and spun.taps > 0 { result.contains("tap") }
+
+  // Turning over only lifts the balance point if it's higher on the head than it was on the tip.
+  spec turned = Top(spun.profile)
+  claim if result.contains("lifted") { turned.outline.length() - turned.balance > turned.balance }
+
+  (can_pull_harder, can_lean_less) = (spun.launch.pull < 100, spun.launch.lean > 0)
+  match spun.verdict {
+    :turned_over => how_it_turned_over(spun)
+    :slept => "Friction at its tip raised it until it seemed still."
+    :wandered => why_it_wandered(spun)
+    :tried => {
+      remedy = if can_pull_harder { "A harder pull or a rounder belly" } else { "A rounder belly" }
+      "{remedy} might get it there."
+    }
+    :circled => {
+      remedy = if can_lean_less { "A rounder tip or less lean" } else { "A rounder tip" }
+      "{remedy} would help it rise and sleep."
+    }
+    :stood | :toppled if can_pull_harder => "Try a harder pull, or {better_shape(spun)}."
+    :stood | :toppled => change_of_shape(spun)
+  }
+}
+
+fn how_it_turned_over(spun: Outcome) -> Str {
+  if spun.taps > 0 {
+    "Friction or a tap stood it on its head."
+  } else if is_heavy_at_tip(Top(spun.profile)) {
+    "Friction lifted its heavy end, and stood it on its head."
+  } else {
+    "It rolled over onto its head."
+  }
+}
+
+fn why_it_wandered(spun: Outcome) -> Str {
+  if has_finest_tip(spun) {
+    "Even the finest tip rolls along while a top is tilted."
+  } else {
+    "A blunt tip rolls like a wheel. A finer one stays at home."
+  }
+}
+
+fn change_of_shape(spun: Outcome) -> Text {
   claim not result.is_empty() and not result.contains("pull") and not result.contains("lean")
   claim if result.contains("finer") {
     any radius: Radius { radius < spun.profile.bands[0].radius }
   }
 
+  "Try {better_shape(spun)}."
+}
+
+fn better_shape(spun: Outcome) -> Str {
   match spun.verdict {
-    :tried => "Try a rounder belly."
-    :circled => "Try a rounder tip."
-    :wandered | :stood if spun.profile.bands[0].radius > 1 => "Try a finer tip."
-    else => "Try a wide band of brass low down."
+    :tried => "a rounder belly"
+    :circled => "a rounder tip"
+    :wandered | :stood if not has_finest_tip(spun) => "a finer tip"
+    else => "a wide band of brass low down"
   }
+}
+
+fn has_finest_tip(spun: Outcome) -> Bool { spun.profile.bands[0].radius == 1 }
+
+// Its balance point is at least a tenth of a millimeter nearer its tip than its head.
+fn is_heavy_at_tip(top: Top) -> Bool {
+  to_head = top.outline.length() - top.balance
+  to_head - top.balance >= 0.1
 }

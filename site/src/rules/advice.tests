@@ -1,8 +1,7 @@
 import ./classics
-import ./helpers { finished_map, made_up }
+import ./helpers { finished_map, made_up, to_its_end }
 import ./launch_map { Atlas, Trial }
-import ./top { Top }
-import ./spin
+import ./spin { Spin }
 
 fn words_after(map: LaunchMap, pull: launch.Pull, lean: launch.Lean) -> (Verdict, Text) {
   spun = spin.foretell(Top(map.shape), Launch { pull, lean })
@@ -69,8 +68,59 @@ test "with no better launch, each verdict gets a change of shape that can be mad
     (Verdict.stood, "Try a finer tip.", brass),
     (Verdict.toppled, brass, brass),
   ] {
-    spun = made_up(verdict, 70, 10)
-    expect change_of_shape(spun) == usual
-    expect change_of_shape(Outcome { ..spun, profile: profile.of("1-9-2") }) == if_finest
+    expect change_of_shape(made_up(verdict, 70, 10)) == usual
+    expect change_of_shape(made_up(verdict, 70, 10, code: "1-9-2")) == if_finest
   }
+}
+
+test "the general advice is given whole while there's a harder pull and less lean to be had" {
+  for (pull, lean) in [(99, 1), (5, 30)] {
+    expect Verdict.all.map(verdict => general_words(made_up(verdict, pull, lean))) == [
+      "Friction lifted its heavy end, and stood it on its head.",
+      "A harder pull or a rounder belly might get it there.",
+      "Friction at its tip raised it until it seemed still.",
+      "A blunt tip rolls like a wheel. A finer one stays at home.",
+      "A rounder tip or less lean would help it rise and sleep.",
+      "Try a harder pull, or a finer tip.",
+      "Try a harder pull, or a wide band of brass low down.",
+    ]
+  }
+}
+
+test "a launch at one limit loses no advice about the other" {
+  for verdict in Verdict.all {
+    at_limit = if verdict == :circled { made_up(verdict, 100, 10) } else { made_up(verdict, 70, 0) }
+    expect general_words(at_limit) == general_words(made_up(verdict, 70, 10))
+  }
+}
+
+test "the finest tip loses only the advice about a finer one, and a tap only friction's credit" {
+  for verdict in Verdict.all {
+    usual = general_words(made_up(verdict, 70, 10))
+    expect (general_words(made_up(verdict, 70, 10, code: "1-9-2-1")) != usual)
+      == (verdict is :wandered | :stood)
+    expect (general_words(made_up(verdict, 70, 10, taps: 1)) != usual) == (verdict == :turned_over)
+  }
+}
+
+// The first two balance 0.102 mm and 0.0998 mm nearer their tips than their heads.
+test "friction only lifts a heavy end if the balance point is 0.1 mm nearer the tip" {
+  expect general_words(made_up(:turned_over, 70, 10, code: "4-24-3")).starts_with("Friction lifted")
+  for code in ["7-28-6", "9-9-9", "3-24-4", "9-9-9b"] {
+    spun = made_up(:turned_over, 70, 10, code: code)
+    expect general_words(spun) == "It rolled over onto its head."
+    expect general_words(Outcome { ..spun, taps: 1 }) == "Friction or a tap stood it on its head."
+  }
+}
+
+test "friction isn't said to have lifted a top that taps knocked onto its heavy head" {
+  var spin = Spin(Top(profile.of("12-16b-18-23-28-28b")), Launch { pull: 80, lean: 0 })
+  for pause in [767, 1694] {
+    spin.advance(pause)
+    spin.tap(1.25)
+  }
+
+  outcome = to_its_end(spin).outcome()
+  expect outcome.verdict == :turned_over and spin.top.balance > spin.top.outline.length() / 2.0
+  expect general_words(outcome) == "Friction or a tap stood it on its head."
 }

@@ -83,8 +83,15 @@ pub fn finished_map(shape: Profile) -> LaunchMap {
   atlas.map_of(shape)
 }
 
-// A square that's made up, for the rules that only read a map.
-pub fn made_up(verdict: Verdict, pull: Pull, lean: Lean, seconds: F64 = 1.0) -> Outcome {
+// A spin or a square that's made up, for the rules that only read one.
+pub fn made_up(
+  verdict: Verdict,
+  pull: Pull,
+  lean: Lean,
+  seconds: F64 = 1.0,
+  code: Str = "2-9-1",
+  taps: Int = 0,
+) -> Outcome {
   launch = Launch { pull, lean }
-  Outcome { profile: profile.of("2-9-1"), mass: 1.0, launch, taps: 0, seconds, verdict }
+  Outcome { profile: profile.of(code), mass: 1.0, launch, taps, seconds, verdict }
 }

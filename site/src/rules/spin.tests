@@ -169,19 +169,6 @@ test "the tippe top needs both its brass and its spin" {
   expect played_out(shape, Launch { pull: 15 }).outcome().verdict != :turned_over
 }
 
-test "friction isn't said to have lifted a top that taps knocked onto its heavy head" {
-  var spin = Spin(Top(profile.of("12-16b-18-23-28-28b")), Launch { pull: 80, lean: 0 })
-  for pause in [767, 1694] {
-    spin.advance(pause)
-    spin.tap(1.25)
-  }
-
-  spin.advance(minute)
-  outcome = spin.outcome()
-  expect outcome.verdict == :turned_over and spin.top.balance > spin.top.outline.length() / 2.0
-  expect outcome.advice() == "Friction or a tap stood it on its head."
-}
-
 test "a tippe top that stops short of its head has only tried to turn over" {
   spin = played_out(classic("Tippe top").profile, Launch { pull: 35, lean: 10 })
   expect spin.outcome().verdict.label == "Tried to turn over"
