@@ -181,6 +181,6 @@ After a tap, after "Slept upright" or "Turned over", or without a finished map, 
 
 ## The code
 
-site/src/rules/ has the shape, the physics, and the rules of the shelf, Undo, the map and the advice, with no vars or views. Its surface.stet is all proof: it says what "on the top" and "lowest" mean. site/src/paint/ draws on the canvases. bench.stet, play.stet and mapping.stet hold the state, finger.stet tells a finger's cut from a scroll, and the other files in site/src/ are the parts of the page.
+site/src/rules/ has the shape, the physics, and the rules of the shelf, Undo, the map and the advice, with no vars or views. Its surface.stet is all proof: it says what "on the top" and "lowest" mean. site/src/paint/ draws on the canvases. In site/src/, bench.stet has what's on the lathe, play.stet the spin, mapping.stet the maps, shelf.stet the kept tops and viewpoint.stet the camera. lathe_input.stet and dish_input.stet tell a cut, a tap or a pull from a scroll. The other files there are the parts of the page, and each keeps any state that only it needs.
 
 It uses Stet's look, icons, dialog, toasts, shortcuts, extra/data_table, extra/undo, extra/space and workers. It leaves out extra/gestures, which is for panning and zooming, since a drag here is a cut or a pull and a mouse's tap has to land as its button goes down. It leaves out widgets/tabs too, since the three views move one camera and aren't separate panels. The drop is a pair of the look's segmented buttons, as the views are. The map takes its keys from extra/data_table/cells, but isn't drawn by extra/data_table, whose columns are at least 48 pixels wide, so ten wouldn't fit a phone. Its summary is a list that also serves as its key, and has nothing to sort. A square needs no tooltip, since all that it has to say is on it or in that key.

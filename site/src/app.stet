@@ -1,5 +1,5 @@
-// Tops from the Lathe. The physics is in rules/ and the painting in paint/. The state is in
-// bench.stet, play.stet and mapping.stet, and the other files here are the parts of the page.
+// Tops from the Lathe. The rules and the physics are in rules/, and the painting is in paint/.
+// The files here are the parts of the page and their state, which README.md lists under "The code".
 import icons { Icon }
 import widgets/toasts
 import ./address

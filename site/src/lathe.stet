@@ -1,10 +1,8 @@
 // The lathe, its controls, and the figures for the top that's on it.
 import browser
 import icons { Icon }
-import vectors { vec2 }
 import ./bench
-import ./finger
-import ./paint/camera { Pixel }
+import ./lathe_input
 import ./paint/lathe_layout
 import ./paint/lathe_picture
 import ./paint/sheet
@@ -59,45 +57,19 @@ view Work() {
     aria-label="The top's outline. Left and Right choose a band, Up and Down change its radius, and Enter swaps its material."
     on.mount={
       ResizeObserver(_ => @width = element.client_width).observe(element)
-      element.on_touchstart(touch => finger.hold_the_page(touch), passive: false)
-      element.on_touchmove(touch => finger.hold_the_page(touch), passive: false)
+      element.on_touchstart(touch => lathe_input.cut_instead_of_scrolling(touch), passive: false)
+      element.on_touchmove(touch => lathe_input.cut_instead_of_scrolling(touch), passive: false)
     }
-    on.pointerdown={press(event)}
-    on.pointermove={move(event)}
-    on.pointerup={
-      finger.lift(event.id)
-      bench.end_stroke(event.id)
-    }
-    on.pointercancel={
-      finger.cancel(event.id)
-      bench.cancel_stroke(event.id)
-    }
+    on.pointerdown={lathe_input.press(event)}
+    on.pointermove={lathe_input.move(event)}
+    on.pointerup={lathe_input.cut_and_lift(event)}
+    on.pointercancel={lathe_input.cancel(event)}
     on.keydown.left.prevent={bench.select(bench.selected - 1)}
     on.keydown.right.prevent={bench.select(bench.selected + 1)}
     on.keydown.up.prevent={bench.widen(1)}
     on.keydown.down.prevent={bench.widen(-1)}
     on.keydown.enter.prevent={bench.swap_material(bench.selected)}
   ></canvas>
-}
-
-fn point_of(event: PointerEvent) -> Pixel {
-  vec2(event.x, event.y) * (lathe_layout.width / event.width)
-}
-
-fn press(event: PointerEvent) {
-  point = point_of(event)
-  if event.button != 0 or not lathe_layout.is_over_work(bench.work, point) { return }
-  if event.touch {
-    finger.land(event.id, point)
-  } else {
-    bench.start_stroke(event.id, lathe_layout.cut_at(bench.work, point))
-  }
-}
-
-fn move(event: PointerEvent) {
-  point = point_of(event)
-  finger.move(event.id, point)
-  bench.move_stroke(event.id, lathe_layout.cut_at(bench.work, point))
 }
 
 // A swatch under each band. The keyboard skips these, since the lathe's own keys do the same.

@@ -85,7 +85,8 @@ pub fn release_string(pointer: Int) {
   @tug = none
 }
 
-pub fn drop_string(pointer: Int) {
+// Unlike `release_string`, this spins nothing, however far the string was drawn.
+pub fn abandon_string(pointer: Int) {
   if @tug?.pointer == pointer { @tug = none }
 }
 

@@ -1,11 +1,10 @@
 // The dish on the page: its picture, what's said about the top, and the controls for a launch.
 import browser
 import icons { Icon }
-import vectors { vec2 }
 import ./bench
 import ./chart { Chart }
+import ./dish_input
 import ./mapping
-import ./paint/camera { Pixel }
 import ./paint/scene
 import ./paint/sheet
 import ./play { Pace }
@@ -28,9 +27,6 @@ pub view Stage() {
   </section>
 }
 
-// The fingers that landed while the top was moving, and haven't lifted or scrolled the page yet.
-var tapping = Set<Int>()
-
 view Picture() {
   var width = 0
   live showing = (play.current?.ticks, play.is_held, play.string_offset, bench.how, bench.work)
@@ -48,10 +44,10 @@ view Picture() {
     role="img"
     aria-label={if play.is_held { "The top, held on its string" } else { "The top in its dish" }}
     on.mount={ResizeObserver(_ => @width = element.client_width).observe(element)}
-    on.pointerdown={press(event)}
-    on.pointermove={play.draw_string(event.id, point_of(event))}
-    on.pointerup={lift(event)}
-    on.pointercancel={cancel(event)}
+    on.pointerdown={dish_input.press(event)}
+    on.pointermove={dish_input.move(event)}
+    on.pointerup={dish_input.tap_or_let_go(event)}
+    on.pointercancel={dish_input.cancel(event)}
   ></canvas>
 }
 
@@ -62,37 +58,6 @@ fn paint(canvas: HTMLCanvasElement) {
     some(spin) if not play.is_held => scene.paint_spin(pen, viewpoint.eye, spin, play.pace.factor)
     else => scene.paint_held(pen, viewpoint.eye, bench.top, bench.how, play.string_offset)
   }
-}
-
-fn point_of(event: PointerEvent) -> Pixel { vec2(event.x, event.y) * (scene.width / event.width) }
-
-// A press taps a moving top, and otherwise takes hold of the string. A finger or a pen may be about
-// to scroll the page, so its tap waits until it lifts.
-fn press(event: PointerEvent) {
-  if event.button != 0 { return }
-  if not play.is_moving {
-    play.grab_string(event.id, point_of(event))
-  } else if event.touch or event.pen {
-    @tapping.add(event.id)
-  } else {
-    tap_away_from(point_of(event))
-  }
-}
-
-fn lift(event: PointerEvent) {
-  if @tapping.swap_remove(event.id) { tap_away_from(point_of(event)) }
-  play.release_string(event.id)
-}
-
-fn cancel(event: PointerEvent) {
-  _ = @tapping.swap_remove(event.id)
-  play.drop_string(event.id)
-}
-
-fn tap_away_from(point: Pixel) {
-  spin = play.current else return
-  target = viewpoint.eye.project(launch.upper_end(spin.body, spin.top))
-  play.tap(viewpoint.eye.heading(point, target))
 }
 
 fn hint() -> Str {
