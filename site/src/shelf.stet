@@ -10,8 +10,9 @@ import ./paint/thumbnail
 import ./play
 import ./rules/classics
 import ./rules/collection { Collection, Design, is_same_name, max_name_length }
+import ./rules/saved_shelf
 
-live kept = storage.slot("collection", Collection {}, from_text: collection.from_saved)
+live kept = storage.slot("collection", Collection {}, from_text: saved_shelf.from_text)
 pub live designs = classics.all + @kept.value.designs
 live on_the_lathe = collection.namesakes(@designs, bench.work, bench.how)
 

@@ -9,7 +9,7 @@ with test_tabs
 fn own_tops(tab: BrowserTab) -> List<Text> { tab.texts(css("li:has(.remove) .tile")) }
 fn lit_tops(tab: BrowserTab) -> List<Text> { tab.texts(css(".tile[aria-pressed=true]")) }
 fn warnings(tab: BrowserTab) -> List<Text> { tab.texts(css(".shelf [role=alert]")) }
-fn saved_shelf(tab: BrowserTab) -> Text { tab.stored(:local, "collection") else panic("no shelf") }
+fn saved_text(tab: BrowserTab) -> Text { tab.stored(:local, "collection") else panic("no shelf") }
 
 fn reload_with(tab: BrowserTab, saved: Str) {
   tab.store(:local, "collection", saved)
@@ -32,7 +32,7 @@ fn keep_plum_and_pear(tab: BrowserTab) -> Text {
   tab.type(pull_slider, "60")
   tab.type(lean_slider, "4")
   keep_as(tab, "Pear")
-  saved_shelf(tab)
+  saved_text(tab)
 }
 
 test "the tippe top comes off the shelf with its launch, and turns over" {
@@ -124,7 +124,7 @@ test "two tabs share one shelf" {
 test "a saved top that's been cut through by hand isn't let onto the shelf" {
   tab = open_workshop()
   keep_as(tab, "Plum")
-  reload_with(tab, saved_shelf(tab).replace(`"radius":7`, `"radius":0`))
+  reload_with(tab, saved_text(tab).replace(`"radius":7`, `"radius":0`))
   expect own_tops(tab).is_empty() and shown_code(tab) == sleeper
 }
 
@@ -135,9 +135,9 @@ test "one damaged top costs only itself, and the shelf says so" {
     keep_as(tab, name)
   }
 
-  damaged = saved_shelf(tab).replace(`"radius":23`, `"radius":0`)
+  damaged = saved_text(tab).replace(`"radius":23`, `"radius":0`)
   reload_with(tab, damaged)
-  expect own_tops(tab) == ["Plum", "Fig"] and saved_shelf(tab) == damaged
+  expect own_tops(tab) == ["Plum", "Fig"] and saved_text(tab) == damaged
   expect warnings(tab) == ["1 top can't be read. Keeping or removing a top will drop it."]
   keep_as(tab, "New")
   expect warnings(tab).is_empty()
@@ -155,7 +155,7 @@ test "the tops between damaged ones keep their launches, and outlast a keep or a
   reload_with(tab, text)
   expect warnings(tab) == ["3 tops can't be read. Keeping or removing a top will drop them."]
   expect_on_the_shelf(tab, [plum, fig])
-  expect saved_shelf(tab) == text
+  expect saved_text(tab) == text
 
   is_removing = each(true, false)
   if is_removing { tab.click("Remove Plum") } else { keep_as(tab, "New") }
@@ -175,7 +175,7 @@ test "a shelf that can't be read at all is warned of, and left alone until a top
   expect warnings(tab) == ["Your saved shelf can't be read. Keeping a top will start a new one."]
   tab.click("Carrot")
   wait(10s)
-  expect saved_shelf(tab) == `{"designs":[`
+  expect saved_text(tab) == `{"designs":[`
   keep_as(tab, "Plum")
   expect warnings(tab).is_empty()
   tab.reload()
@@ -185,7 +185,7 @@ test "a shelf that can't be read at all is warned of, and left alone until a top
 test "every open tab is warned of damage, which only a keep that goes through drops" {
   (first, second) = (open_workshop(), open_workshop())
   keep_as(first, "Plum")
-  damaged = saved_shelf(first).replace(`{"designs":[`, `{"designs":[0,0,`)
+  damaged = saved_text(first).replace(`{"designs":[`, `{"designs":[0,0,`)
   first.click("Remove Plum")
   first.store(:local, "collection", damaged)
   warning = "2 tops can't be read. Keeping or removing a top will drop them."
@@ -193,7 +193,7 @@ test "every open tab is warned of damage, which only a keep that goes through dr
 
   // Its name is taken again, so this keeps nothing.
   first.click("Put it back")
-  expect saved_shelf(first) == damaged and warnings(first) == [warning]
+  expect saved_text(first) == damaged and warnings(first) == [warning]
   keep_as(second, "Pear")
   expect becomes_true(1s, () => own_tops(first) == ["Plum", "Pear"] and warnings(first).is_empty())
 }
@@ -203,7 +203,7 @@ test "if damage gives two tops one name, removing one leaves the other" {
   keep_as(tab, "Top 1")
   tab.click("Carrot")
   keep_as(tab, "Top 2")
-  tab.store(:local, "collection", saved_shelf(tab).replace("Top 2", "Top 1"))
+  tab.store(:local, "collection", saved_text(tab).replace("Top 2", "Top 1"))
   tab.visit("/")
   tab.click(css("li:has([aria-pressed=true]) .remove"))
   expect_on_the_shelf(tab, [Design { ..classic("Carrot"), name: "Top 1" }])
@@ -279,7 +279,7 @@ test "a saved count, a launch in another order or an empty list is no damage, bu
   set_time_limit(120s)
   tab = open_workshop()
   keep_as(tab, "Plum")
-  whole = saved_shelf(tab)
+  whole = saved_text(tab)
   reload_with(tab, whole.replace(`"designs"`, `"unreadable":3,"designs"`))
   expect own_tops(tab) == ["Plum"] and warnings(tab).is_empty()
 

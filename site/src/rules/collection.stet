@@ -2,7 +2,7 @@
 import json { Json }
 import unicode
 import ./launch { Launch }
-import ./profile { Material, Profile }
+import ./profile { Profile }
 
 pub const max_name_length = 24
 
@@ -14,37 +14,6 @@ pub Design is Json
 pub data Collection { designs: List<Design> = [], unreadable: Size = 0 }
 
 pub Collection is Json { skip unreadable }
-
-// Returns none if the text can't be read at all. A whole shelf is read as the saved type that it
-// is, so that changes to that type are still checked against saved/.
-pub fn from_saved(text: Str) -> Collection? {
-  saved = try json.try_decode<Unread>(text)
-  if not saved.designs.all(has_its_fields) { return salvage(saved) }
-  json.decode_saved<Collection>(text) catch _ { return salvage(saved) }
-}
-
-// A saved collection whose tops haven't been read yet. The list has no default, so text that has
-// lost it isn't taken for an empty shelf.
-data Unread is Json { designs: List<json.RawJson> }
-
-// Reads each top by itself, so that a damaged one costs no other.
-fn salvage(saved: Unread) -> Collection {
-  designs =
-    saved.designs.filter(has_its_fields).filter_map(it => json.try_decode<Design>(it.text()))
-  Collection { designs, unreadable: saved.designs.size - designs.size }
-}
-
-// A saved top, without the defaults that would fill in a lost field and so make another top.
-data SavedTop is Json { profile: SavedProfile, launch: Map<Text, json.RawJson> }
-data SavedProfile is Json { bands: List<SavedBand> }
-data SavedBand is Json { material: Material }
-
-// A launch from before there was a choice of drop has none, but then it has no third field at all.
-fn has_its_fields(saved: json.RawJson) -> Bool {
-  top = json.try_decode<SavedTop>(saved.text()) else return false
-  how = top.launch
-  how.has("pull") and how.has("lean") and (how.has("drop") or how.size == 2)
-}
 
 // Returns false, and keeps nothing, if the name is taken. A kept top is never written over.
 pub fn Collection.keep(edit self, design: Design) -> Bool {

@@ -1,4 +1,5 @@
-import ./profile
+import ./launch { Launch }
+import ./profile { Profile }
 
 // This is as the page saved it before there was a choice of drop.
 const plum = `{"name":"Plum","profile":{"bands":[{"radius":1,"material":"brass"},`
@@ -13,7 +14,7 @@ test "a shelf that's already saved opens on the slope, and gains only that when 
     launch: Launch { pull: 20, lean: 5, drop: :slope },
   }
 
-  expect from_saved(shelf) == Collection { designs: [design] }
+  expect from_text(shelf) == Collection { designs: [design] }
   expect json.encode(Collection { designs: [design], unreadable: 2 })
     == shelf.replace(`"lean":5`, `"lean":5,"drop":"slope"`)
 }
@@ -49,23 +50,23 @@ test "whatever is damaged, every other top is read and outlasts a save, and the 
     })
   }
 
-  read = from_saved(`{"designs":[` + texts.join(",") + "]}") else panic("the shelf was lost")
+  read = from_text(`{"designs":[` + texts.join(",") + "]}") else panic("the shelf was lost")
   expect read.designs == whole and read.unreadable == tops.size - whole.size
-  expect from_saved(json.encode(read)) == Collection { designs: whole }
+  expect from_text(json.encode(read)) == Collection { designs: whole }
 }
 
 test "a field that the page doesn't know is no damage, unless it may have been the drop" {
   with_drop = shelf.replace(`"lean":5`, `"lean":5,"drop":"slope"`)
-  expect from_saved(with_drop.replace("\{", `{"note":1,`)) == from_saved(shelf)
+  expect from_text(with_drop.replace("\{", `{"note":1,`)) == from_text(shelf)
   noted = shelf.replace("\{", `{"note":1,`)
-  expect from_saved(noted) == Collection { unreadable: 1 }
-  expect from_saved(noted.replace(`"note":1,"pull"`, `"pull"`)) == from_saved(shelf)
+  expect from_text(noted) == Collection { unreadable: 1 }
+  expect from_text(noted.replace(`"note":1,"pull"`, `"pull"`)) == from_text(shelf)
 }
 
 test "a shelf that's cut short, or has lost its list, isn't taken for an empty one" {
-  for size in 0..shelf.size { expect from_saved(shelf.first_bytes(size)) is none }
+  for size in 0..shelf.size { expect from_text(shelf.first_bytes(size)) is none }
   for text in [shelf.replace("designs", "desings"), `{"designs":null}`, `{"designs":7}`, "[]"] {
-    expect from_saved(text) is none
+    expect from_text(text) is none
   }
 }
 
@@ -117,7 +118,7 @@ test "whichever one field is lost or renamed, there's a warning, unless it's a l
         else => Collection { unreadable: 1 }
       }
 
-      expect (text, from_saved(text)) == (text, expected)
+      expect (text, from_text(text)) == (text, expected)
     }
   }
 }
