@@ -25,9 +25,10 @@ fn read_top(text: Str) -> Design? {
 }
 
 // This reads the top as a shelf of one. The compiler only checks a change to the saved types
-// against saved/ for as long as the page reads a Collection.
+// against saved/ for as long as the page reads a Collection. `decode` is faster than `try_decode`.
 fn decode_design(text: Str) -> Design? {
-  json.try_decode<Collection>(`{"designs":[` + text + "]}")?.designs.first()
+  shelf = json.decode<Collection>(`{"designs":[` + text + "]}") catch _ { return none }
+  shelf.designs.first()
 }
 
 // These only show what's in the text, with no defaults filled in. `json.parse` could do that too,
