@@ -6,14 +6,15 @@ import widgets/toasts
 import ./bench
 import ./rules/launch { Drop, Launch, Lean, Pull }
 import ./rules/profile
+import ./rules/setup { Setup }
 
 // Browsers limit how often an address may change, so it waits for the hand to pause.
 const pause = 300ms
 
 var has_read = false
 
-task follow_the_work {
-  restart on bench.work, bench.how
+task follow_the_setup {
+  restart on bench.setup
 
   if not @has_read {
     @has_read = true
@@ -27,13 +28,15 @@ task follow_the_work {
 
 fn read() {
   code = router.query("top") else return
-  if profile.from_code(code) is some(work) {
+  if profile.from_code(code) is some(shape) {
     (pull, lean, drop, usual) = (pull_in_address(), lean_in_address(), drop_in_address(), Launch {})
-    bench.start_with(work, Launch {
+    launch = Launch {
       pull: pull else usual.pull,
       lean: lean else usual.lean,
       drop: drop else usual.drop,
-    })
+    }
+
+    bench.start_with(Setup { profile: shape, launch })
 
     // The page always writes both, so a link that lacks one may have lost some bands too.
     if pull is none or lean is none {
@@ -59,11 +62,11 @@ fn drop_in_address() -> Drop? { Drop.from_name(router.query("drop") else return 
 // A link from the slope names no drop. So the drop goes before the pull, where a link that's cut
 // short can't lose it without a warning.
 fn write() {
-  (code, how) = (bench.work.code(), bench.how)
-  if how.drop == :slope {
-    router.replace("?top={code}&pull={how.pull}&lean={how.lean}")
+  (code, launch) = (bench.profile.code(), bench.launch)
+  if launch.drop == :slope {
+    router.replace("?top={code}&pull={launch.pull}&lean={launch.lean}")
   } else {
-    router.replace("?top={code}&drop={how.drop.name}&pull={how.pull}&lean={how.lean}")
+    router.replace("?top={code}&drop={launch.drop.name}&pull={launch.pull}&lean={launch.lean}")
   }
 }
 

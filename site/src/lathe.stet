@@ -42,7 +42,7 @@ view Work() {
   var width = 0
 
   task repaint {
-    restart on bench.work, bench.selected, bench.chisel, @width
+    restart on bench.profile, bench.selected, bench.chisel, @width
 
     await next_draw()
     canvas = document.element("canvas#lathe")
@@ -76,7 +76,7 @@ view Work() {
 view Materials() {
   <div class="materials">
     <span>"tip"</span>
-    for i, band in bench.work.bands key i {
+    for i, band in bench.profile.bands key i {
       <button
         class="plain swatch {band.material.name}"
         class.selected={i == bench.selected}
@@ -131,7 +131,7 @@ view BandControls() {
         class="ghost icon small"
         aria-label="Add a band"
         title="Add a band like this one"
-        disabled={not bench.work.can_grow()}
+        disabled={not bench.profile.can_grow()}
         on.click={bench.add_band()}
       >
         <Icon name={icons.copy_plus}/>
@@ -140,7 +140,7 @@ view BandControls() {
         class="ghost icon small"
         aria-label="Remove this band"
         title="Remove this band"
-        disabled={not bench.work.can_shrink()}
+        disabled={not bench.profile.can_shrink()}
         on.click={bench.remove_band()}
       >
         <Icon name={icons.scissors}/>

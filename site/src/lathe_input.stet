@@ -24,11 +24,11 @@ var waiting: Finger? = none
 
 pub fn press(event: PointerEvent) {
   point = point_of(event)
-  if event.button != 0 or not lathe_layout.is_over_work(bench.work, point) { return }
+  if event.button != 0 or not lathe_layout.is_over_work(bench.profile, point) { return }
   if not event.touch {
-    bench.start_stroke(event.id, lathe_layout.cut_at(bench.work, point))
+    bench.start_stroke(event.id, lathe_layout.cut_at(bench.profile, point))
   } else if @waiting is none and bench.chisel is none {
-    means_to_cut = lathe_layout.distance_from_outline(bench.work, point) <= reach
+    means_to_cut = lathe_layout.distance_from_outline(bench.profile, point) <= reach
     @waiting = Finger { pointer: event.id, from: point, to: point, means_to_cut }
   }
 }
@@ -38,7 +38,7 @@ pub fn move(event: PointerEvent) {
   if @waiting is some(finger) and finger.pointer == event.id {
     @waiting = finger.moved_to(point)
   } else {
-    bench.move_stroke(event.id, lathe_layout.cut_at(bench.work, point))
+    bench.move_stroke(event.id, lathe_layout.cut_at(bench.profile, point))
   }
 }
 
@@ -73,6 +73,6 @@ fn Finger.moved_to(self, to: Pixel) -> Finger? {
 
 fn start_waiting_cut() {
   finger = @waiting.take() else return
-  bench.start_stroke(finger.pointer, lathe_layout.cut_at(bench.work, finger.from))
-  bench.move_stroke(finger.pointer, lathe_layout.cut_at(bench.work, finger.to))
+  bench.start_stroke(finger.pointer, lathe_layout.cut_at(bench.profile, finger.from))
+  bench.move_stroke(finger.pointer, lathe_layout.cut_at(bench.profile, finger.to))
 }

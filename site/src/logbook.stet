@@ -49,7 +49,7 @@ fn row_for(number: Int, outcome: Outcome) -> Row {
 }
 
 fn name_of(outcome: Outcome) -> Text {
-  namesakes = collection.namesakes(shelf.designs, outcome.profile, outcome.launch)
+  namesakes = collection.namesakes(shelf.designs, outcome.setup())
   if namesakes.last() is some(newest) { return newest.name }
   "Unnamed, {figure_text(outcome.mass)} g"
 }

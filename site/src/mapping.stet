@@ -12,7 +12,7 @@ const lanes = 3
 var atlas = Atlas()
 var seen = Seen()
 
-pub live map = @atlas.map_of(bench.work)
+pub live map = @atlas.map_of(bench.profile)
 
 // This is none until the map is finished.
 pub live tallies: List<Tally>? = {
@@ -23,7 +23,7 @@ pub live tallies: List<Tally>? = {
 pub action fill() {
   skip if running
 
-  (shape, untried) = (copy bench.work, @map.untried())
+  (shape, untried) = (copy bench.profile, @map.untried())
   _ = await all_of(List.filled_by(lanes, lane => lane), lane => {
     for i in lane..untried.size by lanes {
       how = untried[i]
@@ -51,7 +51,7 @@ task note_what_is_shown {
 }
 
 task follow_the_lathe {
-  restart on bench.work
+  restart on bench.profile
 
   fill.stop()
 }

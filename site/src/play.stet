@@ -40,7 +40,7 @@ pub live dragged_pull: Pull? = {
 }
 
 // What the sliders show, which follows the string while it's dragged.
-pub live sliders = Launch { ..bench.how, pull: @dragged_pull else bench.how.pull }
+pub live sliders = Launch { ..bench.launch, pull: @dragged_pull else bench.launch.pull }
 
 // A spin that's over stays in the dish until the string is really being pulled again.
 pub live is_held = @current is none or @dragged_pull is not none
@@ -49,12 +49,12 @@ pub fn set_pace(to: Pace) { @pace = to }
 
 pub fn let_go() {
   @tug = none
-  @current = Spin(bench.top, bench.how)
+  @current = Spin(bench.top, bench.launch)
 }
 
 // Launches a spin from the logbook or a square of the map, where it can be seen.
 pub fn launch_as(outcome: Outcome) {
-  bench.mount(outcome.profile, outcome.launch)
+  bench.mount(outcome.setup())
   let_go()
   Window.scroll_into_view("dish")
 }
@@ -92,9 +92,9 @@ pub fn abandon_string(pointer: Int) {
 
 // There's only one top, so it can't be in the dish while it's being changed on the lathe.
 task follow_the_lathe {
-  restart on bench.work
+  restart on bench.profile
 
-  if @current is some(spin) and spin.top.profile != bench.work { pick_up() }
+  if @current is some(spin) and spin.top.profile != bench.profile { pick_up() }
 }
 
 task keep_time {

@@ -14,10 +14,10 @@ import ./rules/saved_shelf
 
 live kept = storage.slot("collection", Collection {}, from_text: saved_shelf.from_text)
 pub live designs = classics.all + @kept.value.designs
-live on_the_lathe = collection.namesakes(@designs, bench.work, bench.how)
+live on_the_lathe = collection.namesakes(@designs, bench.setup)
 
 pub fn take_down(design: Design) {
-  bench.mount(design.profile, design.launch)
+  bench.mount(design.setup())
   play.pick_up()
 }
 
@@ -96,7 +96,7 @@ view Naming(on.close) {
 
   fn keep() {
     if @name.is_empty() or @is_taken { return }
-    design = Design { name: @name, profile: bench.work, launch: bench.how }
+    design = Design { name: @name, profile: bench.profile, launch: bench.launch }
     if @kept.change(it => it.keep(design)) { on.close() }
   }
 

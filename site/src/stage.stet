@@ -29,7 +29,7 @@ pub view Stage() {
 
 view Picture() {
   var width = 0
-  live showing = (play.current?.ticks, play.is_held, play.string_offset, bench.how, bench.work)
+  live showing = (play.current?.ticks, play.is_held, play.string_offset, bench.setup)
 
   task repaint {
     restart on @showing, viewpoint.eye, viewpoint.shown, @width
@@ -56,7 +56,7 @@ fn paint(canvas: HTMLCanvasElement) {
   match play.current {
     some(spin) if viewpoint.shown == :trail => scene.paint_tracing(pen, viewpoint.eye, spin)
     some(spin) if not play.is_held => scene.paint_spin(pen, viewpoint.eye, spin, play.pace.factor)
-    else => scene.paint_held(pen, viewpoint.eye, bench.top, bench.how, play.string_offset)
+    else => scene.paint_held(pen, viewpoint.eye, bench.top, bench.launch, play.string_offset)
   }
 }
 
@@ -155,13 +155,13 @@ view Controls() {
       />
     </label>
     <label>
-      <span>"Lean " <b>"{bench.how.lean}°"</b></span>
+      <span>"Lean " <b>"{bench.launch.lean}°"</b></span>
       <input
         type="range"
         aria-label="Lean, in degrees"
         min="0"
         max="30"
-        value={bench.how.lean}
+        value={bench.launch.lean}
         on.input={bench.set_lean(value)}
       />
     </label>
@@ -186,7 +186,7 @@ view DropChoice() {
     <span aria-hidden="true">"Drop"</span>
     <div class="segmented" role="group" aria-label="Drop">
       for choice in Drop.all {
-        is_chosen = choice == bench.how.drop
+        is_chosen = choice == bench.launch.drop
         <button class="small" aria-pressed={is_chosen} on.click={bench.set_drop(choice)}>
           <Icon name={if is_chosen { icons.circle_check } else { icons.circle }}/>{choice.label}
         </button>

@@ -1,5 +1,6 @@
 import ./launch { Launch }
 import ./profile { Profile }
+import ./setup { Setup }
 import ./story { Verdict }
 
 // What's worth remembering of a spin once it's over.
@@ -11,3 +12,5 @@ pub data Outcome {
   seconds: F64,
   verdict: Verdict,
 }
+
+pub fn Outcome.setup(self) -> Setup { Setup { profile: @profile, launch: @launch } }
