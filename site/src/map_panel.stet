@@ -75,11 +75,11 @@ view Squares() {
         <tr>
           <th scope="row">"{lean}°"</th>
           for column, pull in pulls key column {
-            (how, cell) = (Launch { pull, lean }, Cell { line, column })
+            (launch, cell) = (Launch { pull, lean }, Cell { line, column })
             <td>
               <Square
-                how={how}
-                found={mapping.map.at(how)}
+                launch={launch}
+                found={mapping.map.at(launch)}
                 id="square-{line}-{column}"
                 tabindex={if cell == @cursor { 0 } else { -1 }}
                 on.focus={@cursor = cell}
@@ -92,7 +92,7 @@ view Squares() {
   </table>
 }
 
-view Square(how: Launch, found: Outcome?, ...button) {
+view Square(launch: Launch, found: Outcome?, ...button) {
   words = match found {
     some(square) => "{square.verdict.label}, {square.seconds.to_fixed(1)} s"
     none => "not tried yet"
@@ -100,10 +100,10 @@ view Square(how: Launch, found: Outcome?, ...button) {
 
   <button
     class="plain square"
-    aria-label="{how.text()}: {words}"
+    aria-label="{launch.text()}: {words}"
     aria-disabled={found is none}
     style.--tint={found.map(it => verdict_mark.color_of(it.verdict))}
-    aria-current={how == play.sliders}
+    aria-current={launch == play.sliders}
     on.click={if found is some(square) { play.launch_as(square) }}
     ...
   >

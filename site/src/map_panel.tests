@@ -138,8 +138,8 @@ test "on a phone, all 70 squares can be seen and chosen without scrolling sidewa
   tab.resize(390, 800)
   finish_map(tab)
   for box in ["html", ".map", ".map table"] { expect not tab.overflows_horizontally(css(box)) }
-  for how in launches {
-    box = tab.bounding_box(square(how.pull, how.lean))
+  for launch in launches {
+    box = tab.bounding_box(square(launch.pull, launch.lean))
     expect box.x >= 0.0 and box.x + box.width <= 390.0 and min(box.width, box.height) >= 30.0
   }
 

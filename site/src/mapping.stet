@@ -26,8 +26,8 @@ pub action fill() {
   (shape, untried) = (copy bench.profile, @map.untried())
   _ = await all_of(List.filled_by(lanes, lane => lane), lane => {
     for i in lane..untried.size by lanes {
-      how = untried[i]
-      record(await worker.run(() => Trial(shape, how)))
+      launch = untried[i]
+      record(await worker.run(() => Trial(shape, launch)))
     }
   })
 }

@@ -33,8 +33,8 @@ test "each square shows what its own launch does, whatever the dish's pace" {
   tab.click("⅛×")
   finish_map(tab)
   for i, shown in squares(tab) {
-    how = Launch { pull: 10 + i % 10 * 10, lean: i / 10 * 5 }
-    outcome = played_out(profile.of(code), how).outcome()
+    launch = Launch { pull: 10 + i % 10 * 10, lean: i / 10 * 5 }
+    outcome = played_out(profile.of(code), launch).outcome()
     expect (i, shown) == (i, "{outcome.seconds.to_fixed(1)} s {outcome.verdict.label}")
   }
 

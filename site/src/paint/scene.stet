@@ -68,10 +68,10 @@ pub fn paint_held(
   pen: CanvasRenderingContext2D,
   camera: Camera,
   top: Top,
-  how: Launch,
+  launch: Launch,
   drawn: Pixel,
 ) {
-  still = how.held(top)
+  still = launch.held(top)
   unwound = Quat.from_rotation_vector(up * (drawn.length() / 20.0))
   body = Body { ..still, turn: still.turn.times(unwound) }
   dish_picture.paint_dish(pen, camera)

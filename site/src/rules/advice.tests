@@ -43,7 +43,7 @@ test "a map that lacks one square, or is another shape's, gives no advice, and n
   shape = profile.of("1-2-3-4")
   spun = spin.foretell(Top(shape), Launch {})
   var atlas = Atlas()
-  for how in launch_map.launches[1..] { atlas.add(Trial(shape, how)) }
+  for launch in launch_map.launches[1..] { atlas.add(Trial(shape, launch)) }
   expect of(spun, atlas.map_of(shape)) is :general
   expect of(spun, finished_map(profile.of("1-2-3-4b"))) is :general
   expect of(Outcome { ..spun, taps: 1 }, finished_map(shape)) is :general

@@ -25,7 +25,7 @@ pub fn to_its_end(take spin: Spin) -> Spin {
   spin
 }
 
-pub fn played_out(shape: Profile, how: Launch) -> Spin { to_its_end(Spin(Top(shape), how)) }
+pub fn played_out(shape: Profile, launch: Launch) -> Spin { to_its_end(Spin(Top(shape), launch)) }
 
 // The height, in millimeters, that all of the top's energy would lift it to. A body's
 // velocity is the one for the middle of its next tick, so this takes back half a tick of gravity.
@@ -79,7 +79,7 @@ pub fn distance_from_ring(contact: Contact, body: Body, top: Top) -> F64 {
 
 pub fn finished_map(shape: Profile) -> LaunchMap {
   var atlas = Atlas()
-  for how in launch_map.launches { atlas.add(Trial(shape, how)) }
+  for launch in launch_map.launches { atlas.add(Trial(shape, launch)) }
   atlas.map_of(shape)
 }
 

@@ -60,9 +60,9 @@ pub fn Launch.released(self, top: Top) -> Body {
 }
 
 // A top leans the same way and gets the same spin, wherever it's dropped.
-pub proof fn the_drop_only_changes_the_place(top: Top, how: Launch, drop: Drop) {
-  spec body = how.released(top)
-  spec other = Launch { ..how, drop }.released(top)
+pub proof fn the_drop_only_changes_the_place(top: Top, launch: Launch, drop: Drop) {
+  spec body = launch.released(top)
+  spec other = Launch { ..launch, drop }.released(top)
   claim identical(body, Body { ..other, position: body.position })
 }
 

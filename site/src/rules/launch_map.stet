@@ -20,10 +20,10 @@ pub spec fn is_true(square: Outcome) -> Bool {
 pub type Trial { square: Outcome }
   claim is_true(@square)
 
-pub fn Trial.new(shape: Profile, how: Launch) -> Trial {
-  claim result.square.profile == shape and result.square.launch == how
+pub fn Trial.new(shape: Profile, launch: Launch) -> Trial {
+  claim result.square.profile == shape and result.square.launch == launch
 
-  Trial { square: spin.foretell(Top(shape), how) }
+  Trial { square: spin.foretell(Top(shape), launch) }
 }
 
 // The squares are in the order that they were found.
@@ -35,19 +35,19 @@ pub type LaunchMap { pub readonly shape: Profile, pub readonly squares: List<Out
     every earlier in 0..later { @squares[earlier].launch != @squares[later].launch }
   }
 
-pub fn LaunchMap.at(self, how: Launch) -> Outcome? {
-  claim (result is none) == not @has(how)
+pub fn LaunchMap.at(self, launch: Launch) -> Outcome? {
+  claim (result is none) == not @has(launch)
   claim if result is some(square) {
-    square.launch == how and square.profile == @shape and is_true(square)
+    square.launch == launch and square.profile == @shape and is_true(square)
   }
 
-  @squares.first_where(it => it.launch == how)
+  @squares.first_where(it => it.launch == launch)
 }
 
-fn LaunchMap.has(self, how: Launch) -> Bool { @squares.any(it => it.launch == how) }
+fn LaunchMap.has(self, launch: Launch) -> Bool { @squares.any(it => it.launch == launch) }
 
-pub fn LaunchMap.untried(self) -> List<Launch> { launches.filter(how => not @has(how)) }
-pub fn LaunchMap.is_finished(self) -> Bool { launches.all(how => @has(how)) }
+pub fn LaunchMap.untried(self) -> List<Launch> { launches.filter(launch => not @has(launch)) }
+pub fn LaunchMap.is_finished(self) -> Bool { launches.all(launch => @has(launch)) }
 
 pub type Atlas { maps: Map<Profile, LaunchMap> = Map() }
   claim every shape, map in @maps { map.shape == shape }

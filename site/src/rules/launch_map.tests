@@ -18,10 +18,10 @@ test "the tippe top tries at 50% and 10°, turns over from 60% to 90%, and wande
 test "a map is finished by its last square, and a square that's found twice counts once" {
   shape = profile.of("1-2-3-4")
   var atlas = Atlas()
-  for i, how in reverse launches {
+  for i, launch in reverse launches {
     expect not atlas.map_of(shape).is_finished() and atlas.map_of(shape).untried() == launches[..=i]
-    atlas.add(Trial(shape, how))
-    atlas.add(Trial(shape, how))
+    atlas.add(Trial(shape, launch))
+    atlas.add(Trial(shape, launch))
   }
 
   expect atlas.map_of(shape).is_finished() and atlas.map_of(shape).squares.size == 70

@@ -84,11 +84,11 @@ test "the same pull spins a heavy top more slowly than a light one" {
 
 test "a top gains no energy, never sinks into the dish, and stays under the dome" (
   shape: Profile,
-  how: Launch,
+  launch: Launch,
 ) {
   set_time_limit(120s)
   top = Top(shape)
-  var body = how.released(top)
+  var body = launch.released(top)
   var least = energy_height(body, top)
   for _ in 0..50 {
     run(edit body, top, 0.01)
@@ -99,15 +99,15 @@ test "a top gains no energy, never sinks into the dish, and stays under the dome
   }
 }
 
-fn starts_clear(shape: Profile, how: Launch) -> Bool {
+fn starts_clear(shape: Profile, launch: Launch) -> Bool {
   top = Top(shape)
-  body = how.held(top)
+  body = launch.held(top)
   dish.dome.contact(top, body.position, body.axis()).gap > 0.0
     and dish.floor.contact(top, body.position, body.axis()).gap > 4.0
 }
 
-test "a top starts clear of the dish and the dome" (shape: Profile, how: Launch) {
-  expect starts_clear(shape, how)
+test "a top starts clear of the dish and the dome" (shape: Profile, launch: Launch) {
+  expect starts_clear(shape, launch)
 }
 
 test "the largest tops start clear of the dish and the dome, at any lean and from either place" {
@@ -123,22 +123,22 @@ test "the largest tops start clear of the dish and the dome, at any lean and fro
 
 test "the glass is only passed over when no part of a top could reach it in a tick" (
   shape: Profile,
-  how: Launch,
+  launch: Launch,
   x: i8,
   y: i8,
 ) {
   top = Top(shape)
-  body = Body { ..how.released(top), position: vec3(F64(x) / 1.5, F64(y) / 1.5, 20.0) }
+  body = Body { ..launch.released(top), position: vec3(F64(x) / 1.5, F64(y) / 1.5, 20.0) }
   if is_near_glass(body, top) { return }
   expect dish.dome.contact(top, body.position, body.axis()).gap > 4.99
 }
 
 // Plays a spin, and checks each second point that it would be held at while it's settling. Returns
 // how many there were.
-fn count_second_points(shape: Profile, how: Launch) -> Int {
+fn count_second_points(shape: Profile, launch: Launch) -> Int {
   top = Top(shape)
   var count = 0
-  follow(Spin(top, how), [], (spin, _) => {
+  follow(Spin(top, launch), [], (spin, _) => {
     var body = Body { ..spin.body, velocity: spin.body.velocity - up * (gravity * tick) }
     first = meet(edit body, top, dish.floor)
     if first.knock > 0.0 or body.kinetic_energy(top) >= 0.1 * top.mass * gravity { return }
@@ -154,9 +154,12 @@ fn count_second_points(shape: Profile, how: Launch) -> Int {
   count
 }
 
-test "a settling top's second point is on the top, and on the dish" (shape: Profile, how: Launch) {
+test "a settling top's second point is on the top, and on the dish" (
+  shape: Profile,
+  launch: Launch,
+) {
   set_time_limit(300s)
-  _ = count_second_points(shape, how)
+  _ = count_second_points(shape, launch)
 }
 
 test "a top that settles on its side, on both ends or on a whole ring has a true second point" {

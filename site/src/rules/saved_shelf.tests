@@ -40,8 +40,8 @@ test "whatever is damaged, every other top is read and outlasts a save, and the 
   var texts = List<Text>(), whole = List<Design>()
   for top in tops {
     texts.push(match top {
-      :whole(name, shape, how) => {
-        design = Design { name, profile: shape, launch: how }
+      :whole(name, shape, launch) => {
+        design = Design { name, profile: shape, launch }
         whole.push(design)
         json.encode(design)
       }

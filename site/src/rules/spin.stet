@@ -45,13 +45,15 @@ pub type Spin {
   // The contact is never stale, and never another surface's.
   claim motion.is_contact_of(@contact, @body, @top, dish.floor)
 
-pub fn Spin.new(top: Top, how: Launch) -> Spin uses nothing {
-  claim identical(result.top, top) and result.launch == how
-  claim identical(result.body, how.released(top)) and result.ticks == 0 and result.taps.is_empty()
+pub fn Spin.new(top: Top, launch: Launch) -> Spin uses nothing {
+  claim identical(result.top, top) and result.launch == launch
+  claim identical(result.body, launch.released(top))
+    and result.ticks == 0
+    and result.taps.is_empty()
 
-  body = how.released(top)
+  body = launch.released(top)
   contact = dish.floor.contact(top, body.position, body.axis())
-  var spin = Spin { top, launch: how, body, contact }
+  var spin = Spin { top, launch, body, contact }
   spin.take_reading()
   spin
 }
@@ -130,32 +132,34 @@ proof fn stays_over(spin: Spin, ticks: Int, later: Int) {
 }
 
 // Any spin of this top and launch that's left to its end, without taps, has this outcome.
-pub spec fn always_gives(top: Top, how: Launch, outcome: Outcome) -> Bool {
+pub spec fn always_gives(top: Top, launch: Launch, outcome: Outcome) -> Bool {
   every ticks: Size {
-    if after(Spin(top, how), ticks).is_over() {
-      identical(after(Spin(top, how), ticks).outcome(), outcome)
+    if after(Spin(top, launch), ticks).is_over() {
+      identical(after(Spin(top, launch), ticks).outcome(), outcome)
     }
   }
 }
 
 // Plays a whole spin at once, with nobody watching.
-pub fn foretell(top: Top, how: Launch) -> Outcome uses nothing {
-  claim always_gives(top, how, result)
-  claim result.profile == top.profile and result.launch == how and result.taps == 0
+pub fn foretell(top: Top, launch: Launch) -> Outcome uses nothing {
+  claim always_gives(top, launch, result)
+  claim result.profile == top.profile and result.launch == launch and result.taps == 0
 
-  var spin = Spin(top, how)
+  var spin = Spin(top, launch)
   while not spin.is_over() {
-    invariant spin.ticks >= 0 and identical(spin, after(Spin(top, how), spin.ticks))
-    invariant identical(spin.top, top) and spin.launch == how and spin.taps.is_empty()
+    invariant spin.ticks >= 0 and identical(spin, after(Spin(top, launch), spin.ticks))
+    invariant identical(spin.top, top) and spin.launch == launch and spin.taps.is_empty()
 
     spin.advance(1)
   }
 
   prove every ticks: Size {
-    if after(Spin(top, how), ticks).is_over() { identical(after(Spin(top, how), ticks), spin) }
+    if after(Spin(top, launch), ticks).is_over() {
+      identical(after(Spin(top, launch), ticks), spin)
+    }
   } by {
-    stays_over(Spin(top, how), ticks, spin.ticks)
-    stays_over(Spin(top, how), spin.ticks, ticks)
+    stays_over(Spin(top, launch), ticks, spin.ticks)
+    stays_over(Spin(top, launch), spin.ticks, ticks)
   }
 
   spin.outcome()

@@ -47,7 +47,7 @@ test "from the slope, each classic ends just when and where it always has" {
 
 test "a top may do something else from the middle" {
   set_time_limit(120s)
-  for (name, how, from_slope, from_middle) in [
+  for (name, launch, from_slope, from_middle) in [
     ("Rambler", Launch { pull: 75, lean: 12 }, "Wandered 14.7", "Slept upright 15.8"),
     ("Tippe top", Launch { pull: 90, lean: 25 }, "Circled 3.9", "Turned over 7.4"),
     ("Tippe top", Launch { pull: 70, lean: 0 }, "Turned over 9.4", "Circled 16.8"),
@@ -55,7 +55,7 @@ test "a top may do something else from the middle" {
     ("Carrot", Launch { pull: 70, lean: 0 }, "Toppled 0.3", "Toppled 0.5"),
   ] {
     told = launch.Drop.all.map(drop => {
-      outcome = played_out(classic(name).profile, Launch { ..how, drop }).outcome()
+      outcome = played_out(classic(name).profile, Launch { ..launch, drop }).outcome()
       "{outcome.verdict.label} {outcome.seconds.to_fixed(1)}"
     })
 
@@ -66,11 +66,11 @@ test "a top may do something else from the middle" {
 test "a top that doesn't fit under the dome on the slope is still dropped near the middle" {
   shape = profile.of("28b" + "-1".repeat(18) + "-28")
   for (drop, out) in [(launch.Drop.slope, 1.12), (launch.Drop.middle, 6.35)] {
-    how = Launch { pull: 70, lean: 30, drop }
+    launch = Launch { pull: 70, lean: 30, drop }
 
     // Lowering it square to the dish takes it a little past dead center, or past 5 mm.
-    expect how.held(Top(shape)).position.x.is_near(-out, 0.01)
-    expect played_out(shape, how).outcome().verdict == :stood
+    expect launch.held(Top(shape)).position.x.is_near(-out, 0.01)
+    expect played_out(shape, launch).outcome().verdict == :stood
   }
 }
 
@@ -129,11 +129,11 @@ test "a top that climbs past 45° has tried to turn over" {
 
 test "no top that stands is said to have toppled, and none that lies is said to stand" (
   shape: Profile,
-  how: Launch,
+  launch: Launch,
   tap_heading: u8?,
 ) {
   set_time_limit(300s)
-  var spin = Spin(Top(shape), how)
+  var spin = Spin(Top(shape), launch)
   if tap_heading is some(heading) { spin.tap(F64(heading) / 40.0) }
   spin.advance(3 * minute)
   expect_named_for_its_rest(spin)
@@ -144,12 +144,12 @@ test "a top with a heavy foot is said to stand only if it does, and to topple on
   set_time_limit(120s)
   for foot in 3..=6 {
     for rest in ["2-1-1", "2-1-1b", "3-2-2", "4-2-1b", "5-3-3", "6-3-3"] {
-      for how in [
+      for launch in [
         Launch { pull: 5, lean: 30 },
         Launch { pull: 14, lean: 30 },
         Launch { pull: 84, lean: 6 },
       ] {
-        expect_named_for_its_rest(played_out(profile.of("{foot}b-{rest}"), how))
+        expect_named_for_its_rest(played_out(profile.of("{foot}b-{rest}"), launch))
       }
     }
   }
@@ -231,19 +231,19 @@ test "a top at rest stays as it is, even if it's tapped" {
 
 test "a spin goes the same way however its time is cut into frames" (
   shape: Profile,
-  how: Launch,
+  launch: Launch,
   frames: [u8; 6],
 ) {
-  var whole = Spin(Top(shape), how), pieces = Spin(Top(shape), how)
+  var whole = Spin(Top(shape), launch), pieces = Spin(Top(shape), launch)
   for ticks in frames { pieces.advance(ticks) }
   whole.advance(frames.sum(ticks => Int(ticks)))
   expect whole == pieces
 }
 
-test "every top comes to rest in the dish, from either place" (shape: Profile, how: Launch) {
+test "every top comes to rest in the dish, from either place" (shape: Profile, launch: Launch) {
   set_time_limit(300s)
   for drop in launch.Drop.all {
-    spin = played_out(shape, Launch { ..how, drop })
+    spin = played_out(shape, Launch { ..launch, drop })
     expect spin.is_over()
     expect spin.body.position.xy().length() < dish.rim_radius and spin.contact.gap < 0.05
   }
@@ -287,11 +287,11 @@ const energy_error = 0.02
 
 test "no top gains energy between its launch and its rest, but from a tap" (
   shape: Profile,
-  how: Launch,
+  launch: Launch,
   taps: Taps,
 ) {
   set_time_limit(300s)
-  expect most_energy_gained(Spin(Top(shape), how), taps) <= energy_error
+  expect most_energy_gained(Spin(Top(shape), launch), taps) <= energy_error
 }
 
 test "no classic gains energy as it sleeps, turns over, scrapes and rattles" {
@@ -304,12 +304,12 @@ test "no classic gains energy as it sleeps, turns over, scrapes and rattles" {
 // Each of these ends on two points that are close together, and once rose by 0.04 mm or more.
 test "a fallen top doesn't creep up the dish" {
   set_time_limit(120s)
-  for (code, how) in [
+  for (code, launch) in [
     ("1b-2-3-7b-9-10b", Launch { pull: 95, lean: 3 }),
     ("1-1-3-4b-1-1", Launch { pull: 94, lean: 10 }),
     ("2-2b-1-1-2-3-2-2b-3b-2b-3-1-3b-2-28-28b-1-28", Launch { pull: 100, lean: 25 }),
   ] {
-    expect most_energy_gained(Spin(Top(profile.of(code)), how)) <= energy_error / 2.0
+    expect most_energy_gained(Spin(Top(profile.of(code)), launch)) <= energy_error / 2.0
   }
 }
 
@@ -335,11 +335,11 @@ fn expect_lowest_contact(spin: Spin) {
 
 test "at every tick of a spin, its contact is on the top and is the lowest part" (
   shape: Profile,
-  how: Launch,
+  launch: Launch,
   taps: Taps,
 ) {
   set_time_limit(300s)
-  follow(Spin(Top(shape), how), taps, (spin, _) => expect_lowest_contact(spin))
+  follow(Spin(Top(shape), launch), taps, (spin, _) => expect_lowest_contact(spin))
 }
 
 test "a classic's contact is its lowest part as it sleeps, turns over, scrapes and rattles" {
@@ -351,11 +351,11 @@ test "a classic's contact is its lowest part as it sleeps, turns over, scrapes a
 
 test "a spin that's foretold ends just as one that's watched, in frames of any length" (
   shape: Profile,
-  how: Launch,
+  launch: Launch,
   frame: u16,
 ) {
   set_time_limit(300s)
-  var watched = Spin(Top(shape), how)
+  var watched = Spin(Top(shape), launch)
   while not watched.is_over() { watched.advance(Int(frame) + 1) }
-  expect foretell(Top(shape), how) == watched.outcome()
+  expect foretell(Top(shape), launch) == watched.outcome()
 }
