@@ -66,10 +66,10 @@ pub fn Spin.advance(edit self, ticks: Int) -> ignorable F64 uses nothing {
   claim @ticks == old @ticks + max(ticks, 0)
     or (@is_over() and @ticks <= old @ticks + max(ticks, 0))
 
-  // Only the physics moves it. Its moods, its trail and the length of a frame have no say.
+  // Only the physics moves it. Its moods and its trail have no say.
   claim identical(@body, moved(old @body, @top, @ticks - old @ticks))
 
-  // Nor do the frames change its story, or when it ends.
+  // The length of a frame can't change its path, its story or when it ends.
   claim identical(self, after(old self, ticks))
 
   var hardest = 0.0
@@ -88,98 +88,6 @@ pub fn Spin.advance(edit self, ticks: Int) -> ignorable F64 uses nothing {
   }
 
   hardest
-}
-
-fn Spin.tick(edit self) -> F64 {
-  touch = motion.step(edit @body, @top)
-  @contact = touch.contact
-  @ticks += 1
-  @watch()
-  touch.knock
-}
-
-// What this many ticks without a tap make of a spin. One that's over stays as it is.
-pub spec fn after(spin: Spin, ticks: Int) -> Spin {
-  if ticks <= 0 { return spin }
-  earlier = after(spin, ticks - 1)
-
-  // This is `is_over`, in numbers that can't overflow.
-  if earlier.ticks - earlier.last_moved >= resting_ticks { earlier } else { ticked(earlier) }
-}
-
-fn ticked(spin: Spin) -> Spin {
-  var next = spin
-  _ = next.tick()
-  next
-}
-
-pub proof fn two_frames_are_as_one(spin: Spin, first: Size, second: Size) {
-  claim identical(after(after(spin, first), second), after(spin, first + second))
-
-  if second > 0 { two_frames_are_as_one(spin, first, second - 1) }
-}
-
-// However long a spin is left after its end, it ends in the same way.
-proof fn stays_over(spin: Spin, ticks: Int, later: Int) {
-  require ticks >= 0
-  claim if later >= ticks and after(spin, ticks).is_over() {
-    identical(after(spin, later), after(spin, ticks))
-  }
-
-  decreases max(later - ticks, 0)
-
-  if later > ticks { stays_over(spin, ticks, later - 1) }
-}
-
-// Any spin of this top and launch that's left to its end, without taps, has this outcome.
-pub spec fn always_gives(top: Top, launch: Launch, outcome: Outcome) -> Bool {
-  every ticks: Size {
-    if after(Spin(top, launch), ticks).is_over() {
-      identical(after(Spin(top, launch), ticks).outcome(), outcome)
-    }
-  }
-}
-
-// Plays a whole spin at once, with nobody watching.
-pub fn foretell(top: Top, launch: Launch) -> Outcome uses nothing {
-  claim always_gives(top, launch, result)
-  claim result.profile == top.profile and result.launch == launch and result.taps == 0
-
-  var spin = Spin(top, launch)
-  while not spin.is_over() {
-    invariant spin.ticks >= 0 and identical(spin, after(Spin(top, launch), spin.ticks))
-    invariant identical(spin.top, top) and spin.launch == launch and spin.taps.is_empty()
-
-    spin.advance(1)
-  }
-
-  prove every ticks: Size {
-    if after(Spin(top, launch), ticks).is_over() {
-      identical(after(Spin(top, launch), ticks), spin)
-    }
-  } by {
-    stays_over(Spin(top, launch), ticks, spin.ticks)
-    stays_over(Spin(top, launch), spin.ticks, ticks)
-  }
-
-  spin.outcome()
-}
-
-// Where this many ticks of motion take a body.
-spec fn moved(body: Body, top: Top, ticks: Int) -> Body {
-  if ticks <= 0 { body } else { stepped(moved(body, top, ticks - 1), top) }
-}
-
-fn stepped(body: Body, top: Top) -> Body {
-  var next = body
-  _ = motion.step(edit next, top)
-  next
-}
-
-pub proof fn two_frames_move_it_as_one(body: Body, top: Top, first: Size, second: Size) {
-  claim identical(moved(moved(body, top, first), top, second), moved(body, top, first + second))
-
-  if second > 0 { two_frames_move_it_as_one(body, top, first, second - 1) }
 }
 
 pub fn Spin.outcome(self) -> Outcome {
@@ -207,6 +115,39 @@ pub fn Spin.tap(edit self, heading: F64) uses nothing {
   launch.tap(edit @body, @top, heading)
   @taps.push(Tap { tick: @ticks, point: launch.upper_end(@body, @top) })
   @last_moved = @ticks
+}
+
+// Plays a whole spin at once, with nobody watching.
+pub fn foretell(top: Top, launch: Launch) -> Outcome uses nothing {
+  claim always_gives(top, launch, result)
+  claim result.profile == top.profile and result.launch == launch and result.taps == 0
+
+  var spin = Spin(top, launch)
+  while not spin.is_over() {
+    invariant spin.ticks >= 0 and identical(spin, after(Spin(top, launch), spin.ticks))
+    invariant identical(spin.top, top) and spin.launch == launch and spin.taps.is_empty()
+
+    spin.advance(1)
+  }
+
+  prove every ticks: Size {
+    if after(Spin(top, launch), ticks).is_over() {
+      identical(after(Spin(top, launch), ticks), spin)
+    }
+  } by {
+    stays_over(Spin(top, launch), ticks, spin.ticks)
+    stays_over(Spin(top, launch), spin.ticks, ticks)
+  }
+
+  spin.outcome()
+}
+
+fn Spin.tick(edit self) -> F64 {
+  touch = motion.step(edit @body, @top)
+  @contact = touch.contact
+  @ticks += 1
+  @watch()
+  touch.knock
 }
 
 fn Spin.watch(edit self) {
@@ -250,4 +191,66 @@ fn Spin.take_reading(edit self) {
     lean: mood.lean_of(@body),
     turns_per_minute: story.turns_per_minute(@body.rotation(@top).length()),
   })
+}
+
+// The rest of this file is only for the proofs, and never runs on the page. It describes a spin in
+// two ways, and `advance` claims both.
+//
+// `after` follows the whole spin, tick by tick, so it shows that frames make no difference. But it
+// goes by `Spin.tick`, and would be just as true of a tick that let a mood push the top.
+//
+// `moved` rules that out. It follows the body alone, and knows nothing but the physics.
+
+// What this many ticks without a tap make of a spin. One that's over stays as it is.
+pub spec fn after(spin: Spin, ticks: Int) -> Spin {
+  if ticks <= 0 { return spin }
+  earlier = after(spin, ticks - 1)
+
+  // This is `is_over`, in numbers that can't overflow.
+  if earlier.ticks - earlier.last_moved >= resting_ticks { earlier } else { ticked(earlier) }
+}
+
+fn ticked(spin: Spin) -> Spin {
+  var next = spin
+  _ = next.tick()
+  next
+}
+
+// Cutting a frame in two changes no part of a spin, its body included.
+pub proof fn two_frames_are_as_one(spin: Spin, first: Size, second: Size) {
+  claim identical(after(after(spin, first), second), after(spin, first + second))
+
+  if second > 0 { two_frames_are_as_one(spin, first, second - 1) }
+}
+
+// However long a spin is left after its end, it ends in the same way.
+proof fn stays_over(spin: Spin, ticks: Int, later: Int) {
+  require ticks >= 0
+  claim if later >= ticks and after(spin, ticks).is_over() {
+    identical(after(spin, later), after(spin, ticks))
+  }
+
+  decreases max(later - ticks, 0)
+
+  if later > ticks { stays_over(spin, ticks, later - 1) }
+}
+
+// Any spin of this top and launch that's left to its end, without taps, has this outcome.
+pub spec fn always_gives(top: Top, launch: Launch, outcome: Outcome) -> Bool {
+  every ticks: Size {
+    if after(Spin(top, launch), ticks).is_over() {
+      identical(after(Spin(top, launch), ticks).outcome(), outcome)
+    }
+  }
+}
+
+// Where this many ticks of motion take a body.
+spec fn moved(body: Body, top: Top, ticks: Int) -> Body {
+  if ticks <= 0 { body } else { stepped(moved(body, top, ticks - 1), top) }
+}
+
+fn stepped(body: Body, top: Top) -> Body {
+  var next = body
+  _ = motion.step(edit next, top)
+  next
 }
