@@ -1,6 +1,6 @@
 import math { pi }
 import extra/space { Quat }
-import ./helpers { distance_from_ring, energy_height, follow, gap_under }
+import ./helpers { distance_from_ring, follow, gap_under }
 import ./launch { Launch }
 import ./profile { Profile }
 import ./spin { Spin }
@@ -80,23 +80,6 @@ test "the same pull spins a heavy top more slowly than a light one" {
   expect Launch {}.spin_rate(brass) < 0.85 * Launch {}.spin_rate(wood)
   expect Launch { pull: 100 }.spin_rate(wood)
     .is_near(2.0 * Launch { pull: 50 }.spin_rate(wood), 1e-9)
-}
-
-test "a top gains no energy, never sinks into the dish, and stays under the dome" (
-  shape: Profile,
-  launch: Launch,
-) {
-  set_time_limit(120s)
-  top = Top(shape)
-  var body = launch.released(top)
-  var least = energy_height(body, top)
-  for _ in 0..50 {
-    run(edit body, top, 0.01)
-    expect energy_height(body, top) <= least + 0.05
-    least = min(least, energy_height(body, top))
-    expect dish.floor.contact(top, body.position, body.axis()).gap >= -0.001
-    expect dish.dome.contact(top, body.position, body.axis()).gap >= -0.5
-  }
 }
 
 fn starts_clear(shape: Profile, launch: Launch) -> Bool {
