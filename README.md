@@ -122,7 +122,7 @@ After a tap, after "Slept upright" or "Turned over", or without a finished map, 
 
 - Proved: the general advice only says "pull" if there's a harder one than its spin had, "lean" if there's a smaller one, and "finer" or "blunt" if there's a finer tip. If a top was tapped and turned over, it mentions the tap.
 - Only tested: the rest of its words, and that the sliders reach 100% and 0°.
-- Not checked: that following the general advice, or changing the shape, helps. The reason that it gives for what a top did is a stock sentence, and can be wrong (see REVIEWS.md).
+- Not checked: that following the general advice, or changing the shape, helps. The reason that it gives for what a top did is a stock sentence, and can be wrong.
 
 **Friction is never said to have lifted a heavy end that came down.** A top that turned over without a tap is told that friction lifted its heavy end if its balance point is at least 0.1 mm nearer its tip than its head. Any other "rolled over onto its head".
 
@@ -157,13 +157,21 @@ After a tap, after "Slept upright" or "Turned over", or without a finished map, 
 
 - Only tested: generated tops at any tilt, once the camera has caught up, and one tall top on the page.
 
+## Known limits
+
+- A top that has slept dead upright may be left balanced on its tip, even on one of 2 or 3 mm. A top with a blunt enough tip may also stop while it's standing, and never scrape.
+- Time on its side isn't spinning. So a top can turn on its side for many seconds, and have spun for less than one.
+- A top that only reaches its head as it runs down has "Tried to turn over".
+- A verdict names the rarest thing seen, not the longest. A top that circles for 9 seconds and wanders for 5 has "Wandered".
+- A finger's steep drag of the ring is a scroll, and spins nothing.
+- On a narrow screen, without scroll anchoring, the lathe can jump 17 pixels at the first cut after a spin.
+
 ## Choices that the brief left open
 
 - The 34 mm and the 5 mm are where the balance point is while it's 40 mm up. The top is then moved square to the dish until it's 5 mm clear, which shifts it sideways: the Sleeper starts 35.9 or 5.2 mm out, and odd shapes about 30 to 40 or 4 to 8 mm. The slope has always been placed so, and the ticket's cases for the middle need the same.
 - A shape has one map, which is of the slope. There's no map from the middle.
 - A glass dome covers the dish, since a top that lands on its side at speed rolls off like a wheel.
 - The friction and the drag are plausible, but weren't measured from real tops.
-- A top with a blunt enough tip may stop while it's still standing, and never scrape. So may one that has slept dead upright, even on a tip of 2 or 3 mm.
 - A short spin that ends upside down is "Toppled", since the top isn't on its first band. A top that rests on the rounded edge of its first band alone is standing, up to 45°.
 - A spin ends after half a second of very little motion, so a fallen top may be stopped while it's still rolling slowly. If its lowest point is on its first band, it may read "Running down", and not "Rattling to rest".
 - If a top scrapes and recovers, its trail goes on. Its side leaves red scuffs.
