@@ -1,8 +1,18 @@
 // What the caption, the chart's key and the logbook call a spin that's over.
 import test_tabs
-import ./helpers { lean_slider, logged, open_workshop, pull_and_watch, pull_slider }
+import ./helpers { lean_slider, logged, open_workshop, pull_and_watch, pull_slider, watch_it_stop }
 
 with test_tabs
+
+test "README.md's first spin ends as it says" {
+  set_time_limit(120s)
+  tab = open_workshop("/?top=8-13b-16-18-19-20-19b-20-19-18-16-14-5-4-5&pull=70&lean=10")
+  tab.click("Pull the string")
+  expect watch_it_stop(tab).caption == [
+    "Turned over",
+    "It spun for 10.4 s. Friction lifted its heavy end, and stood it on its head.",
+  ]
+}
 
 test "the caption and the logbook tell a top that stands from one that lies" {
   set_time_limit(120s)
